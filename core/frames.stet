@@ -1,0 +1,41 @@
+// Frames as callers know them, by their wrapping numbers.
+
+import ./window { Age, includes, oldest, only }
+
+// Counts up by one for each frame of a stream, whatever its layer, and wraps from 65535 to 0.
+pub type FrameNumber = u16
+
+// Layer 0 is the base that every viewer gets, and each higher layer adds quality.
+pub type Layer = u8
+
+// Bit 0 of `needs` stands for the frame just before this one, bit 1 for the one before that, and so
+// on.
+pub data Frame { number: FrameNumber, layer: Layer, needs: u64 }
+
+// A keyframe is a complete picture, from which any viewer can start.
+pub fn Frame.is_keyframe(self) -> Bool { @needs == 0 and @layer == 0 }
+
+// How far `number` is behind `newest`, by the shorter way around. It's negative if it's ahead.
+internal fn distance_behind(newest: FrameNumber, number: FrameNumber) -> Int {
+  Int(i16.wrap(newest -% number))
+}
+
+// A set of frames from one window. A loop over it gives their numbers, oldest first.
+pub type Frames { internal newest: FrameNumber, internal window: u64 }
+
+pub fn Frames.is_empty(self) -> Bool { @window == 0 }
+
+pub fn Frames.size(self) -> Int { @window.count_ones() }
+
+pub fn Frames.contains(self, number: FrameNumber) -> Bool {
+  Age.of(distance_behind(@newest, number)) is some(age) and includes(@window, age)
+}
+
+pub Frames is Iterator {
+  fn next(edit self) -> FrameNumber? {
+    if @window == 0 { return none }
+    age = oldest(@window)
+    @window &= ~only(age)
+    @newest -% u16(age)
+  }
+}

@@ -1,0 +1,21 @@
+// A window is one word with a bit for each of the last 64 frames. A bit's position is its frame's
+// age: bit 0 is the newest frame, and bit 63 the oldest.
+
+pub const window_size = 64
+
+pub type Age = Int where 0 <= it < window_size
+
+pub fn only(age: Age) -> u64 { u64(1) << age }
+
+pub fn includes(window: u64, age: Age) -> Bool { (window & only(age)) != 0 }
+
+pub fn oldest(window: u64) -> Age {
+  require window != 0
+
+  window_size - 1 - window.leading_zeros()
+}
+
+// Ages every frame by a distance, and forgets those that no longer fit.
+pub fn slide(window: u64, distance: u64) -> u64 {
+  if distance < window_size { window <<% Int(distance) } else { 0 }
+}
