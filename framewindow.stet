@@ -4,8 +4,12 @@
 pub module
 
 import ./core/frames
+import ./core/stream
 
 pub type FrameNumber = frames.FrameNumber
 pub type Layer = frames.Layer
 pub type Frame = frames.Frame
 pub type Frames = frames.Frames
+
+pub type Stream = stream.Stream
+pub type Arrival = stream.Arrival

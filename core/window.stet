@@ -19,3 +19,5 @@ pub fn oldest(window: u64) -> Age {
 pub fn slide(window: u64, distance: u64) -> u64 {
   if distance < window_size { window <<% Int(distance) } else { 0 }
 }
+
+pub fn older_than(age: Age) -> u64 { ~u64(1) <<% age }

@@ -1,0 +1,48 @@
+// What's known of a sender's last 64 frames. It goes by their ages and holds no frame numbers, so a
+// decision that's made from it can't depend on where they wrap.
+
+import ./frames { Frame, Layer }
+import ./window { Age, only, slide, window_size }
+
+internal type History {
+  // How far the window has slid in all. Only differences matter, so it may wrap.
+  pub readonly position: u64 = 0,
+  pub readonly arrived: u64 = 0,
+  // Frames that the numbering passed over. Those from before the stream began aren't among them.
+  pub readonly gaps: u64 = 0,
+  pub readonly keyframes: u64 = 0,
+  // These are rings. A slot means something only if its frame has arrived.
+  masks: [u64; window_size] = [0; window_size],
+  layers: [Layer; window_size] = [0; window_size],
+}
+
+internal fn History.new() -> History { History {} }
+
+internal fn History.advance(edit self, distance: u64) {
+  @position +%= distance
+  @arrived = slide(@arrived, distance)
+  @gaps = ~slide(~@gaps, distance)
+  @keyframes = slide(@keyframes, distance)
+}
+
+internal fn History.record(edit self, age: Age, frame: Frame) {
+  @arrived |= only(age)
+  @gaps &= ~only(age)
+  if frame.is_keyframe() { @keyframes |= only(age) }
+
+  slot = @slot(age)
+  @masks[slot] = frame.needs
+  @layers[slot] = frame.layer
+}
+
+internal fn History.layer(self, age: Age) -> Layer { @layers[@slot(age)] }
+
+// The frames in the window that this one needs.
+internal fn History.needs(self, age: Age) -> u64 { (@masks[@slot(age)] <<% 1) <<% age }
+
+// Whether this frame needs one that has left the window.
+internal fn History.reaches_outside(self, age: Age) -> Bool {
+  (@masks[@slot(age)] >> (window_size - 1 - age)) != 0
+}
+
+fn History.slot(self, age: Age) -> Int { Int((@position -% u64(age)) % window_size) }
