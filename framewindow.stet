@@ -5,6 +5,10 @@ pub module
 
 import ./core/frames
 import ./core/stream
+import ./core/viewer
+import ./core/plan
+
+pub type Plan = plan.Plan
 
 pub type FrameNumber = frames.FrameNumber
 pub type Layer = frames.Layer
@@ -13,3 +17,5 @@ pub type Frames = frames.Frames
 
 pub type Stream = stream.Stream
 pub type Arrival = stream.Arrival
+
+pub type Viewer = viewer.Viewer

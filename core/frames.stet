@@ -1,6 +1,6 @@
 // Frames as callers know them, by their wrapping numbers.
 
-import ./window { Age, includes, oldest, only }
+import ./window { Age, includes, pop_oldest }
 
 // Counts up by one for each frame of a stream, whatever its layer, and wraps from 65535 to 0.
 pub type FrameNumber = u16
@@ -27,15 +27,14 @@ pub fn Frames.is_empty(self) -> Bool { @window == 0 }
 
 pub fn Frames.size(self) -> Int { @window.count_ones() }
 
-pub fn Frames.contains(self, number: FrameNumber) -> Bool {
+pub fn Frames.has(self, number: FrameNumber) -> Bool {
   Age.of(distance_behind(@newest, number)) is some(age) and includes(@window, age)
 }
 
 pub Frames is Iterator {
   fn next(edit self) -> FrameNumber? {
     if @window == 0 { return none }
-    age = oldest(@window)
-    @window &= ~only(age)
+    age = pop_oldest(edit @window)
     @newest -% u16(age)
   }
 }

@@ -8,7 +8,7 @@ test "only a complete frame of the base layer is a keyframe" {
 }
 
 test "a set lists its frames oldest first, across the wrap" {
-  frames = Frames { newest: 1, window: 0b1101 | only(63) }
+  frames = Frames { newest: 1, window: 0b1101 | (1 << 63) }
   expect frames.list() == [65474, 65534, 65535, 1]
   expect frames.size() == 4 and not frames.is_empty()
 }
@@ -18,6 +18,6 @@ test "a set contains just the frames that it lists" (newest: u16, window: u64) {
   listed = frames.list()
   for offset in -130..130 {
     number = newest +% u16.wrap(offset)
-    expect frames.contains(number) == listed.has(number)
+    expect frames.has(number) == listed.has(number)
   }
 }

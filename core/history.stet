@@ -2,7 +2,7 @@
 // decision that's made from it can't depend on where they wrap.
 
 import ./frames { Frame, Layer }
-import ./window { Age, only, slide, window_size }
+import ./window { Age, before_newest, only, slide, window_size }
 
 internal type History {
   // How far the window has slid in all. Only differences matter, so it may wrap.
@@ -34,6 +34,9 @@ internal fn History.record(edit self, age: Age, frame: Frame) {
   @masks[slot] = frame.needs
   @layers[slot] = frame.layer
 }
+
+// The frames from before the latest keyframe, which are no longer worth showing.
+internal fn History.replaced(self) -> u64 { before_newest(@keyframes) }
 
 internal fn History.layer(self, age: Age) -> Layer { @layers[@slot(age)] }
 

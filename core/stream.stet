@@ -1,6 +1,6 @@
 // One sender's frames, which all of its viewers share. This is where numbers become ages.
 
-import ./frames { Frame, FrameNumber, Frames, distance_behind }
+import ./frames { Frame, FrameNumber, distance_behind }
 import ./history { History }
 import ./window { includes, window_size }
 
@@ -32,5 +32,3 @@ pub fn Stream.add(edit self, frame: Frame) -> Arrival {
 
   :accepted
 }
-
-internal fn Stream.frames(self, window: u64) -> Frames { Frames { newest: @newest, window } }

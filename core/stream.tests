@@ -1,3 +1,7 @@
+import ./frames { Frames }
+
+fn Stream.frames(self, window: u64) -> Frames { Frames { newest: @newest, window } }
+
 fn Stream.add_number(edit self, number: u16) -> Arrival {
   @add(Frame { number, layer: 0, needs: 1 })
 }

@@ -9,10 +9,12 @@ pub fn only(age: Age) -> u64 { u64(1) << age }
 
 pub fn includes(window: u64, age: Age) -> Bool { (window & only(age)) != 0 }
 
-pub fn oldest(window: u64) -> Age {
+pub fn pop_oldest(edit window: u64) -> Age {
   require window != 0
 
-  window_size - 1 - window.leading_zeros()
+  age = window_size - 1 - window.leading_zeros()
+  window &= ~only(age)
+  age
 }
 
 // Ages every frame by a distance, and forgets those that no longer fit.
@@ -21,3 +23,6 @@ pub fn slide(window: u64, distance: u64) -> u64 {
 }
 
 pub fn older_than(age: Age) -> u64 { ~u64(1) <<% age }
+
+// All the frames that are older than the window's newest, or none if it's empty.
+pub fn before_newest(window: u64) -> u64 { window ^ (0 -% window) }

@@ -1,0 +1,17 @@
+// The answer that a viewer gives to each event.
+
+import ./frames { FrameNumber, Frames }
+
+// A plan's contents, by age.
+internal data Decision { forward: u64, drop: u64 }
+
+// What the server should do for one viewer. The viewer assumes that it's carried out.
+pub type Plan { internal newest: FrameNumber, internal decision: Decision }
+
+// Send these to the viewer, in order. They can include frames that were held earlier.
+pub fn Plan.forward(self) -> Frames { @frames(@decision.forward) }
+
+// These will never be sent to this viewer.
+pub fn Plan.drop(self) -> Frames { @frames(@decision.drop) }
+
+fn Plan.frames(self, window: u64) -> Frames { Frames { newest: @newest, window } }

@@ -1,0 +1,64 @@
+// One viewer's share of a stream, and the decisions about what to send it.
+
+import ./frames { Layer }
+import ./history { History }
+import ./plan { Decision, Plan }
+import ./stream { Stream }
+import ./window { includes, only, pop_oldest, slide }
+
+// A viewer follows one stream for life. Nothing ties the two, so always pass it the same one.
+pub type Viewer {
+  pub readonly max_layer: Layer,
+  // Where the stream's history stood when the windows below were last slid.
+  position: u64 = 0,
+  sent: u64 = 0,
+  // Frames that will never be sent. One that has arrived, and is neither sent nor withheld, is
+  // held.
+  withheld: u64 = 0,
+}
+
+// Makes a viewer that takes the layers from 0 to `max_layer`. It may join a stream at any time.
+pub fn Viewer.new(max_layer: Layer) -> Viewer { Viewer { max_layer } }
+
+// Decides on the frames that the stream has gained. Call it after each one that's accepted.
+pub fn Viewer.update(edit self, stream: Stream) -> Plan {
+  @catch_up(stream.history)
+  @plan(stream)
+}
+
+fn Viewer.catch_up(edit self, history: History) {
+  distance = history.position -% @position
+  @position = history.position
+  @sent = slide(@sent, distance)
+  @withheld = slide(@withheld, distance)
+}
+
+fn Viewer.plan(edit self, stream: Stream) -> Plan {
+  Plan { newest: stream.newest, decision: @decide(stream.history) }
+}
+
+fn Viewer.decide(edit self, history: History) -> Decision {
+  before = self
+  @settle(history)
+  Decision { forward: @sent & ~before.sent, drop: @withheld & ~before.withheld }
+}
+
+// Sends or withholds each frame that needn't be held. A frame only needs older ones, so one pass
+// from the oldest releases a whole chain.
+fn Viewer.settle(edit self, history: History) {
+  obsolete = history.replaced()
+  var rest = @held(history)
+  while rest != 0 {
+    age = pop_oldest(edit rest)
+    needs = history.needs(age)
+    if history.layer(age) > @max_layer or includes(obsolete, age) {
+      @withheld |= only(age)
+    } else if history.reaches_outside(age) or (needs & @withheld) != 0 {
+      @withheld |= only(age)
+    } else if (needs & ~@sent) == 0 {
+      @sent |= only(age)
+    }
+  }
+}
+
+fn Viewer.held(self, history: History) -> u64 { history.arrived & ~@sent & ~@withheld }
