@@ -3,7 +3,7 @@
 import ./frames { FrameNumber, Frames }
 
 // A plan's contents, by age.
-internal data Decision { forward: u64, drop: u64 }
+internal data Decision { forward: u64, drop: u64, repair: u64 }
 
 // What the server should do for one viewer. The viewer assumes that it's carried out.
 pub type Plan { internal newest: FrameNumber, internal decision: Decision }
@@ -13,5 +13,9 @@ pub fn Plan.forward(self) -> Frames { @frames(@decision.forward) }
 
 // These will never be sent to this viewer.
 pub fn Plan.drop(self) -> Frames { @frames(@decision.drop) }
+
+// The frames that never reached the server, and are worth requesting from the sender. Each stays
+// listed for as long as this viewer is waiting for it.
+pub fn Plan.repair(self) -> Frames { @frames(@decision.repair) }
 
 fn Plan.frames(self, window: u64) -> Frames { Frames { newest: @newest, window } }

@@ -4,7 +4,7 @@ import ./frames { Layer }
 import ./history { History }
 import ./plan { Decision, Plan }
 import ./stream { Stream }
-import ./window { includes, only, pop_oldest, slide }
+import ./window { includes, only, pop_oldest, runs_from, slide }
 
 // A viewer follows one stream for life. Nothing ties the two, so always pass it the same one.
 pub type Viewer {
@@ -15,6 +15,8 @@ pub type Viewer {
   // Frames that will never be sent. One that has arrived, and is neither sent nor withheld, is
   // held.
   withheld: u64 = 0,
+  // The frames that the viewer is waiting to show, and all that those are waiting for.
+  needed: u64 = 0,
 }
 
 // Makes a viewer that takes the layers from 0 to `max_layer`. It may join a stream at any time.
@@ -31,6 +33,7 @@ fn Viewer.catch_up(edit self, history: History) {
   @position = history.position
   @sent = slide(@sent, distance)
   @withheld = slide(@withheld, distance)
+  @needed = slide(@needed, distance)
 }
 
 fn Viewer.plan(edit self, stream: Stream) -> Plan {
@@ -40,7 +43,13 @@ fn Viewer.plan(edit self, stream: Stream) -> Plan {
 fn Viewer.decide(edit self, history: History) -> Decision {
   before = self
   @settle(history)
-  Decision { forward: @sent & ~before.sent, drop: @withheld & ~before.withheld }
+  @needed = @find_needed(history)
+
+  Decision {
+    forward: @sent & ~before.sent,
+    drop: @withheld & ~before.withheld,
+    repair: @needed & ~history.arrived,
+  }
 }
 
 // Sends or withholds each frame that needn't be held. A frame only needs older ones, so one pass
@@ -59,6 +68,15 @@ fn Viewer.settle(edit self, history: History) {
       @sent |= only(age)
     }
   }
+}
+
+fn Viewer.find_needed(self, history: History) -> u64 {
+  var needed = @held(history), rest = needed
+  while rest != 0 { needed |= history.needs(pop_oldest(edit rest)) & ~@sent }
+
+  // Nobody knows what a missing frame needs, so it's taken to need the gap just before it. Finding
+  // out would take a round trip for each frame of a burst.
+  needed | runs_from(needed, history.gaps)
 }
 
 fn Viewer.held(self, history: History) -> u64 { history.arrived & ~@sent & ~@withheld }

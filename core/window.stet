@@ -26,3 +26,9 @@ pub fn older_than(age: Age) -> u64 { ~u64(1) <<% age }
 
 // All the frames that are older than the window's newest, or none if it's empty.
 pub fn before_newest(window: u64) -> u64 { window ^ (0 -% window) }
+
+// Each of `starts` that's in the window, with the unbroken run of older frames behind it. Adding a
+// start sends a carry through its run, which clears it.
+pub fn runs_from(starts: u64, window: u64) -> u64 {
+  window & (starts | ~(window +% (starts & window)))
+}
