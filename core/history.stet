@@ -38,6 +38,8 @@ internal fn History.record(edit self, age: Age, frame: Frame) {
 // The frames from before the latest keyframe, which are no longer worth showing.
 internal fn History.replaced(self) -> u64 { before_newest(@keyframes) }
 
+internal fn History.latest_keyframe(self) -> u64 { @keyframes & ~@replaced() }
+
 internal fn History.layer(self, age: Age) -> Layer { @layers[@slot(age)] }
 
 // The frames in the window that this one needs.

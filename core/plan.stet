@@ -3,7 +3,7 @@
 import ./frames { FrameNumber, Frames }
 
 // A plan's contents, by age.
-internal data Decision { forward: u64, drop: u64, repair: u64 }
+internal data Decision { forward: u64, drop: u64, repair: u64, needs_keyframe: Bool }
 
 // What the server should do for one viewer. The viewer assumes that it's carried out.
 pub type Plan { internal newest: FrameNumber, internal decision: Decision }
@@ -17,5 +17,8 @@ pub fn Plan.drop(self) -> Frames { @frames(@decision.drop) }
 // The frames that never reached the server, and are worth requesting from the sender. Each stays
 // listed for as long as this viewer is waiting for it.
 pub fn Plan.repair(self) -> Frames { @frames(@decision.repair) }
+
+// Whether to request a keyframe from the sender. It stays true until one is forwarded.
+pub fn Plan.needs_keyframe(self) -> Bool { @decision.needs_keyframe }
 
 fn Plan.frames(self, window: u64) -> Frames { Frames { newest: @newest, window } }

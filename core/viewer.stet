@@ -4,11 +4,12 @@ import ./frames { Layer }
 import ./history { History }
 import ./plan { Decision, Plan }
 import ./stream { Stream }
-import ./window { includes, only, pop_oldest, runs_from, slide }
+import ./window { includes, only, overflows, pop_oldest, runs_from, slide }
 
 // A viewer follows one stream for life. Nothing ties the two, so always pass it the same one.
 pub type Viewer {
   pub readonly max_layer: Layer,
+  needs_keyframe: Bool = false,
   // Where the stream's history stood when the windows below were last slid.
   position: u64 = 0,
   sent: u64 = 0,
@@ -30,6 +31,8 @@ pub fn Viewer.update(edit self, stream: Stream) -> Plan {
 
 fn Viewer.catch_up(edit self, history: History) {
   distance = history.position -% @position
+  if overflows(@needed, distance) { @needs_keyframe = true }
+
   @position = history.position
   @sent = slide(@sent, distance)
   @withheld = slide(@withheld, distance)
@@ -42,6 +45,7 @@ fn Viewer.plan(edit self, stream: Stream) -> Plan {
 
 fn Viewer.decide(edit self, history: History) -> Decision {
   before = self
+  if (history.latest_keyframe() & ~@sent) != 0 { @start_afresh() }
   @settle(history)
   @needed = @find_needed(history)
 
@@ -49,20 +53,30 @@ fn Viewer.decide(edit self, history: History) -> Decision {
     forward: @sent & ~before.sent,
     drop: @withheld & ~before.withheld,
     repair: @needed & ~history.arrived,
+    needs_keyframe: @needs_keyframe,
   }
+}
+
+// A keyframe is about to be sent, so nothing that the viewer lacked before it matters.
+fn Viewer.start_afresh(edit self) {
+  @needs_keyframe = false
+  @needed = 0
 }
 
 // Sends or withholds each frame that needn't be held. A frame only needs older ones, so one pass
 // from the oldest releases a whole chain.
 fn Viewer.settle(edit self, history: History) {
-  obsolete = history.replaced()
+  obsolete = history.replaced() & ~@needed
   var rest = @held(history)
   while rest != 0 {
     age = pop_oldest(edit rest)
     needs = history.needs(age)
     if history.layer(age) > @max_layer or includes(obsolete, age) {
       @withheld |= only(age)
-    } else if history.reaches_outside(age) or (needs & @withheld) != 0 {
+    } else if history.reaches_outside(age) {
+      @withheld |= only(age)
+      @needs_keyframe = true
+    } else if (needs & @withheld) != 0 {
       @withheld |= only(age)
     } else if (needs & ~@sent) == 0 {
       @sent |= only(age)

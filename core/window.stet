@@ -22,6 +22,12 @@ pub fn slide(window: u64, distance: u64) -> u64 {
   if distance < window_size { window <<% Int(distance) } else { 0 }
 }
 
+// Whether sliding by this distance would forget any of the window's frames.
+pub fn overflows(window: u64, distance: u64) -> Bool {
+  kept = if distance < window_size { u64.max_value() >> Int(distance) } else { 0 }
+  window > kept
+}
+
 pub fn older_than(age: Age) -> u64 { ~u64(1) <<% age }
 
 // All the frames that are older than the window's newest, or none if it's empty.

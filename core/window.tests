@@ -11,6 +11,9 @@ test "sliding forgets the frames that pass the end" {
   expect slide(0b101, each(64, 65, 128, u64.max_value())) == 0
 }
 
+expect not overflows(0b101, 61) and overflows(0b101, 62)
+expect not overflows(u64.max_value(), 0) and not overflows(0, 1000) and overflows(1, 64)
+
 expect older_than(61) == (only(62) | only(63)) and older_than(63) == 0
 expect before_newest(0b10100) == older_than(2) and before_newest(0) == 0
 

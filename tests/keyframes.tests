@@ -1,0 +1,60 @@
+import framewindow { Viewer }
+import ./call { Call }
+
+test "a keyframe is requested from when a needed frame leaves the window until one arrives" {
+  var call = Call.started(0)
+  expect not call.chain(2, 64).needs_keyframe()
+
+  plan = call.chain(65, 65)
+  expect plan.needs_keyframe() and plan.repair().is_empty() and plan.drop().size() == 64
+  expect call.chain(66, 300).needs_keyframe()
+  expect not call.arrive(301, needs: []).needs_keyframe()
+  expect not call.chain(302, 400).needs_keyframe()
+}
+
+test "a lost keyframe can be repaired at the last moment" {
+  var call = Call.started(0)
+  _ = call.chain(2, 64)
+  plan = call.arrive(1, needs: [])
+  expect plan.forward().size() == 64 and not plan.needs_keyframe()
+}
+
+test "a repair is too late once what it needs has left the window" {
+  var call = Call.started(0)
+  newest = each(63, 64)
+  _ = call.chain(2, newest)
+  expect call.arrive(1, needs: [0]).needs_keyframe() == (newest == 64)
+}
+
+test "a needed frame is missed even if one jump takes everything that needed it" {
+  var call = Call.started(0)
+  _ = call.arrive(2, needs: [1])
+  expect call.arrive(each(66, 1000, 32_770), needs: [], layer: 1).needs_keyframe()
+}
+
+test "a loss that nothing needs leaves quietly" {
+  var call = Call.started(2)
+  _ = call.arrive(2, needs: [0])
+  expect not call.chain(3, 200).needs_keyframe()
+}
+
+test "a viewer that joins with no keyframe in the window requests one at once" {
+  var call = Call.started(0), late = Viewer.new(0)
+  _ = call.chain(1, 64)
+  plan = late.update(call.stream)
+  expect plan.needs_keyframe() and plan.forward().is_empty()
+}
+
+test "a complete frame of a higher layer doesn't answer the request" {
+  var call = Call.started(1)
+  _ = call.arrive(64, needs: [0])
+  plan = call.arrive(65, needs: [], layer: 1)
+  expect plan.forward().list() == [65] and plan.needs_keyframe()
+}
+
+test "a loss from before a keyframe is still repaired for a frame after it" {
+  var call = Call.started(0)
+  _ = call.arrive(2, needs: [])
+  expect call.arrive(3, needs: [1, 2]).repair().list() == [1]
+  expect call.arrive(1, needs: [0]).forward().list() == [1, 3]
+}
