@@ -2,7 +2,7 @@
 // decision that's made from it can't depend on where they wrap.
 
 import ./frames { Frame, Layer }
-import ./window { Age, before_newest, only, slide, window_size }
+import ./window { Age, before_newest, only, pop_oldest, slide, window_size }
 
 internal type History {
   // How far the window has slid in all. Only differences matter, so it may wrap.
@@ -41,6 +41,17 @@ internal fn History.replaced(self) -> u64 { before_newest(@keyframes) }
 internal fn History.latest_keyframe(self) -> u64 { @keyframes & ~@replaced() }
 
 internal fn History.layer(self, age: Age) -> Layer { @layers[@slot(age)] }
+
+// Those of `frames` that are in this layer or a lower one.
+internal fn History.up_to_layer(self, frames: u64, max_layer: Layer) -> u64 {
+  var found: u64 = 0, rest = frames
+  while rest != 0 {
+    age = pop_oldest(edit rest)
+    if @layer(age) <= max_layer { found |= only(age) }
+  }
+
+  found
+}
 
 // The frames in the window that this one needs.
 internal fn History.needs(self, age: Age) -> u64 { (@masks[@slot(age)] <<% 1) <<% age }

@@ -4,7 +4,9 @@ import ./frames { Layer }
 import ./history { History }
 import ./plan { Decision, Plan }
 import ./stream { Stream }
-import ./window { includes, only, overflows, pop_oldest, runs_from, slide }
+import ./window { Age, includes, only, overflows, pop_oldest, runs_from, slide }
+
+const newer_half: u64 = 0xffff_ffff
 
 // A viewer follows one stream for life. Nothing ties the two, so always pass it the same one.
 pub type Viewer {
@@ -16,6 +18,8 @@ pub type Viewer {
   // Frames that will never be sent. One that has arrived, and is neither sent nor withheld, is
   // held.
   withheld: u64 = 0,
+  // The withheld frames that the viewer wanted, as happens just after it moves up a layer.
+  stranded: u64 = 0,
   // The frames that the viewer is waiting to show, and all that those are waiting for.
   needed: u64 = 0,
 }
@@ -29,13 +33,27 @@ pub fn Viewer.update(edit self, stream: Stream) -> Plan {
   @plan(stream)
 }
 
+// Changes which layers the viewer takes. Frames that were dropped stay dropped, so a new layer
+// starts at its first frame that needs none of them. If it hasn't started a window later, the
+// viewer needs a keyframe.
+pub fn Viewer.set_max_layer(edit self, stream: Stream, max_layer: Layer) -> Plan {
+  @catch_up(stream.history)
+  @max_layer = max_layer
+  @stranded = stream.history.up_to_layer(@stranded, max_layer)
+  @plan(stream)
+}
+
 fn Viewer.catch_up(edit self, history: History) {
   distance = history.position -% @position
-  if overflows(@needed, distance) { @needs_keyframe = true }
+
+  // A few stranded frames are normal, and aren't worth a keyframe unless more keep coming.
+  is_stuck = overflows(@stranded, distance) and (@stranded & newer_half) != 0
+  if is_stuck or overflows(@needed, distance) { @needs_keyframe = true }
 
   @position = history.position
   @sent = slide(@sent, distance)
   @withheld = slide(@withheld, distance)
+  @stranded = slide(@stranded, distance)
   @needed = slide(@needed, distance)
 }
 
@@ -60,6 +78,7 @@ fn Viewer.decide(edit self, history: History) -> Decision {
 // A keyframe is about to be sent, so nothing that the viewer lacked before it matters.
 fn Viewer.start_afresh(edit self) {
   @needs_keyframe = false
+  @stranded = 0
   @needed = 0
 }
 
@@ -74,14 +93,19 @@ fn Viewer.settle(edit self, history: History) {
     if history.layer(age) > @max_layer or includes(obsolete, age) {
       @withheld |= only(age)
     } else if history.reaches_outside(age) {
-      @withheld |= only(age)
+      @strand(age)
       @needs_keyframe = true
     } else if (needs & @withheld) != 0 {
-      @withheld |= only(age)
+      @strand(age)
     } else if (needs & ~@sent) == 0 {
       @sent |= only(age)
     }
   }
+}
+
+fn Viewer.strand(edit self, age: Age) {
+  @withheld |= only(age)
+  @stranded |= only(age)
 }
 
 fn Viewer.find_needed(self, history: History) -> u64 {

@@ -28,3 +28,7 @@ pub fn Call.chain(edit self, first: Int, last: Int) -> Plan {
   for number in first..last { _ = @arrive(number, needs: [number - 1]) }
   @arrive(last, needs: [last - 1])
 }
+
+pub fn Call.switch_to(edit self, max_layer: Layer) -> Plan {
+  @viewer.set_max_layer(@stream, max_layer)
+}
