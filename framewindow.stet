@@ -4,11 +4,9 @@
 pub module
 
 import ./core/frames
+import ./core/plan
 import ./core/stream
 import ./core/viewer
-import ./core/plan
-
-pub type Plan = plan.Plan
 
 pub type FrameNumber = frames.FrameNumber
 pub type Layer = frames.Layer
@@ -19,3 +17,4 @@ pub type Stream = stream.Stream
 pub type Arrival = stream.Arrival
 
 pub type Viewer = viewer.Viewer
+pub type Plan = plan.Plan

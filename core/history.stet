@@ -2,7 +2,7 @@
 // decision that's made from it can't depend on where they wrap.
 
 import ./frames { Frame, Layer }
-import ./window { Age, before_newest, only, pop_oldest, slide, window_size }
+import ./window { Age, before_newest, older_than, only, pop_oldest, slide, window_size }
 
 internal type History {
   // How far the window has slid in all. Only differences matter, so it may wrap.
@@ -59,6 +59,28 @@ internal fn History.needs(self, age: Age) -> u64 { (@masks[@slot(age)] <<% 1) <<
 // Whether this frame needs one that has left the window.
 internal fn History.reaches_outside(self, age: Age) -> Bool {
   (@masks[@slot(age)] >> (window_size - 1 - age)) != 0
+}
+
+// Whether any of these frames needs one that isn't among them.
+internal fn History.needs_others(self, frames: u64) -> Bool {
+  var rest = frames & @arrived
+  while rest != 0 {
+    age = pop_oldest(edit rest)
+    if @reaches_outside(age) or (@needs(age) & ~frames) != 0 { return true }
+  }
+
+  false
+}
+
+// A frame, with those of `candidates` that need it directly or through each other.
+internal fn History.with_dependents(self, frame: Age, candidates: u64) -> u64 {
+  var found = only(frame), rest = candidates & ~older_than(frame)
+  while rest != 0 {
+    age = pop_oldest(edit rest)
+    if (@needs(age) & found) != 0 { found |= only(age) }
+  }
+
+  found
 }
 
 fn History.slot(self, age: Age) -> Int { Int((@position -% u64(age)) % window_size) }

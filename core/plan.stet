@@ -3,10 +3,20 @@
 import ./frames { FrameNumber, Frames }
 
 // A plan's contents, by age.
-internal data Decision { forward: u64, drop: u64, repair: u64, needs_keyframe: Bool }
+internal data Decision {
+  resend: u64,
+  forward: u64,
+  drop: u64,
+  repair: u64,
+  usable: u64,
+  needs_keyframe: Bool,
+}
 
 // What the server should do for one viewer. The viewer assumes that it's carried out.
 pub type Plan { internal newest: FrameNumber, internal decision: Decision }
+
+// The viewer lost these and needs them. Send them again, ahead of those in `forward`.
+pub fn Plan.resend(self) -> Frames { @frames(@decision.resend) }
 
 // Send these to the viewer, in order. They can include frames that were held earlier.
 pub fn Plan.forward(self) -> Frames { @frames(@decision.forward) }
@@ -20,5 +30,8 @@ pub fn Plan.repair(self) -> Frames { @frames(@decision.repair) }
 
 // Whether to request a keyframe from the sender. It stays true until one is forwarded.
 pub fn Plan.needs_keyframe(self) -> Bool { @decision.needs_keyframe }
+
+// The frames in the window that the viewer can show, going by its reports so far.
+pub fn Plan.usable(self) -> Frames { @frames(@decision.usable) }
 
 fn Plan.frames(self, window: u64) -> Frames { Frames { newest: @newest, window } }

@@ -1,10 +1,10 @@
 // One viewer's share of a stream, and the decisions about what to send it.
 
-import ./frames { Layer }
+import ./frames { FrameNumber, Layer, distance_behind }
 import ./history { History }
 import ./plan { Decision, Plan }
 import ./stream { Stream }
-import ./window { Age, includes, only, overflows, pop_oldest, runs_from, slide }
+import ./window { Age, before_newest, includes, only, overflows, pop_oldest, runs_from, slide }
 
 const newer_half: u64 = 0xffff_ffff
 
@@ -15,8 +15,11 @@ pub type Viewer {
   // Where the stream's history stood when the windows below were last slid.
   position: u64 = 0,
   sent: u64 = 0,
-  // Frames that will never be sent. One that has arrived, and is neither sent nor withheld, is
-  // held.
+  // The sent frames, less those that the viewer reported lost and hasn't since reported received.
+  received: u64 = 0,
+  // The received frames whose needs are all usable.
+  usable: u64 = 0,
+  // Frames that will never be sent. One that has arrived and isn't sent or withheld is "held".
   withheld: u64 = 0,
   // The withheld frames that the viewer wanted, as happens just after it moves up a layer.
   stranded: u64 = 0,
@@ -43,6 +46,36 @@ pub fn Viewer.set_max_layer(edit self, stream: Stream, max_layer: Layer) -> Plan
   @plan(stream)
 }
 
+// Notes that a frame didn't reach the viewer. Each report gets one resend, as soon as the frame is
+// needed. A report is ignored if the frame is known not to have been sent.
+pub fn Viewer.report_lost(edit self, stream: Stream, number: FrameNumber) -> Plan {
+  @catch_up(stream.history)
+  @mark_lost(stream.history, distance_behind(stream.newest, number))
+  @plan(stream)
+}
+
+// Notes that a lost frame has now reached the viewer. Until then it counts as unrepaired, so if
+// your viewers don't acknowledge frames, call this as you resend one.
+pub fn Viewer.report_received(edit self, stream: Stream, number: FrameNumber) -> Plan {
+  @catch_up(stream.history)
+  if Age.of(distance_behind(stream.newest, number)) is some(age) { @received |= only(age) & @sent }
+  @plan(stream)
+}
+
+fn Viewer.mark_lost(edit self, history: History, behind: Int) {
+  if Age.of(behind) is some(age) {
+    if not includes(@sent, age) { return }
+    @received &= ~only(age)
+    @usable &= ~history.with_dependents(age, @usable)
+    @needed &= ~only(age)  // A frame is resent when it becomes needed, so let that happen again.
+  } else if behind > 0 {
+    // It has left the window, so assume that it's needed unless a keyframe made a clean start.
+    if history.keyframes == 0 or history.needs_others(~history.replaced()) {
+      @needs_keyframe = true
+    }
+  }
+}
+
 fn Viewer.catch_up(edit self, history: History) {
   distance = history.position -% @position
 
@@ -52,6 +85,8 @@ fn Viewer.catch_up(edit self, history: History) {
 
   @position = history.position
   @sent = slide(@sent, distance)
+  @received = slide(@received, distance)
+  @usable = slide(@usable, distance)
   @withheld = slide(@withheld, distance)
   @stranded = slide(@stranded, distance)
   @needed = slide(@needed, distance)
@@ -64,13 +99,18 @@ fn Viewer.plan(edit self, stream: Stream) -> Plan {
 fn Viewer.decide(edit self, history: History) -> Decision {
   before = self
   if (history.latest_keyframe() & ~@sent) != 0 { @start_afresh() }
-  @settle(history)
-  @needed = @find_needed(history)
+  expired = @settle(history)
+
+  awaited = @awaited(history)
+  if (awaited & expired) != 0 { @needs_keyframe = true }
+  @needed = @with_unmet_needs(history, awaited & ~expired)
 
   Decision {
+    resend: @lost() & @needed & ~before.needed,
     forward: @sent & ~before.sent,
     drop: @withheld & ~before.withheld,
     repair: @needed & ~history.arrived,
+    usable: @usable,
     needs_keyframe: @needs_keyframe,
   }
 }
@@ -82,24 +122,42 @@ fn Viewer.start_afresh(edit self) {
   @needed = 0
 }
 
-// Sends or withholds each frame that needn't be held. A frame only needs older ones, so one pass
-// from the oldest releases a whole chain.
-fn Viewer.settle(edit self, history: History) {
+// Sends or withholds each frame that needn't be held, and finds those that have become usable. A
+// frame only needs older ones, so one pass from the oldest releases a whole chain. Returns the
+// expired frames, which can't become usable because they rest on one that has left the window.
+fn Viewer.settle(edit self, history: History) -> u64 {
   obsolete = history.replaced() & ~@needed
-  var rest = @held(history)
+  var expired: u64 = 0, rest = history.arrived & ~@usable & ~@withheld
   while rest != 0 {
     age = pop_oldest(edit rest)
-    needs = history.needs(age)
-    if history.layer(age) > @max_layer or includes(obsolete, age) {
+    is_held = not includes(@sent, age)
+    if is_held and (history.layer(age) > @max_layer or includes(obsolete, age)) {
       @withheld |= only(age)
-    } else if history.reaches_outside(age) {
-      @strand(age)
-      @needs_keyframe = true
-    } else if (needs & @withheld) != 0 {
-      @strand(age)
-    } else if (needs & ~@sent) == 0 {
-      @sent |= only(age)
+      continue
     }
+
+    needs = history.needs(age)
+    if history.reaches_outside(age) or (needs & expired) != 0 {
+      expired |= only(age)
+      if is_held {
+        @strand(age)
+        @needs_keyframe = true
+      }
+    } else {
+      if is_held { @try_to_send(age, needs) }
+      if (needs & ~@usable) == 0 { @usable |= only(age) & @received }
+    }
+  }
+
+  expired
+}
+
+fn Viewer.try_to_send(edit self, age: Age, needs: u64) {
+  if (needs & ~@sent) == 0 {
+    @sent |= only(age)
+    @received |= only(age)
+  } else if (needs & @withheld) != 0 {
+    @strand(age)
   }
 }
 
@@ -108,9 +166,21 @@ fn Viewer.strand(edit self, age: Age) {
   @stranded |= only(age)
 }
 
-fn Viewer.find_needed(self, history: History) -> u64 {
-  var needed = @held(history), rest = needed
-  while rest != 0 { needed |= history.needs(pop_oldest(edit rest)) & ~@sent }
+// The frames that are worth waiting for in themselves: those that are held, those that the viewer
+// has but can't show, and lost ones that are newer than anything it can show.
+fn Viewer.awaited(self, history: History) -> u64 {
+  unshown = (@received & ~@usable) | (@lost() & ~before_newest(@usable))
+  @held(history) | history.up_to_layer(unshown & ~history.replaced(), @max_layer)
+}
+
+// These frames, and all the unusable ones that they need, directly or not.
+fn Viewer.with_unmet_needs(self, history: History, frames: u64) -> u64 {
+  var needed = frames, rest = frames
+  while rest != 0 {
+    found = history.needs(pop_oldest(edit rest)) & ~@usable & ~needed
+    needed |= found
+    rest |= found & history.arrived
+  }
 
   // Nobody knows what a missing frame needs, so it's taken to need the gap just before it. Finding
   // out would take a round trip for each frame of a burst.
@@ -118,3 +188,5 @@ fn Viewer.find_needed(self, history: History) -> u64 {
 }
 
 fn Viewer.held(self, history: History) -> u64 { history.arrived & ~@sent & ~@withheld }
+
+fn Viewer.lost(self) -> u64 { @sent & ~@received }

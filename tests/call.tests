@@ -32,3 +32,7 @@ pub fn Call.chain(edit self, first: Int, last: Int) -> Plan {
 pub fn Call.switch_to(edit self, max_layer: Layer) -> Plan {
   @viewer.set_max_layer(@stream, max_layer)
 }
+
+pub fn Call.lose(edit self, number: u16) -> Plan { @viewer.report_lost(@stream, number) }
+
+pub fn Call.receive(edit self, number: u16) -> Plan { @viewer.report_received(@stream, number) }

@@ -1,0 +1,72 @@
+import ./call { Call }
+
+test "a loss makes its dependents unusable until it's received" {
+  var call = Call.started(0)
+  _ = call.chain(1, 3)
+  _ = call.arrive(4, needs: [1])
+  plan = call.lose(2)
+  expect plan.resend().list() == [2] and plan.repair().is_empty()
+  expect plan.usable().list() == [0, 1, 4]
+  expect call.receive(2).usable().list() == [0, 1, 2, 3, 4]
+  expect not call.chain(5, 200).needs_keyframe()
+}
+
+test "each report gets one resend, and new frames go on being forwarded" {
+  var call = Call.started(0)
+  expect call.lose(0).resend().list() == [0]
+  plan = call.arrive(1, needs: [0])
+  expect plan.resend().is_empty() and plan.forward().list() == [1] and plan.usable().is_empty()
+  expect call.lose(0).resend().list() == [0]
+}
+
+test "losses that the picture has passed aren't resent until something needs them" {
+  var call = Call.started(0)
+  _ = call.chain(1, 2)
+  _ = call.arrive(3, needs: [0])
+  expect call.lose(2).resend().is_empty()
+  expect call.lose(1).resend().is_empty()
+  expect call.arrive(4, needs: [2]).resend().list() == [1, 2]
+}
+
+test "a loss isn't resent after a keyframe, or after the viewer has left its layer" {
+  var call = Call.started(1)
+  _ = call.arrive(1, needs: [0], layer: 1)
+  _ = call.arrive(2, needs: [1], layer: 1)
+  _ = if each(true, false) { call.arrive(3, needs: []) } else { call.switch_to(0) }
+  expect call.lose(1).resend().is_empty()
+}
+
+test "a resend that's never received ends in a keyframe, with nothing forwarded till then" {
+  var call = Call.started(0)
+  _ = call.lose(0)
+  expect not call.chain(1, 63).needs_keyframe()
+  plan = call.chain(64, 64)
+  expect plan.needs_keyframe() and plan.drop().list() == [64]
+  expect call.arrive(65, needs: []).usable().list() == [65]
+}
+
+test "a loss that's reported too late needs a keyframe" {
+  var call = Call.started(0)
+  _ = call.chain(1, 70)
+  expect call.lose(6).needs_keyframe()
+}
+
+test "a keyframe makes up for such a loss, unless a later frame reaches behind it" {
+  var call = Call.started(0)
+  _ = call.chain(1, 70)
+  _ = call.arrive(71, needs: [])
+  _ = call.arrive(72, needs: [71])
+  expect not call.lose(6).needs_keyframe()
+  _ = call.arrive(73, needs: [70])
+  expect call.lose(6).needs_keyframe()
+}
+
+test "reports about frames that weren't sent change nothing" {
+  var call = Call.started(0)
+  _ = call.arrive(1, needs: [0], layer: 1)
+  _ = call.arrive(3, needs: [2])
+  number = u16(each(1, 2, 3, 4, 30_000))
+  plan = if each(true, false) { call.lose(number) } else { call.receive(number) }
+  expect plan.resend().is_empty() and plan.forward().is_empty() and not plan.needs_keyframe()
+  expect plan.usable().list() == [0] and plan.repair().list() == [2]
+}
