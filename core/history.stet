@@ -25,6 +25,12 @@ internal fn History.advance(edit self, distance: u64) {
   @keyframes = slide(@keyframes, distance)
 }
 
+// Forgets every frame, in a way that makes the viewers forget them too.
+internal fn History.restart(edit self) {
+  @advance(window_size)
+  @gaps = 0
+}
+
 internal fn History.record(edit self, age: Age, frame: Frame) {
   @arrived |= only(age)
   @gaps &= ~only(age)

@@ -55,3 +55,11 @@ test "a frame's needs slide with it, until one leaves the window" {
   _ = stream.add_number(70)
   expect stream.history.reaches_outside(60)
 }
+
+test "stale frames among live ones never restart the numbering" {
+  var stream = Stream.new()
+  for live in 1000..1003 {
+    expect stream.add_number(u16(live)) == :accepted
+    for stale in 0..64 { expect stream.add_number(u16(stale)) == :too_old }
+  }
+}

@@ -1,4 +1,4 @@
-import framewindow { Viewer }
+import framewindow { Frame, Viewer }
 import ./call { Call }
 
 test "a keyframe is requested from when a needed frame leaves the window until one arrives" {
@@ -57,4 +57,17 @@ test "a loss from before a keyframe is still repaired for a frame after it" {
   _ = call.arrive(2, needs: [])
   expect call.arrive(3, needs: [1, 2]).repair().list() == [1]
   expect call.arrive(1, needs: [0]).forward().list() == [1, 3]
+}
+
+test "the picture comes back after one stray number far ahead" {
+  var call = Call.started(0)
+  _ = call.arrive(20_000, needs: [])
+  for number in 1..=64 {
+    expect call.stream.add(Frame { number: u16(number), layer: 0, needs: 1 }) == :too_old
+  }
+
+  plan = call.arrive(65, needs: [64])
+  expect plan.forward().is_empty() and plan.repair().list() == [64]
+  expect call.chain(66, 128).needs_keyframe()
+  expect call.arrive(129, needs: []).forward().list() == [129]
 }
