@@ -5,6 +5,7 @@ pub module
 
 import ./core/frames
 import ./core/plan
+import ./core/requester
 import ./core/stream
 import ./core/viewer
 
@@ -18,3 +19,5 @@ pub type Arrival = stream.Arrival
 
 pub type Viewer = viewer.Viewer
 pub type Plan = plan.Plan
+
+pub type Requester = requester.Requester
