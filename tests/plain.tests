@@ -1,0 +1,152 @@
+// A slow, plain version of a stream and one viewer. It has no bits, its numbers never wrap, and it
+// calls nothing of the package's.
+
+pub data PlainFrame { layer: Int, needs: List<Int> }
+
+// Each list is in ascending order.
+pub data PlainPlan {
+  resend: List<Int> = [],
+  forward: List<Int> = [],
+  drop: List<Int> = [],
+  repair: List<Int> = [],
+  usable: List<Int> = [],
+  needs_keyframe: Bool = false,
+}
+
+pub data PlainCall {
+  max_layer: Int,
+  first: Int,
+  newest: Int,
+  frames: Map<Int, PlainFrame> = Map(),
+  keyframe: Int = Int.min_value(),
+  needs_keyframe: Bool = false,
+  sent: Set<Int> = Set(),
+  lost: Set<Int> = Set(),
+  usable: Set<Int> = Set(),
+  withheld: Set<Int> = Set(),
+  stranded: Set<Int> = Set(),
+  needed: Set<Int> = Set(),
+  // The newest frame when the viewer last looked.
+  seen: Int,
+}
+
+pub fn PlainCall.new(max_layer: Int, first: Int) -> PlainCall {
+  PlainCall { max_layer, first, newest: first, seen: first }
+}
+
+pub fn PlainCall.oldest(self) -> Int { @newest - 63 }
+
+pub fn PlainCall.add(edit self, number: Int, frame: PlainFrame) -> Bool {
+  if number < @oldest() or @frames.has(number) { return false }
+  @frames[number] = frame
+  @newest = max(@newest, number)
+  if frame.layer == 0 and frame.needs.is_empty() { @keyframe = max(@keyframe, number) }
+  true
+}
+
+// Every event begins with this, and ends with `decide`.
+pub fn PlainCall.look(edit self) {
+  oldest = @oldest()
+  if @needed.any(number => number < oldest) { @needs_keyframe = true }
+  if @stranded.any(number => number < oldest) and @stranded.any(number => number > @seen - 32) {
+    @needs_keyframe = true
+  }
+
+  @stranded.retain(number => number >= oldest)
+  @seen = @newest
+}
+
+pub fn PlainCall.set_max_layer(edit self, max_layer: Int) {
+  @max_layer = max_layer
+  @stranded = Set.of(@stranded.keys().filter(number => @frames[number].layer <= max_layer))
+}
+
+pub fn PlainCall.report_lost(edit self, number: Int) {
+  if number < @oldest() {
+    reaches_behind =
+      @frames.any((at, frame) => at > @keyframe and frame.needs.any(n => n < @keyframe))
+    if @keyframe < @oldest() or reaches_behind { @needs_keyframe = true }
+  } else if @sent.has(number) {
+    @lost.add(number)
+    _ = @needed.swap_remove(number)
+    var spoiled = Set.of([number])
+    for later in number..=@newest {
+      if @usable.has(later) and @frames[later].needs.any(n => spoiled.has(n)) { spoiled.add(later) }
+    }
+
+    @usable = @usable.difference(spoiled)
+  }
+}
+
+pub fn PlainCall.decide(edit self) -> PlainPlan {
+  var plan = PlainPlan {}
+  needed_before = copy @needed
+  if @keyframe >= @oldest() and not @sent.has(@keyframe) {
+    @needs_keyframe = false
+    @stranded = Set()
+    @needed = Set()
+  }
+
+  expired = @sort_frames(edit plan)
+  plan.usable = @usable.keys().filter(number => number >= @oldest()).sorted()
+  @find_needed(expired, newest_usable: plan.usable.last() else Int.min_value())
+  for number in @needed.keys().sorted() {
+    if not @frames.has(number) { plan.repair.push(number) }
+    if @lost.has(number) and not needed_before.has(number) { plan.resend.push(number) }
+  }
+
+  PlainPlan { ..plan, needs_keyframe: @needs_keyframe }
+}
+
+fn PlainCall.sort_frames(edit self, edit plan: PlainPlan) -> Set<Int> {
+  var expired = Set<Int>()
+  for number in @oldest()..=@newest {
+    frame = @frames.get(number) else continue
+    if @withheld.has(number) or @usable.has(number) { continue }
+    is_wanted = frame.layer <= @max_layer and (number >= @keyframe or @needed.has(number))
+    is_expired = frame.needs.any(n => n < @oldest() or expired.has(n))
+    if is_expired and (is_wanted or @sent.has(number)) { expired.add(number) }
+
+    if not @sent.has(number) {
+      if not is_wanted or is_expired or frame.needs.any(n => @withheld.has(n)) {
+        @withheld.add(number)
+        plan.drop.push(number)
+        if is_wanted { @stranded.add(number) }
+        if is_wanted and is_expired { @needs_keyframe = true }
+      } else if frame.needs.all(n => @sent.has(n)) {
+        @sent.add(number)
+        plan.forward.push(number)
+      }
+    }
+
+    is_received = @sent.has(number) and not @lost.has(number)
+    if is_received and not is_expired and frame.needs.all(n => @usable.has(n)) {
+      @usable.add(number)
+    }
+  }
+
+  expired
+}
+
+fn PlainCall.find_needed(edit self, expired: Set<Int>, newest_usable: Int) {
+  @needed = Set()
+  for number in reverse @oldest()..@newest + 1 {
+    if @is_awaited(number, newest_usable) {
+      if expired.has(number) { @needs_keyframe = true } else { @needed.add(number) }
+    }
+
+    if not @needed.has(number) { continue }
+    if @frames.get(number) is some(frame) {
+      @needed.extend(frame.needs.filter(n => not @usable.has(n)))
+    } else if number > max(@first, @oldest()) and not @frames.has(number - 1) {
+      @needed.add(number - 1)
+    }
+  }
+}
+
+fn PlainCall.is_awaited(self, number: Int, newest_usable: Int) -> Bool {
+  frame = @frames.get(number) else return false
+  if not @sent.has(number) { return not @withheld.has(number) }
+  if frame.layer > @max_layer or number < @keyframe { return false }
+  if @lost.has(number) { number > newest_usable } else { not @usable.has(number) }
+}
