@@ -5,8 +5,9 @@ import ./frames { Frame, Layer }
 import ./window { Age, before_newest, older_than, only, pop_oldest, slide, window_size }
 
 internal type History {
-  // How far the window has slid in all. Only differences matter, so it may wrap.
-  pub readonly position: u64 = 0,
+  // How far the window has slid in all. Only differences matter, so it may wrap, as long as each
+  // viewer looks at least once in 2^32 frames.
+  pub readonly position: u32 = 0,
   pub readonly arrived: u64 = 0,
   // Frames that the numbering passed over. Those from before the stream began aren't among them.
   pub readonly gaps: u64 = 0,
@@ -18,7 +19,7 @@ internal type History {
 
 internal fn History.new() -> History { History {} }
 
-internal fn History.advance(edit self, distance: u64) {
+internal fn History.advance(edit self, distance: u32) {
   @position +%= distance
   @arrived = slide(@arrived, distance)
   @gaps = ~slide(~@gaps, distance)
@@ -89,4 +90,4 @@ internal fn History.with_dependents(self, frame: Age, candidates: u64) -> u64 {
   found
 }
 
-fn History.slot(self, age: Age) -> Int { Int((@position -% u64(age)) % window_size) }
+fn History.slot(self, age: Age) -> Int { Int((@position -% u32(age)) % window_size) }

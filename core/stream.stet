@@ -33,7 +33,7 @@ pub fn Stream.add(edit self, frame: Frame) -> Arrival {
     return :too_old
   } else if behind < 0 {
     @newest = frame.number
-    @history.advance(u64(-behind))
+    @history.advance(u32(-behind))
     @history.record(0, frame)
   } else {
     if includes(@history.arrived, behind) { return :duplicate }

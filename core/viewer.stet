@@ -13,10 +13,12 @@ pub type Viewer {
   pub readonly max_layer: Layer,
   needs_keyframe: Bool = false,
   // Where the stream's history stood when the windows below were last slid.
-  position: u64 = 0,
+  position: u32 = 0,
   sent: u64 = 0,
   // The sent frames, less those that the viewer reported lost and hasn't since reported received.
   received: u64 = 0,
+  // The frames that have been sent again since they were last reported lost.
+  resent: u64 = 0,
   // The received frames whose needs are all usable.
   usable: u64 = 0,
   // Frames that will never be sent. One that has arrived and isn't sent or withheld is "held".
@@ -67,7 +69,7 @@ fn Viewer.mark_lost(edit self, history: History, behind: Int) {
     if not includes(@sent, age) { return }
     @received &= ~only(age)
     @usable &= ~history.with_dependents(age, @usable)
-    @needed &= ~only(age)  // A frame is resent when it becomes needed, so let that happen again.
+    @resent &= ~only(age)
   } else if behind > 0 {
     // It has left the window, so assume that it's needed unless a keyframe made a clean start.
     if history.keyframes == 0 or history.needs_others(~history.replaced()) {
@@ -86,6 +88,7 @@ fn Viewer.catch_up(edit self, history: History) {
   @position = history.position
   @sent = slide(@sent, distance)
   @received = slide(@received, distance)
+  @resent = slide(@resent, distance)
   @usable = slide(@usable, distance)
   @withheld = slide(@withheld, distance)
   @stranded = slide(@stranded, distance)
@@ -104,9 +107,10 @@ fn Viewer.decide(edit self, history: History) -> Decision {
   awaited = @awaited(history)
   if (awaited & expired) != 0 { @needs_keyframe = true }
   @needed = @with_unmet_needs(history, awaited & ~expired)
+  @resent |= @lost() & @needed
 
   Decision {
-    resend: @lost() & @needed & ~before.needed,
+    resend: @resent & ~before.resent,
     forward: @sent & ~before.sent,
     drop: @withheld & ~before.withheld,
     repair: @needed & ~history.arrived,

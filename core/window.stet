@@ -18,12 +18,12 @@ pub fn pop_oldest(edit window: u64) -> Age {
 }
 
 // Ages every frame by a distance, and forgets those that no longer fit.
-pub fn slide(window: u64, distance: u64) -> u64 {
+pub fn slide(window: u64, distance: u32) -> u64 {
   if distance < window_size { window <<% Int(distance) } else { 0 }
 }
 
 // Whether sliding by this distance would forget any of the window's frames.
-pub fn overflows(window: u64, distance: u64) -> Bool {
+pub fn overflows(window: u64, distance: u32) -> Bool {
   kept = if distance < window_size { u64.max_value() >> Int(distance) } else { 0 }
   window > kept
 }

@@ -8,7 +8,7 @@ test "sliding forgets the frames that pass the end" {
   expect slide(0b101, 0) == 0b101
   expect slide(0b101, 62) == only(62)
   expect slide(0b101, 63) == only(63)
-  expect slide(0b101, each(64, 65, 128, u64.max_value())) == 0
+  expect slide(0b101, each(64, 65, 128, u32.max_value())) == 0
 }
 
 expect not overflows(0b101, 61) and overflows(0b101, 62)

@@ -22,6 +22,7 @@ pub data PlainCall {
   needs_keyframe: Bool = false,
   sent: Set<Int> = Set(),
   lost: Set<Int> = Set(),
+  unanswered_reports: Set<Int> = Set(),
   usable: Set<Int> = Set(),
   withheld: Set<Int> = Set(),
   stranded: Set<Int> = Set(),
@@ -68,7 +69,7 @@ pub fn PlainCall.report_lost(edit self, number: Int) {
     if @keyframe < @oldest() or reaches_behind { @needs_keyframe = true }
   } else if @sent.has(number) {
     @lost.add(number)
-    _ = @needed.swap_remove(number)
+    @unanswered_reports.add(number)
     var spoiled = Set.of([number])
     for later in number..=@newest {
       if @usable.has(later) and @frames[later].needs.any(n => spoiled.has(n)) { spoiled.add(later) }
@@ -80,7 +81,6 @@ pub fn PlainCall.report_lost(edit self, number: Int) {
 
 pub fn PlainCall.decide(edit self) -> PlainPlan {
   var plan = PlainPlan {}
-  needed_before = copy @needed
   if @keyframe >= @oldest() and not @sent.has(@keyframe) {
     @needs_keyframe = false
     @stranded = Set()
@@ -92,7 +92,7 @@ pub fn PlainCall.decide(edit self) -> PlainPlan {
   @find_needed(expired, newest_usable: plan.usable.last() else Int.min_value())
   for number in @needed.keys().sorted() {
     if not @frames.has(number) { plan.repair.push(number) }
-    if @lost.has(number) and not needed_before.has(number) { plan.resend.push(number) }
+    if @lost.has(number) and @unanswered_reports.swap_remove(number) { plan.resend.push(number) }
   }
 
   PlainPlan { ..plan, needs_keyframe: @needs_keyframe }

@@ -28,6 +28,14 @@ test "losses that the picture has passed aren't resent until something needs the
   expect call.arrive(4, needs: [2]).resend().list() == [1, 2]
 }
 
+test "a loss isn't resent twice because it stopped being needed for a while" {
+  var call = Call.started(0)
+  _ = call.arrive(1, needs: [0])
+  expect call.lose(1).resend().list() == [1]
+  _ = call.arrive(2, needs: [0])
+  expect call.arrive(3, needs: [1]).resend().is_empty()
+}
+
 test "a loss isn't resent after a keyframe, or after the viewer has left its layer" {
   var call = Call.started(1)
   _ = call.arrive(1, needs: [0], layer: 1)
