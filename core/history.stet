@@ -2,7 +2,7 @@
 // decision that's made from it can't depend on where they wrap.
 
 import ./frames { Frame, Layer }
-import ./window { Age, before_newest, older_than, only, pop_oldest, slide, window_size }
+import ./window { Age, before_newest, max_age, older_than, only, pop_oldest, slide, window_size }
 
 internal type History {
   // How far the window has slid in all. Only differences matter, so it may wrap, as long as each
@@ -65,7 +65,7 @@ internal fn History.needs(self, age: Age) -> u64 { (@masks[@slot(age)] <<% 1) <<
 
 // Whether this frame needs one that has left the window.
 internal fn History.reaches_outside(self, age: Age) -> Bool {
-  (@masks[@slot(age)] >> (window_size - 1 - age)) != 0
+  (@masks[@slot(age)] >> (max_age - age)) != 0
 }
 
 // Whether any of these frames needs one that isn't among them.

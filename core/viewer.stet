@@ -4,7 +4,9 @@ import ./frames { FrameNumber, Layer, distance_behind }
 import ./history { History }
 import ./plan { Decision, Plan }
 import ./stream { Stream }
-import ./window { Age, before_newest, includes, only, overflows, pop_oldest, runs_from, slide }
+import ./window {
+  Age, before_newest, includes, max_age, only, overflows, pop_oldest, runs_from, slide,
+}
 
 const newer_half: u64 = 0xffff_ffff
 
@@ -107,6 +109,7 @@ fn Viewer.decide(edit self, history: History) -> Decision {
   awaited = @awaited(history)
   if (awaited & expired) != 0 { @needs_keyframe = true }
   @needed = @with_unmet_needs(history, awaited & ~expired)
+  @need_bursts(history)
   @resent |= @lost() & @needed
 
   Decision {
@@ -186,9 +189,16 @@ fn Viewer.with_unmet_needs(self, history: History, frames: u64) -> u64 {
     rest |= found & history.arrived
   }
 
-  // Nobody knows what a missing frame needs, so it's taken to need the gap just before it. Finding
-  // out would take a round trip for each frame of a burst.
-  needed | runs_from(needed, history.gaps)
+  needed
+}
+
+// Nobody knows what a missing frame needs, so it's taken to need the gap just before it. Finding
+// out would take a round trip for each frame of a burst. The guess isn't worth making once the
+// viewer needs a keyframe, as it does if the burst runs to the end of the window.
+fn Viewer.need_bursts(edit self, history: History) {
+  guessed = runs_from(@needed, history.gaps) & ~@needed
+  if includes(guessed, max_age) { @needs_keyframe = true }
+  if not @needs_keyframe { @needed |= guessed }
 }
 
 fn Viewer.held(self, history: History) -> u64 { history.arrived & ~@sent & ~@withheld }

@@ -2,8 +2,9 @@
 // age: bit 0 is the newest frame, and bit 63 the oldest.
 
 pub const window_size = 64
+pub const max_age = window_size - 1
 
-pub type Age = Int where 0 <= it < window_size
+pub type Age = Int where 0 <= it <= max_age
 
 pub fn only(age: Age) -> u64 { u64(1) << age }
 
@@ -12,7 +13,7 @@ pub fn includes(window: u64, age: Age) -> Bool { (window & only(age)) != 0 }
 pub fn pop_oldest(edit window: u64) -> Age {
   require window != 0
 
-  age = window_size - 1 - window.leading_zeros()
+  age = max_age - window.leading_zeros()
   window &= ~only(age)
   age
 }

@@ -32,6 +32,12 @@ test "a needed frame is missed even if one jump takes everything that needed it"
   expect call.arrive(each(66, 1000, 32_770), needs: [], layer: 1).needs_keyframe()
 }
 
+test "an outage longer than the window gets a keyframe, and not a flood of repairs" {
+  var call = Call.started(0)
+  plan = call.arrive(90, needs: [89])
+  expect plan.needs_keyframe() and plan.repair().list() == [89]
+}
+
 test "a loss that nothing needs leaves quietly" {
   var call = Call.started(2)
   _ = call.arrive(2, needs: [0])

@@ -138,10 +138,17 @@ fn PlainCall.find_needed(edit self, expired: Set<Int>, newest_usable: Int) {
     if not @needed.has(number) { continue }
     if @frames.get(number) is some(frame) {
       @needed.extend(frame.needs.filter(n => not @usable.has(n)))
-    } else if number > max(@first, @oldest()) and not @frames.has(number - 1) {
-      @needed.add(number - 1)
     }
   }
+
+  var guessed = Set<Int>()
+  for number in reverse max(@first, @oldest())..@newest {
+    if @frames.has(number) or @frames.has(number + 1) or @needed.has(number) { continue }
+    if @needed.has(number + 1) or guessed.has(number + 1) { guessed.add(number) }
+  }
+
+  if guessed.has(@oldest()) { @needs_keyframe = true }
+  if not @needs_keyframe { @needed.add_all(guessed) }
 }
 
 fn PlainCall.is_awaited(self, number: Int, newest_usable: Int) -> Bool {
