@@ -98,7 +98,28 @@ fn Viewer.catch_up(edit self, history: History) {
 }
 
 fn Viewer.plan(edit self, stream: Stream) -> Plan {
-  Plan { newest: stream.newest, decision: @decide(stream.history) }
+  decision = @decide_quickly(stream.history) else @decide(stream.history)
+  Plan { newest: stream.newest, decision }
+}
+
+// A shortcut for the usual case, in which only the newest frame is unsettled, and it isn't a
+// keyframe and needn't be held. It does what `decide` would, or else nothing.
+inline fn Viewer.decide_quickly(edit self, history: History) -> Decision? {
+  newest = only(0)
+  if @unsettled(history) != newest or includes(@sent | history.keyframes, 0) { return none }
+
+  forward = if history.layer(0) <= @max_layer { newest } else { 0 }
+  if forward != 0 and (history.reaches_outside(0) or (history.needs(0) & ~@usable) != 0) {
+    return none
+  }
+
+  drop = newest & ~forward
+  @sent |= forward
+  @received |= forward
+  @usable |= forward
+  @withheld |= drop
+  @needed = 0
+  Decision { resend: 0, forward, drop, repair: 0, usable: @usable, needs_keyframe: @needs_keyframe }
 }
 
 fn Viewer.decide(edit self, history: History) -> Decision {
@@ -134,7 +155,7 @@ fn Viewer.start_afresh(edit self) {
 // expired frames, which can't become usable because they rest on one that has left the window.
 fn Viewer.settle(edit self, history: History) -> u64 {
   obsolete = history.replaced() & ~@needed
-  var expired: u64 = 0, rest = history.arrived & ~@usable & ~@withheld
+  var expired: u64 = 0, rest = @unsettled(history)
   while rest != 0 {
     age = pop_oldest(edit rest)
     is_held = not includes(@sent, age)
@@ -200,6 +221,8 @@ fn Viewer.need_bursts(edit self, history: History) {
   if includes(guessed, max_age) { @needs_keyframe = true }
   if not @needs_keyframe { @needed |= guessed }
 }
+
+fn Viewer.unsettled(self, history: History) -> u64 { history.arrived & ~@usable & ~@withheld }
 
 fn Viewer.held(self, history: History) -> u64 { history.arrived & ~@sent & ~@withheld }
 
