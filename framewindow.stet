@@ -3,6 +3,8 @@
 
 pub module
 
+must not panic
+
 import ./core/frames
 import ./core/plan
 import ./core/requester

@@ -33,6 +33,8 @@ pub fn Frames.has(self, number: FrameNumber) -> Bool {
 
 pub Frames is Iterator {
   fn next(edit self) -> FrameNumber? {
+    claim never allocates
+
     if @window == 0 { return none }
     age = pop_oldest(edit @window)
     @newest -% u16(age)

@@ -23,6 +23,8 @@ pub fn Stream.new() -> Stream { Stream {} }
 // Records a frame that has fully arrived, in order or not. If it's accepted, keep its data until
 // it leaves the window, and update each viewer. Otherwise discard it.
 pub fn Stream.add(edit self, frame: Frame) -> Arrival {
+  claim never allocates
+
   behind = distance_behind(@newest, frame.number)
   if @history.arrived == 0 or (behind >= window_size and @stale_run == max_stale_run) {
     @newest = frame.number

@@ -36,6 +36,8 @@ pub fn Viewer.new(max_layer: Layer) -> Viewer { Viewer { max_layer } }
 
 // Decides on the frames that the stream has gained. Call it after each one that's accepted.
 pub fn Viewer.update(edit self, stream: Stream) -> Plan {
+  claim never allocates
+
   @catch_up(stream.history)
   @plan(stream)
 }
@@ -44,6 +46,8 @@ pub fn Viewer.update(edit self, stream: Stream) -> Plan {
 // starts at its first frame that needs none of them. If it hasn't started a window later, the
 // viewer needs a keyframe.
 pub fn Viewer.set_max_layer(edit self, stream: Stream, max_layer: Layer) -> Plan {
+  claim never allocates
+
   @catch_up(stream.history)
   @max_layer = max_layer
   @stranded = stream.history.up_to_layer(@stranded, max_layer)
@@ -53,6 +57,8 @@ pub fn Viewer.set_max_layer(edit self, stream: Stream, max_layer: Layer) -> Plan
 // Notes that a frame didn't reach the viewer. Each report gets one resend, as soon as the frame is
 // needed. A report is ignored if the frame is known not to have been sent.
 pub fn Viewer.report_lost(edit self, stream: Stream, number: FrameNumber) -> Plan {
+  claim never allocates
+
   @catch_up(stream.history)
   @mark_lost(stream.history, distance_behind(stream.newest, number))
   @plan(stream)
@@ -61,6 +67,8 @@ pub fn Viewer.report_lost(edit self, stream: Stream, number: FrameNumber) -> Pla
 // Notes that a lost frame has now reached the viewer. Until then it counts as unrepaired, so if
 // your viewers don't acknowledge frames, call this as you resend one.
 pub fn Viewer.report_received(edit self, stream: Stream, number: FrameNumber) -> Plan {
+  claim never allocates
+
   @catch_up(stream.history)
   if Age.of(distance_behind(stream.newest, number)) is some(age) { @received |= only(age) & @sent }
   @plan(stream)
