@@ -2,7 +2,9 @@
 // decision that's made from it can't depend on where they wrap.
 
 import ./frames { Frame, Layer }
-import ./window { Age, before_newest, max_age, older_than, only, pop_oldest, slide, window_size }
+import ./window {
+  Age, before_newest, includes, max_age, older_than, only, pop_oldest, slide, window_size,
+}
 
 internal type History {
   // How far the window has slid in all. Only differences matter, so it may wrap, as long as each
@@ -81,8 +83,12 @@ internal fn History.needs_others(self, frames: u64) -> Bool {
 
 // A frame, with those of `candidates` that need it directly or through each other.
 internal fn History.with_dependents(self, frame: Age, candidates: u64) -> u64 {
+  claim includes(result, frame)
+
   var found = only(frame), rest = candidates & ~older_than(frame)
   while rest != 0 {
+    invariant includes(found, frame)
+
     age = pop_oldest(edit rest)
     if (@needs(age) & found) != 0 { found |= only(age) }
   }

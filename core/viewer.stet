@@ -1,5 +1,7 @@
 // One viewer's share of a stream, and the decisions about what to send it.
 
+part viewer_rules
+
 import ./frames { FrameNumber, Layer, distance_behind }
 import ./history { History }
 import ./plan { Decision, Plan }
@@ -30,6 +32,8 @@ pub type Viewer {
   // The frames that the viewer is waiting to show, and all that those are waiting for.
   needed: u64 = 0,
 }
+  claim (@sent & @withheld) == 0
+  claim (@received & ~@sent) == 0 and (@usable & ~@received) == 0
 
 // Makes a viewer that takes the layers from 0 to `max_layer`. It may join a stream at any time.
 pub fn Viewer.new(max_layer: Layer) -> Viewer { Viewer { max_layer } }
@@ -37,6 +41,8 @@ pub fn Viewer.new(max_layer: Layer) -> Viewer { Viewer { max_layer } }
 // Decides on the frames that the stream has gained. Call it after each one that's accepted.
 pub fn Viewer.update(edit self, stream: Stream) -> Plan {
   claim never allocates
+  claim keeps_record(old self, self, stream.history, result.decision)
+  claim may_send(result.decision.forward, stream.history, @sent, @max_layer)
 
   @catch_up(stream.history)
   @plan(stream)
@@ -47,6 +53,8 @@ pub fn Viewer.update(edit self, stream: Stream) -> Plan {
 // viewer needs a keyframe.
 pub fn Viewer.set_max_layer(edit self, stream: Stream, max_layer: Layer) -> Plan {
   claim never allocates
+  claim keeps_record(old self, self, stream.history, result.decision)
+  claim may_send(result.decision.forward, stream.history, @sent, @max_layer)
 
   @catch_up(stream.history)
   @max_layer = max_layer
@@ -58,6 +66,8 @@ pub fn Viewer.set_max_layer(edit self, stream: Stream, max_layer: Layer) -> Plan
 // needed. A report is ignored if the frame is known not to have been sent.
 pub fn Viewer.report_lost(edit self, stream: Stream, number: FrameNumber) -> Plan {
   claim never allocates
+  claim keeps_record(old self, self, stream.history, result.decision)
+  claim may_send(result.decision.forward, stream.history, @sent, @max_layer)
 
   @catch_up(stream.history)
   @mark_lost(stream.history, distance_behind(stream.newest, number))
@@ -68,6 +78,8 @@ pub fn Viewer.report_lost(edit self, stream: Stream, number: FrameNumber) -> Pla
 // your viewers don't acknowledge frames, call this as you resend one.
 pub fn Viewer.report_received(edit self, stream: Stream, number: FrameNumber) -> Plan {
   claim never allocates
+  claim keeps_record(old self, self, stream.history, result.decision)
+  claim may_send(result.decision.forward, stream.history, @sent, @max_layer)
 
   @catch_up(stream.history)
   if Age.of(distance_behind(stream.newest, number)) is some(age) { @received |= only(age) & @sent }
@@ -113,6 +125,14 @@ fn Viewer.plan(edit self, stream: Stream) -> Plan {
 // A shortcut for the usual case, in which only the newest frame is unsettled, and it isn't a
 // keyframe and needn't be held. It does what `decide` would, or else nothing.
 inline fn Viewer.decide_quickly(edit self, history: History) -> Decision? {
+  claim if result is some(decision) {
+    is_recorded(decision, old @sent, old @withheld, self)
+      and (decision.forward == 0
+        or (decision.forward == 1 and is_ready(0, history, @sent, @max_layer)))
+  } else {
+    self == old self
+  }
+
   newest = only(0)
   if @unsettled(history) != newest or includes(@sent | history.keyframes, 0) { return none }
 
@@ -121,6 +141,7 @@ inline fn Viewer.decide_quickly(edit self, history: History) -> Decision? {
     return none
   }
 
+  proof usable_frames_were_sent(history.needs(0), @usable, @received, @sent)
   drop = newest & ~forward
   @sent |= forward
   @received |= forward
@@ -131,9 +152,14 @@ inline fn Viewer.decide_quickly(edit self, history: History) -> Decision? {
 }
 
 fn Viewer.decide(edit self, history: History) -> Decision {
+  claim is_recorded(result, old @sent, old @withheld, self)
+  claim may_send(result.forward, history, @sent, @max_layer)
+
   before = self
   if (history.latest_keyframe() & ~@sent) != 0 { @start_afresh() }
   expired = @settle(history)
+  proof grew_by_difference(before.sent, @sent)
+  proof grew_by_difference(before.withheld, @withheld)
 
   awaited = @awaited(history)
   if (awaited & expired) != 0 { @needs_keyframe = true }
@@ -162,33 +188,51 @@ fn Viewer.start_afresh(edit self) {
 // frame only needs older ones, so one pass from the oldest releases a whole chain. Returns the
 // expired frames, which can't become usable because they rest on one that has left the window.
 fn Viewer.settle(edit self, history: History) -> u64 {
+  claim (old @sent & ~@sent) == 0 and (old @withheld & ~@withheld) == 0
+  claim may_send(@sent & ~(old @sent), history, @sent, @max_layer)
+
   obsolete = history.replaced() & ~@needed
   var expired: u64 = 0, rest = @unsettled(history)
   while rest != 0 {
-    age = pop_oldest(edit rest)
-    is_held = not includes(@sent, age)
-    if is_held and (history.layer(age) > @max_layer or includes(obsolete, age)) {
-      @withheld |= only(age)
-      continue
-    }
+    invariant (rest & ~history.arrived) == 0 and (rest & @withheld) == 0
+    invariant (old @sent & ~@sent) == 0 and (old @withheld & ~@withheld) == 0
+    invariant may_send(@sent & ~(old @sent), history, @sent, @max_layer)
 
-    needs = history.needs(age)
-    if history.reaches_outside(age) or (needs & expired) != 0 {
-      expired |= only(age)
-      if is_held {
-        @strand(age)
-        @needs_keyframe = true
-      }
-    } else {
-      if is_held { @try_to_send(age, needs) }
-      if (needs & ~@usable) == 0 { @usable |= only(age) & @received }
-    }
+    age = pop_oldest(edit rest)
+    proof may_send_one_more(old @sent, @sent, age, history, @max_layer)
+    @settle_frame(history, age, obsolete, edit expired)
   }
 
   expired
 }
 
+fn Viewer.settle_frame(edit self, history: History, age: Age, obsolete: u64, edit expired: u64) {
+  proved require includes(history.arrived, age), not includes(@withheld, age)
+
+  claim @withheld == old @withheld or @withheld == (old @withheld | only(age))
+  claim if @sent != old @sent {
+    @sent == (old @sent | only(age)) and is_ready(age, history, old @sent, @max_layer)
+  }
+
+  is_held = not includes(@sent, age)
+  needs = history.needs(age)
+  if is_held and (history.layer(age) > @max_layer or includes(obsolete, age)) {
+    @withheld |= only(age)
+  } else if history.reaches_outside(age) or (needs & expired) != 0 {
+    expired |= only(age)
+    if is_held {
+      @strand(age)
+      @needs_keyframe = true
+    }
+  } else {
+    if is_held { @try_to_send(age, needs) }
+    if (needs & ~@usable) == 0 { @usable |= only(age) & @received }
+  }
+}
+
 fn Viewer.try_to_send(edit self, age: Age, needs: u64) {
+  proved require not includes(@sent | @withheld, age)
+
   if (needs & ~@sent) == 0 {
     @sent |= only(age)
     @received |= only(age)
@@ -198,6 +242,8 @@ fn Viewer.try_to_send(edit self, age: Age, needs: u64) {
 }
 
 fn Viewer.strand(edit self, age: Age) {
+  proved require not includes(@sent, age)
+
   @withheld |= only(age)
   @stranded |= only(age)
 }

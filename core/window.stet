@@ -13,6 +13,8 @@ pub fn includes(window: u64, age: Age) -> Bool { (window & only(age)) != 0 }
 pub fn pop_oldest(edit window: u64) -> Age {
   require window != 0
 
+  claim includes(old window, result) and window == (old window & ~only(result))
+
   age = max_age - window.leading_zeros()
   window &= ~only(age)
   age

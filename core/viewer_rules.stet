@@ -1,0 +1,55 @@
+// The terms that a viewer's claims are written in, and their lemmas. None of this is compiled.
+
+part of viewer
+
+// The frame has arrived, is in the viewer's layers, and needs only frames that are sent.
+spec fn is_ready(age: Age, history: History, sent: u64, max_layer: Layer) -> Bool {
+  includes(history.arrived, age)
+    and history.layer(age) <= max_layer
+    and not history.reaches_outside(age)
+    and (history.needs(age) & ~sent) == 0
+}
+
+spec fn may_send(frames: u64, history: History, sent: u64, max_layer: Layer) -> Bool {
+  every age in 0..64 {
+    if includes(frames, age) { is_ready(age, history, sent, max_layer) }
+  }
+}
+
+// The viewer counts as sent and as withheld just what its plans have forwarded and dropped, decides
+// no frame twice, and resends only what it has sent.
+spec fn keeps_record(before: Viewer, after: Viewer, history: History, decision: Decision) -> Bool {
+  distance = history.position -% before.position
+  after.position == history.position
+    and is_recorded(decision, slide(before.sent, distance), slide(before.withheld, distance), after)
+}
+
+spec fn is_recorded(decision: Decision, sent: u64, withheld: u64, after: Viewer) -> Bool {
+  grew_by(sent, after.sent, decision.forward)
+    and grew_by(withheld, after.withheld, decision.drop)
+    and (decision.resend & ~after.sent) == 0
+}
+
+spec fn grew_by(before: u64, after: u64, added: u64) -> Bool {
+  (before & added) == 0 and after == (before | added)
+}
+
+proof fn may_send_one_more(before: u64, sent: u64, age: Age, history: History, max_layer: Layer) {
+  require may_send(sent & ~before, history, sent, max_layer)
+
+  claim if is_ready(age, history, sent, max_layer) {
+    may_send((sent | only(age)) & ~before, history, sent | only(age), max_layer)
+  }
+}
+
+proof fn grew_by_difference(before: u64, after: u64) {
+  require (before & ~after) == 0
+
+  claim grew_by(before, after, after & ~before)
+}
+
+proof fn usable_frames_were_sent(needs: u64, usable: u64, received: u64, sent: u64) {
+  require (usable & ~received) == 0, (received & ~sent) == 0
+
+  claim if (needs & ~usable) == 0 { (needs & ~(sent | 1)) == 0 }
+}
