@@ -43,6 +43,7 @@ pub fn Viewer.update(edit self, stream: Stream) -> Plan {
   claim never allocates
   claim keeps_record(old self, self, stream.history, result.decision)
   claim may_send(result.decision.forward, stream.history, @sent, @max_layer)
+  claim misses_no_keyframe(old self, self, stream.history, result.decision)
 
   @catch_up(stream.history)
   @plan(stream)
@@ -55,6 +56,7 @@ pub fn Viewer.set_max_layer(edit self, stream: Stream, max_layer: Layer) -> Plan
   claim never allocates
   claim keeps_record(old self, self, stream.history, result.decision)
   claim may_send(result.decision.forward, stream.history, @sent, @max_layer)
+  claim misses_no_keyframe(old self, self, stream.history, result.decision)
 
   @catch_up(stream.history)
   @max_layer = max_layer
@@ -68,6 +70,7 @@ pub fn Viewer.report_lost(edit self, stream: Stream, number: FrameNumber) -> Pla
   claim never allocates
   claim keeps_record(old self, self, stream.history, result.decision)
   claim may_send(result.decision.forward, stream.history, @sent, @max_layer)
+  claim misses_no_keyframe(old self, self, stream.history, result.decision)
 
   @catch_up(stream.history)
   @mark_lost(stream.history, distance_behind(stream.newest, number))
@@ -80,6 +83,7 @@ pub fn Viewer.report_received(edit self, stream: Stream, number: FrameNumber) ->
   claim never allocates
   claim keeps_record(old self, self, stream.history, result.decision)
   claim may_send(result.decision.forward, stream.history, @sent, @max_layer)
+  claim misses_no_keyframe(old self, self, stream.history, result.decision)
 
   @catch_up(stream.history)
   if Age.of(distance_behind(stream.newest, number)) is some(age) { @received |= only(age) & @sent }
@@ -133,6 +137,8 @@ inline fn Viewer.decide_quickly(edit self, history: History) -> Decision? {
     self == old self
   }
 
+  claim if result is some(decision) { tracks_needs(decision, self, history) }
+
   newest = only(0)
   if @unsettled(history) != newest or includes(@sent | history.keyframes, 0) { return none }
 
@@ -154,6 +160,8 @@ inline fn Viewer.decide_quickly(edit self, history: History) -> Decision? {
 fn Viewer.decide(edit self, history: History) -> Decision {
   claim is_recorded(result, old @sent, old @withheld, self)
   claim may_send(result.forward, history, @sent, @max_layer)
+  claim tracks_needs(result, self, history)
+  claim if old @needs_keyframe { @needs_keyframe or has_new_keyframe(history, old @sent) }
 
   before = self
   if (history.latest_keyframe() & ~@sent) != 0 { @start_afresh() }
@@ -161,9 +169,9 @@ fn Viewer.decide(edit self, history: History) -> Decision {
   proof grew_by_difference(before.sent, @sent)
   proof grew_by_difference(before.withheld, @withheld)
 
-  awaited = @awaited(history)
-  if (awaited & expired) != 0 { @needs_keyframe = true }
-  @needed = @with_unmet_needs(history, awaited & ~expired)
+  unshown = @unshown(history)
+  if (unshown & expired) != 0 { @needs_keyframe = true }
+  @needed = @with_unmet_needs(history, @held(history) | (unshown & ~expired))
   @need_bursts(history)
   @resent |= @lost() & @needed
 
@@ -190,6 +198,7 @@ fn Viewer.start_afresh(edit self) {
 fn Viewer.settle(edit self, history: History) -> u64 {
   claim (old @sent & ~@sent) == 0 and (old @withheld & ~@withheld) == 0
   claim may_send(@sent & ~(old @sent), history, @sent, @max_layer)
+  claim if old @needs_keyframe { @needs_keyframe }
 
   obsolete = history.replaced() & ~@needed
   var expired: u64 = 0, rest = @unsettled(history)
@@ -248,17 +257,21 @@ fn Viewer.strand(edit self, age: Age) {
   @stranded |= only(age)
 }
 
-// The frames that are worth waiting for in themselves: those that are held, those that the viewer
-// has but can't show, and lost ones that are newer than anything it can show.
-fn Viewer.awaited(self, history: History) -> u64 {
-  unshown = (@received & ~@usable) | (@lost() & ~before_newest(@usable))
-  @held(history) | history.up_to_layer(unshown & ~history.replaced(), @max_layer)
+// The sent frames that are still worth making usable: those that the viewer has but can't show, and
+// lost ones that are newer than anything it can show.
+fn Viewer.unshown(self, history: History) -> u64 {
+  frames = (@received & ~@usable) | (@lost() & ~before_newest(@usable))
+  history.up_to_layer(frames & ~history.replaced(), @max_layer)
 }
 
 // These frames, and all the unusable ones that they need, directly or not.
 fn Viewer.with_unmet_needs(self, history: History, frames: u64) -> u64 {
+  claim (frames & ~result) == 0
+
   var needed = frames, rest = frames
   while rest != 0 {
+    invariant (frames & ~needed) == 0
+
     found = history.needs(pop_oldest(edit rest)) & ~@usable & ~needed
     needed |= found
     rest |= found & history.arrived

@@ -34,6 +34,33 @@ spec fn grew_by(before: u64, after: u64, added: u64) -> Bool {
   (before & added) == 0 and after == (before | added)
 }
 
+// Once a needed frame has left the window, every plan asks for a keyframe until a new one comes.
+spec fn misses_no_keyframe(
+  before: Viewer,
+  after: Viewer,
+  history: History,
+  decision: Decision,
+) -> Bool {
+  distance = history.position -% before.position
+  is_owed = before.needs_keyframe or overflows(before.needed, distance)
+  tracks_needs(decision, after, history)
+    and (not is_owed
+      or decision.needs_keyframe
+      or has_new_keyframe(history, slide(before.sent, distance)))
+}
+
+// Every frame that's held, resent or listed for repair counts as needed.
+spec fn tracks_needs(decision: Decision, after: Viewer, history: History) -> Bool {
+  (after.held(history) & ~after.needed) == 0
+    and (decision.resend & ~after.needed) == 0
+    and (decision.repair & ~after.needed) == 0
+    and decision.needs_keyframe == after.needs_keyframe
+}
+
+spec fn has_new_keyframe(history: History, sent: u64) -> Bool {
+  (history.latest_keyframe() & ~sent) != 0
+}
+
 proof fn may_send_one_more(before: u64, sent: u64, age: Age, history: History, max_layer: Layer) {
   require may_send(sent & ~before, history, sent, max_layer)
 

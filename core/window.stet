@@ -27,6 +27,8 @@ pub fn slide(window: u64, distance: u32) -> u64 {
 
 // Whether sliding by this distance would forget any of the window's frames.
 pub fn overflows(window: u64, distance: u32) -> Bool {
+  claim result == any age in 0..64 { includes(window, age) and age + distance > max_age }
+
   kept = if distance < window_size { u64.max_value() >> Int(distance) } else { 0 }
   window > kept
 }
