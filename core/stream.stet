@@ -13,7 +13,7 @@ type StaleRun = Int where 0 <= it <= max_stale_run
 pub type Stream {
   internal readonly newest: FrameNumber = 0,
   internal readonly history: History = History.new(),
-  stale_run: StaleRun = 0,
+  internal readonly stale_run: StaleRun = 0,
 }
 
 pub type Arrival = accepted | duplicate | too_old
@@ -44,4 +44,10 @@ pub fn Stream.add(edit self, frame: Frame) -> Arrival {
 
   @stale_run = 0
   :accepted
+}
+
+// The age can be past the window's end, or negative for a frame that's still to come, as all are
+// until the first has arrived.
+internal fn Stream.age_of(self, number: FrameNumber) -> Int {
+  if @history.arrived == 0 { -1 } else { distance_behind(@newest, number) }
 }

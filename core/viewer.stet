@@ -2,7 +2,7 @@
 
 part viewer_rules
 
-import ./frames { FrameNumber, Layer, distance_behind }
+import ./frames { FrameNumber, Layer }
 import ./history { History }
 import ./plan { Decision, Plan }
 import ./stream { Stream }
@@ -73,7 +73,7 @@ pub fn Viewer.report_lost(edit self, stream: Stream, number: FrameNumber) -> Pla
   claim misses_no_keyframe(old self, self, stream.history, result.decision)
 
   @catch_up(stream.history)
-  @mark_lost(stream.history, distance_behind(stream.newest, number))
+  @mark_lost(stream.history, stream.age_of(number))
   @plan(stream)
 }
 
@@ -86,7 +86,7 @@ pub fn Viewer.report_received(edit self, stream: Stream, number: FrameNumber) ->
   claim misses_no_keyframe(old self, self, stream.history, result.decision)
 
   @catch_up(stream.history)
-  if Age.of(distance_behind(stream.newest, number)) is some(age) { @received |= only(age) & @sent }
+  if Age.of(stream.age_of(number)) is some(age) { @received |= only(age) & @sent }
   @plan(stream)
 }
 

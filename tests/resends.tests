@@ -78,3 +78,8 @@ test "reports about frames that weren't sent change nothing" {
   expect plan.resend().is_empty() and plan.forward().is_empty() and not plan.needs_keyframe()
   expect plan.usable().list() == [0] and plan.repair().list() == [2]
 }
+
+test "a report from before the first frame is ignored, whatever its number" {
+  var call = Call.new(0)
+  expect not call.lose(u16(each(0, 100, 65_000))).needs_keyframe()
+}

@@ -1,0 +1,62 @@
+// This file is only here for its proofs. Each compares a call with the same call in which every
+// frame number is moved by `shift`, and so wraps somewhere else. Two new streams are alike for any
+// shift and `add` keeps them so, which extends the proofs to any series of calls.
+
+import ./frames { Frame, FrameNumber, Frames, Layer }
+import ./plan { Plan }
+import ./stream { Stream }
+import ./viewer { Viewer }
+
+pub type Event = update | set_max_layer(Layer) | lost(FrameNumber) | received(FrameNumber)
+
+// An empty stream's `newest` means nothing yet.
+spec fn are_alike(stream: Stream, moved: Stream, shift: u16) -> Bool {
+  stream.history == moved.history
+    and stream.stale_run == moved.stale_run
+    and (stream.history.arrived == 0 or moved.newest == stream.newest +% shift)
+}
+
+pub fn add_to_both(edit stream: Stream, edit moved: Stream, shift: u16, frame: Frame) -> Bool {
+  proved require are_alike(stream, moved, shift)
+
+  claim result and are_alike(stream, moved, shift)
+
+  stream.add(frame) == moved.add(Frame { ..frame, number: frame.number +% shift })
+}
+
+pub fn viewers_agree(
+  viewer: Viewer,
+  stream: Stream,
+  moved: Stream,
+  shift: u16,
+  event: Event,
+) -> Bool {
+  proved require are_alike(stream, moved, shift)
+
+  claim result
+
+  var first = viewer, second = viewer
+  plan = apply(edit first, stream, event, 0)
+  moved_plan = apply(edit second, moved, event, shift)
+  first == second
+    and plan.decision == moved_plan.decision
+    and plan.newest == stream.newest
+    and moved_plan.newest == moved.newest
+}
+
+// The same decision names the same frames, in the same order.
+pub fn sets_agree(frames: Frames, shift: u16) -> Bool {
+  claim result
+
+  var first = frames, second = Frames { ..frames, newest: frames.newest +% shift }
+  first.next().map(number => number +% shift) == second.next() and first.window == second.window
+}
+
+fn apply(edit viewer: Viewer, stream: Stream, event: Event, shift: u16) -> Plan {
+  match event {
+    :update => viewer.update(stream)
+    :set_max_layer(layer) => viewer.set_max_layer(stream, layer)
+    :lost(number) => viewer.report_lost(stream, number +% shift)
+    :received(number) => viewer.report_received(stream, number +% shift)
+  }
+}
