@@ -22,6 +22,13 @@ internal type History {
 internal fn History.new() -> History { History {} }
 
 internal fn History.advance(edit self, distance: u32) {
+  claim every age in 0..64 {
+    if age >= distance {
+      @mask(age) == (old self).mask(age - distance)
+        and @layer(age) == (old self).layer(age - distance)
+    }
+  }
+
   @position +%= distance
   @arrived = slide(@arrived, distance)
   @gaps = ~slide(~@gaps, distance)
@@ -35,6 +42,13 @@ internal fn History.restart(edit self) {
 }
 
 internal fn History.record(edit self, age: Age, frame: Frame) {
+  claim @mask(age) == frame.needs and @layer(age) == frame.layer
+  claim every other in 0..64 {
+    if other != age {
+      @mask(other) == (old self).mask(other) and @layer(other) == (old self).layer(other)
+    }
+  }
+
   @arrived |= only(age)
   @gaps &= ~only(age)
   if frame.is_keyframe() { @keyframes |= only(age) }
@@ -63,11 +77,19 @@ internal fn History.up_to_layer(self, frames: u64, max_layer: Layer) -> u64 {
 }
 
 // The frames in the window that this one needs.
-internal fn History.needs(self, age: Age) -> u64 { (@masks[@slot(age)] <<% 1) <<% age }
+internal fn History.needs(self, age: Age) -> u64 {
+  claim every other in 0..64 {
+    includes(result, other) == (other > age and includes(@mask(age), other - age - 1))
+  }
+
+  (@mask(age) <<% 1) <<% age
+}
 
 // Whether this frame needs one that has left the window.
 internal fn History.reaches_outside(self, age: Age) -> Bool {
-  (@masks[@slot(age)] >> (max_age - age)) != 0
+  claim result == any bit in 0..64 { includes(@mask(age), bit) and age + bit + 1 > max_age }
+
+  (@mask(age) >> (max_age - age)) != 0
 }
 
 // Whether any of these frames needs one that isn't among them.
@@ -95,5 +117,7 @@ internal fn History.with_dependents(self, frame: Age, candidates: u64) -> u64 {
 
   found
 }
+
+fn History.mask(self, age: Age) -> u64 { @masks[@slot(age)] }
 
 fn History.slot(self, age: Age) -> Int { Int((@position -% u32(age)) % window_size) }

@@ -22,6 +22,10 @@ pub fn pop_oldest(edit window: u64) -> Age {
 
 // Ages every frame by a distance, and forgets those that no longer fit.
 pub fn slide(window: u64, distance: u32) -> u64 {
+  claim every age in 0..64 {
+    includes(result, age) == (age >= distance and includes(window, age - distance))
+  }
+
   if distance < window_size { window <<% Int(distance) } else { 0 }
 }
 
