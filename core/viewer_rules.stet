@@ -67,6 +67,24 @@ proof fn may_send_one_more(before: u64, sent: u64, age: Age, history: History, m
   claim if is_ready(age, history, sent, max_layer) {
     may_send((sent | only(age)) & ~before, history, sent | only(age), max_layer)
   }
+
+  // Without this, the claim is proved only by a long search.
+  prove every other in 0..64 {
+    if is_ready(age, history, sent, max_layer) and includes((sent | only(age)) & ~before, other) {
+      is_ready(other, history, sent | only(age), max_layer)
+    }
+  } by {
+    one_more_bit(before, sent, age, other, history.needs(other))
+    prove is_ready(other, history, sent, max_layer)
+  }
+}
+
+proof fn one_more_bit(before: u64, sent: u64, age: Age, other: Age, needs: u64) {
+  claim if includes((sent | only(age)) & ~before, other) {
+    other == age or includes(sent & ~before, other)
+  }
+
+  claim if (needs & ~sent) == 0 { (needs & ~(sent | only(age))) == 0 }
 }
 
 proof fn grew_by_difference(before: u64, after: u64) {
