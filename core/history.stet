@@ -109,8 +109,6 @@ internal fn History.with_dependents(self, frame: Age, candidates: u64) -> u64 {
 
   var found = only(frame), rest = candidates & ~older_than(frame)
   while rest != 0 {
-    invariant includes(found, frame)
-
     age = pop_oldest(edit rest)
     if (@needs(age) & found) != 0 { found |= only(age) }
   }

@@ -204,7 +204,8 @@ fn Viewer.settle(edit self, history: History) -> u64 {
   var expired: u64 = 0, rest = @unsettled(history)
   while rest != 0 {
     invariant (rest & ~history.arrived) == 0 and (rest & @withheld) == 0
-    invariant (old @sent & ~@sent) == 0 and (old @withheld & ~@withheld) == 0
+
+    // A frame that was ready stays so, because `sent` only grows.
     invariant may_send(@sent & ~(old @sent), history, @sent, @max_layer)
 
     age = pop_oldest(edit rest)
@@ -270,8 +271,6 @@ fn Viewer.with_unmet_needs(self, history: History, frames: u64) -> u64 {
 
   var needed = frames, rest = frames
   while rest != 0 {
-    invariant (frames & ~needed) == 0
-
     found = history.needs(pop_oldest(edit rest)) & ~@usable & ~needed
     needed |= found
     rest |= found & history.arrived

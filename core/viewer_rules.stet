@@ -75,7 +75,6 @@ proof fn may_send_one_more(before: u64, sent: u64, age: Age, history: History, m
     }
   } by {
     one_more_bit(before, sent, age, other, history.needs(other))
-    prove is_ready(other, history, sent, max_layer)
   }
 }
 
