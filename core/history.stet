@@ -69,6 +69,8 @@ internal fn History.layer(self, age: Age) -> Layer { @layers[@slot(age)] }
 internal fn History.up_to_layer(self, frames: u64, max_layer: Layer) -> u64 {
   var found: u64 = 0, rest = frames
   while rest != 0 {
+    decreases rest
+
     age = pop_oldest(edit rest)
     if @layer(age) <= max_layer { found |= only(age) }
   }
@@ -96,6 +98,8 @@ internal fn History.reaches_outside(self, age: Age) -> Bool {
 internal fn History.needs_others(self, frames: u64) -> Bool {
   var rest = frames & @arrived
   while rest != 0 {
+    decreases rest
+
     age = pop_oldest(edit rest)
     if @reaches_outside(age) or (@needs(age) & ~frames) != 0 { return true }
   }
@@ -109,6 +113,8 @@ internal fn History.with_dependents(self, frame: Age, candidates: u64) -> u64 {
 
   var found = only(frame), rest = candidates & ~older_than(frame)
   while rest != 0 {
+    decreases rest
+
     age = pop_oldest(edit rest)
     if (@needs(age) & found) != 0 { found |= only(age) }
   }

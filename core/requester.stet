@@ -21,9 +21,12 @@ pub fn Requester.new(retry_after: Duration) -> Requester { Requester { retry_aft
 // Returns those of the plan's repairs that should be requested now, and notes that they have been.
 pub fn Requester.take_repairs(edit self, plan: Plan, now: MonotonicTime) -> Frames {
   claim never allocates
+  claim terminates
 
   var due: u64 = 0, rest = plan.decision.repair
   while rest != 0 {
+    decreases rest
+
     age = pop_oldest(edit rest)
     number = plan.newest -% u16(age)
     edit latest = @repairs[number % window_size]
@@ -41,6 +44,7 @@ pub fn Requester.take_repairs(edit self, plan: Plan, now: MonotonicTime) -> Fram
 // Returns whether to request a keyframe now for this plan, and notes it if so.
 pub fn Requester.take_keyframe(edit self, plan: Plan, now: MonotonicTime) -> Bool {
   claim never allocates
+  claim terminates
 
   if not plan.needs_keyframe() { return false }
   if @keyframe_asked_at is some(at) and now - at < @retry_after { return false }

@@ -24,6 +24,7 @@ pub fn Stream.new() -> Stream { Stream {} }
 // it leaves the window, and update each viewer. Otherwise discard it.
 pub fn Stream.add(edit self, frame: Frame) -> Arrival {
   claim never allocates
+  claim terminates
 
   behind = distance_behind(@newest, frame.number)
   if @history.arrived == 0 or (behind >= window_size and @stale_run == max_stale_run) {

@@ -41,6 +41,7 @@ pub fn Viewer.new(max_layer: Layer) -> Viewer { Viewer { max_layer } }
 // Decides on the frames that the stream has gained. Call it after each one that's accepted.
 pub fn Viewer.update(edit self, stream: Stream) -> Plan {
   claim never allocates
+  claim terminates
   claim keeps_record(old self, self, stream.history, result.decision)
   claim may_send(result.decision.forward, stream.history, @sent, @max_layer)
   claim misses_no_keyframe(old self, self, stream.history, result.decision)
@@ -54,6 +55,7 @@ pub fn Viewer.update(edit self, stream: Stream) -> Plan {
 // viewer needs a keyframe.
 pub fn Viewer.set_max_layer(edit self, stream: Stream, max_layer: Layer) -> Plan {
   claim never allocates
+  claim terminates
   claim keeps_record(old self, self, stream.history, result.decision)
   claim may_send(result.decision.forward, stream.history, @sent, @max_layer)
   claim misses_no_keyframe(old self, self, stream.history, result.decision)
@@ -68,6 +70,7 @@ pub fn Viewer.set_max_layer(edit self, stream: Stream, max_layer: Layer) -> Plan
 // needed. A report is ignored if the frame is known not to have been sent.
 pub fn Viewer.report_lost(edit self, stream: Stream, number: FrameNumber) -> Plan {
   claim never allocates
+  claim terminates
   claim keeps_record(old self, self, stream.history, result.decision)
   claim may_send(result.decision.forward, stream.history, @sent, @max_layer)
   claim misses_no_keyframe(old self, self, stream.history, result.decision)
@@ -81,6 +84,7 @@ pub fn Viewer.report_lost(edit self, stream: Stream, number: FrameNumber) -> Pla
 // your viewers don't acknowledge frames, call this as you resend one.
 pub fn Viewer.report_received(edit self, stream: Stream, number: FrameNumber) -> Plan {
   claim never allocates
+  claim terminates
   claim keeps_record(old self, self, stream.history, result.decision)
   claim may_send(result.decision.forward, stream.history, @sent, @max_layer)
   claim misses_no_keyframe(old self, self, stream.history, result.decision)
@@ -203,6 +207,7 @@ fn Viewer.settle(edit self, history: History) -> u64 {
   obsolete = history.replaced() & ~@needed
   var expired: u64 = 0, rest = @unsettled(history)
   while rest != 0 {
+    decreases rest
     invariant (rest & ~history.arrived) == 0 and (rest & @withheld) == 0
 
     // A frame that was ready stays so, because `sent` only grows.
@@ -271,7 +276,13 @@ fn Viewer.with_unmet_needs(self, history: History, frames: u64) -> u64 {
 
   var needed = frames, rest = frames
   while rest != 0 {
-    found = history.needs(pop_oldest(edit rest)) & ~@usable & ~needed
+    invariant (rest & ~needed) == 0
+    decreases rest | ~needed
+
+    spec queued = rest
+    age = pop_oldest(edit rest)
+    found = history.needs(age) & ~@usable & ~needed
+    proof fewer_unvisited(queued, rest, needed, found)
     needed |= found
     rest |= found & history.arrived
   }

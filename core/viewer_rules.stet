@@ -97,3 +97,10 @@ proof fn usable_frames_were_sent(needs: u64, usable: u64, received: u64, sent: u
 
   claim if (needs & ~usable) == 0 { (needs & ~(sent | 1)) == 0 }
 }
+
+// A frame is unvisited if it's queued or hasn't been found yet.
+proof fn fewer_unvisited(queued: u64, rest: u64, needed: u64, found: u64) {
+  require (queued & ~needed) == 0, (rest & ~queued) == 0, rest != queued, (found & needed) == 0
+
+  claim ((rest | found) | ~(needed | found)) < (queued | ~needed)
+}

@@ -14,6 +14,7 @@ pub fn pop_oldest(edit window: u64) -> Age {
   require window != 0
 
   claim includes(old window, result) and window == (old window & ~only(result))
+  claim window < old window
 
   age = max_age - window.leading_zeros()
   window &= ~only(age)
