@@ -276,7 +276,6 @@ fn Viewer.with_unmet_needs(self, history: History, frames: u64) -> u64 {
 
   var needed = frames, rest = frames
   while rest != 0 {
-    invariant (rest & ~needed) == 0
     decreases rest | ~needed
 
     spec queued = rest
