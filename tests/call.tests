@@ -29,6 +29,13 @@ pub fn Call.chain(edit self, first: Int, last: Int) -> Plan {
   @arrive(last, needs: [last - 1])
 }
 
+// The 64 frames before `number` are refused as too old, so that it will restart the numbering.
+pub fn Call.go_stale_before(edit self, number: Int) {
+  for stale in number - 64..number {
+    expect @stream.add(Frame { number: u16.wrap(stale), layer: 0, needs: 1 }) == :too_old
+  }
+}
+
 pub fn Call.switch_to(edit self, max_layer: Layer) -> Plan {
   @viewer.set_max_layer(@stream, max_layer)
 }

@@ -52,3 +52,14 @@ test "a viewer that joins starts from the latest keyframe in the window" {
   _ = call.chain(2, 3)
   expect late.update(call.stream).forward().list() == [1, 2, 3]
 }
+
+test "no frame from before a restart stands in for one that the new numbering needs" {
+  var call = Call.started(0)
+  _ = call.chain(1, 200)
+  call.go_stale_before(100)
+  reach = each(1..=64)
+  plan = call.arrive(100, needs: [100 - reach])
+  expect plan.forward().is_empty() and plan.usable().is_empty()
+  expect plan.repair().has(u16(100 - reach)) == (reach < 64)
+  expect plan.needs_keyframe() == (reach == 64)
+}

@@ -3,6 +3,8 @@
 
 pub data PlainFrame { layer: Int, needs: List<Int> }
 
+pub type PlainArrival = accepted | duplicate | too_old
+
 // Each list is in ascending order.
 pub data PlainPlan {
   resend: List<Int> = [],
@@ -15,10 +17,12 @@ pub data PlainPlan {
 
 pub data PlainCall {
   max_layer: Int,
+  // The frame that began the present numbering.
   first: Int,
   newest: Int,
   frames: Map<Int, PlainFrame> = Map(),
   keyframe: Int = Int.min_value(),
+  stale_run: Int = 0,
   needs_keyframe: Bool = false,
   sent: Set<Int> = Set(),
   lost: Set<Int> = Set(),
@@ -37,12 +41,34 @@ pub fn PlainCall.new(max_layer: Int, first: Int) -> PlainCall {
 
 pub fn PlainCall.oldest(self) -> Int { @newest - 63 }
 
-pub fn PlainCall.add(edit self, number: Int, frame: PlainFrame) -> Bool {
-  if number < @oldest() or @frames.has(number) { return false }
-  @frames[number] = frame
+// The frame needs those that are at each of `distances` before it.
+pub fn PlainCall.add(edit self, given: Int, layer: Int, distances: [Int]) -> PlainArrival {
+  // A restarted numbering goes on a whole lap later, so that no two frames share a number.
+  var number = if given <= @newest - 32_768 { given + 65_536 } else { given }
+  if number < @oldest() {
+    @stale_run += 1
+    if @stale_run <= 64 { return :too_old }
+    number += 65_536
+    @first = number
+  }
+
+  if @frames.has(number) { return :duplicate }
+  @frames[number] = PlainFrame { layer, needs: distances.map(distance => number - distance) }
   @newest = max(@newest, number)
-  if frame.layer == 0 and frame.needs.is_empty() { @keyframe = max(@keyframe, number) }
-  true
+  @stale_run = 0
+  if layer == 0 and distances.is_empty() { @keyframe = max(@keyframe, number) }
+  :accepted
+}
+
+// The same stream, with a viewer that has just joined it.
+pub fn PlainCall.with_new_viewer(self, max_layer: Int) -> PlainCall {
+  PlainCall {
+    ..PlainCall.new(max_layer, @first),
+    newest: @newest,
+    frames: @frames,
+    keyframe: @keyframe,
+    stale_run: @stale_run,
+  }
 }
 
 // Every event begins with this, and ends with `decide`.

@@ -2,13 +2,21 @@
 
 import random { Rng }
 
-import framewindow { Frame, Frames, Plan }
+import framewindow { Frame, Frames, Plan, Viewer }
 import ./call { Call }
-import ./plain { PlainCall, PlainFrame, PlainPlan }
+import ./plain { PlainCall, PlainPlan }
 
 // `trouble` is how often each kind of thing goes wrong. Calm runs matter too, since only they let
 // a loss travel the whole window.
-data Trial { rng: Rng, trouble: F64, call: Call, plain: PlainCall }
+data Trial {
+  rng: Rng,
+  trouble: F64,
+  call: Call,
+  plain: PlainCall,
+  // What the package's plans have told the present viewer, for the test that keeps track of that.
+  sent: Set<Int> = Set(),
+  dropped: Set<Int> = Set(),
+}
 
 fn Trial.new(seed: u64, trouble: F64) -> Trial {
   var rng = random.new(seed)
@@ -29,11 +37,32 @@ fn Trial.add_frame(edit self, number: Int) {
     distances = []
   }
 
+  @add(number, layer, distances)
+}
+
+fn Trial.add(edit self, number: Int, layer: Int, distances: [Int]) {
   var needs: u64 = 0
   for distance in distances { needs |= u64(1) << (distance - 1) }
   arrival = @call.stream.add(Frame { number: u16.wrap(number), layer: u8(layer), needs })
-  frame = PlainFrame { layer, needs: distances.map(distance => number - distance) }
-  expect @plain.add(number, frame) == (arrival == :accepted)
+  expected = @plain.add(number, layer, distances)
+  expect arrival.name == expected.name
+}
+
+// Sends about as many stale frames as it takes to restart the numbering. The last often reaches to
+// the end of the window, where the old numbering's frames would be if any were left.
+fn Trial.jump_back(edit self) {
+  last = @plain.newest - 64 - @rng.below(if @rng.chance(0.5) { 3 } else { 32_000 })
+  earlier = if @rng.chance(0.7) { 64 } else { 62 + @rng.below(2) }
+  for number in last - earlier..last { @add_frame(number) }
+  if @rng.chance(0.5) { @add(last, 0, [62 + @rng.below(3)]) } else { @add_frame(last) }
+}
+
+fn Trial.replace_viewer(edit self) {
+  max_layer = @rng.below(4)
+  @call.viewer = Viewer.new(u8(max_layer))
+  @plain = @plain.with_new_viewer(max_layer)
+  @sent = Set()
+  @dropped = Set()
 }
 
 fn Trial.recent_number(edit self) -> Int {
@@ -55,6 +84,8 @@ fn Trial.step(edit self) -> Plan {
   // The viewer doesn't always look after each frame.
   new_frames = if @is_troubled() { @rng.below(4) } else { 1 }
   for _ in 0..new_frames { @add_frame(@next_number()) }
+  if @is_troubled(0.1) { @jump_back() }
+  if @is_troubled(0.1) { @replace_viewer() }
   @plain.look()
 
   if @is_troubled() {
@@ -102,25 +133,25 @@ test "every decision matches the plain version's, whose numbers never wrap" (see
 
 // This goes only by the frames and the package's plans, in case both versions share a mistake.
 test "no frame is decided twice, or sent without all that it needs" (seed: u64) {
-  var trial = Trial.new(seed, trouble: 0.1), sent = Set<Int>(), dropped = Set<Int>()
+  var trial = Trial.new(seed, trouble: 0.1)
   for _ in 0..300 {
     step = trial.step()
     _ = trial.plain.decide()
     plan = trial.read(step)
     for number in plan.drop + plan.forward {
-      expect not sent.has(number) and not dropped.has(number)
+      expect not trial.sent.has(number) and not trial.dropped.has(number)
     }
 
-    dropped.extend(plan.drop)
+    trial.dropped.extend(plan.drop)
 
     for number in plan.forward {
       frame = trial.plain.frames[number]
       expect frame.layer <= trial.plain.max_layer
-      expect frame.needs.all(needed => sent.has(needed) and not dropped.has(needed))
-      sent.add(number)
+      expect frame.needs.all(needed => trial.sent.has(needed) and not trial.dropped.has(needed))
+      trial.sent.add(number)
     }
 
-    expect (plan.resend + plan.usable).all(number => sent.has(number))
+    expect (plan.resend + plan.usable).all(number => trial.sent.has(number))
     expect not plan.repair.any(number => trial.plain.frames.has(number))
   }
 }
