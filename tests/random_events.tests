@@ -2,7 +2,7 @@
 
 import random { Rng }
 
-import framewindow { Frame, Frames, Plan, Viewer }
+import framewindow { Frame, Frames, Plan, Requester, Viewer }
 import ./call { Call }
 import ./plain { PlainCall, PlainPlan }
 
@@ -153,5 +153,27 @@ test "no frame is decided twice, or sent without all that it needs" (seed: u64) 
 
     expect (plan.resend + plan.usable).all(number => trial.sent.has(number))
     expect not plan.repair.any(number => trial.plain.frames.has(number))
+  }
+}
+
+test "each request is made at once, and again only when its time is up" (seed: u64) {
+  retry_after = 100ms
+  var trial = Trial.new(seed, trouble: 0.25), requester = Requester.new(retry_after)
+  var now = Clock.monotonic(), repair_due = Map<Int, MonotonicTime>(), keyframe_due = now
+  for _ in 0..300 {
+    newest = trial.plain.newest
+    plan = trial.step()
+    wanted = trial.plain.decide()
+
+    // A Requester can't tell two laps apart, so a long jump takes as long as a retry.
+    now += if trial.plain.newest - newest > 1000 { retry_after } else { 10ms * trial.rng.below(4) }
+
+    due = wanted.repair.filter(number => now >= (repair_due.get(number) else now))
+    expect trial.unwrap(requester.take_repairs(plan, now)) == due
+    for number in due { repair_due[number] = now + retry_after }
+
+    is_keyframe_due = wanted.needs_keyframe and now >= keyframe_due
+    expect requester.take_keyframe(plan, now) == is_keyframe_due
+    if is_keyframe_due { keyframe_due = now + retry_after }
   }
 }

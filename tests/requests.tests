@@ -27,6 +27,17 @@ test "a request doesn't hide one for the frame a window later" {
   expect requester.take_repairs(call.arrive(66, needs: [65]), now).list() == [65]
 }
 
+test "a whole window of repairs is requested once, wherever the numbers wrap" {
+  var call = Call.new(0), requester = Requester.new(100ms)
+  first = each(-64..=0)
+  start = Clock.monotonic()
+  _ = call.arrive(first, needs: [])
+  plan = call.arrive(first + 63, needs: [first + 62])
+  expect requester.take_repairs(plan, start).size() == 62
+  expect requester.take_repairs(plan, start + 99ms).is_empty()
+  expect requester.take_repairs(plan, start + 100ms).list() == plan.repair().list()
+}
+
 test "a keyframe is requested again until one comes" {
   var call = Call.started(0), requester = Requester.new(100ms)
   start = Clock.monotonic()
