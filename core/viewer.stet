@@ -168,7 +168,7 @@ fn Viewer.decide(edit self, history: History) -> Decision {
   claim if old @needs_keyframe { @needs_keyframe or has_new_keyframe(history, old @sent) }
 
   before = self
-  if (history.latest_keyframe() & ~@sent) != 0 { @start_afresh() }
+  if (history.latest_keyframe() & ~@sent) != 0 { @start_afresh(history) }
   expired = @settle(history)
   proof grew_by_difference(before.sent, @sent)
   proof grew_by_difference(before.withheld, @withheld)
@@ -189,11 +189,12 @@ fn Viewer.decide(edit self, history: History) -> Decision {
   }
 }
 
-// A keyframe is about to be sent, so nothing that the viewer lacked before it matters.
-fn Viewer.start_afresh(edit self) {
+// A keyframe is about to be sent, so nothing that the viewer lacked before it matters, unless the
+// keyframe is late and a frame after it is already waiting for that.
+fn Viewer.start_afresh(edit self, history: History) {
   @needs_keyframe = false
   @stranded = 0
-  @needed = 0
+  @needed &= @with_unmet_needs(history, @needed & history.arrived & ~history.replaced())
 }
 
 // Sends or withholds each frame that needn't be held, and finds those that have become usable. A

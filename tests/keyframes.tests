@@ -77,3 +77,13 @@ test "the picture comes back after one stray number far ahead" {
   expect call.chain(66, 128).needs_keyframe()
   expect call.arrive(129, needs: []).forward().list() == [129]
 }
+
+test "a late keyframe doesn't replace the frames that a later one is waiting for" {
+  var call = Call.started(0)
+  _ = call.chain(2, 4)
+  _ = call.arrive(6, needs: [3, 5])
+  plan = call.arrive(5, needs: [])
+  expect plan.forward().list() == [5] and plan.drop().list() == [4]
+  expect plan.repair().list() == [1]
+  expect call.arrive(1, needs: [0]).forward().list() == [1, 2, 3, 6]
+}

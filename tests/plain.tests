@@ -110,7 +110,7 @@ pub fn PlainCall.decide(edit self) -> PlainPlan {
   if @keyframe >= @oldest() and not @sent.has(@keyframe) {
     @needs_keyframe = false
     @stranded = Set()
-    @needed = Set()
+    @needed = @needed.intersection(@needed_from_keyframe_on())
   }
 
   expired = @sort_frames(edit plan)
@@ -122,6 +122,18 @@ pub fn PlainCall.decide(edit self) -> PlainPlan {
   }
 
   PlainPlan { ..plan, needs_keyframe: @needs_keyframe }
+}
+
+// The needed frames from the keyframe on, and all that those are waiting for.
+fn PlainCall.needed_from_keyframe_on(self) -> Set<Int> {
+  var found = Set.of(@needed.keys().filter(number => number >= @keyframe))
+  for number in reverse @oldest()..@newest + 1 {
+    if found.has(number) and @frames.get(number) is some(frame) {
+      found.extend(frame.needs.filter(n => not @usable.has(n)))
+    }
+  }
+
+  found
 }
 
 fn PlainCall.sort_frames(edit self, edit plan: PlainPlan) -> Set<Int> {
