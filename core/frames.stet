@@ -17,6 +17,8 @@ pub fn Frame.is_keyframe(self) -> Bool { @needs == 0 and @layer == 0 }
 
 // How far `number` is behind `newest`, by the shorter way around. It's negative if it's ahead.
 internal fn distance_behind(newest: FrameNumber, number: FrameNumber) -> Int {
+  claim -32_768 <= result < 32_768 and number +% u16.wrap(result) == newest
+
   Int(i16.wrap(newest -% number))
 }
 
@@ -28,12 +30,20 @@ pub fn Frames.is_empty(self) -> Bool { @window == 0 }
 pub fn Frames.size(self) -> Int { @window.count_ones() }
 
 pub fn Frames.has(self, number: FrameNumber) -> Bool {
+  claim result == (@newest -% number < 64 and includes(@window, Int(@newest -% number)))
+
   Age.of(distance_behind(@newest, number)) is some(age) and includes(@window, age)
 }
 
 pub Frames is Iterator {
   fn next(edit self) -> FrameNumber? {
     claim never allocates
+
+    // A loop gives just the numbers that the set has, once each and oldest first.
+    claim every number: FrameNumber {
+      (old self).has(number) == (result == number or @has(number))
+        and if @has(number) { result is some(given) and 0 < number -% given < 64 }
+    }
 
     if @window == 0 { return none }
     age = pop_oldest(edit @window)

@@ -1,6 +1,7 @@
 // The answer that a viewer gives to each event.
 
 import ./frames { FrameNumber, Frames }
+import ./window { includes }
 
 // A plan's contents, by age.
 internal data Decision {
@@ -35,3 +36,18 @@ pub fn Plan.needs_keyframe(self) -> Bool { @decision.needs_keyframe }
 pub fn Plan.usable(self) -> Frames { @frames(@decision.usable) }
 
 fn Plan.frames(self, window: u64) -> Frames { Frames { newest: @newest, window } }
+
+// The viewer's claims are about a decision. This carries them over to what a caller reads.
+pub proof fn plan_lists_its_decision(plan: Plan, number: FrameNumber) {
+  claim plan.resend().has(number) == plan.lists(plan.decision.resend, number)
+  claim plan.forward().has(number) == plan.lists(plan.decision.forward, number)
+  claim plan.drop().has(number) == plan.lists(plan.decision.drop, number)
+  claim plan.repair().has(number) == plan.lists(plan.decision.repair, number)
+  claim plan.usable().has(number) == plan.lists(plan.decision.usable, number)
+  claim plan.needs_keyframe() == plan.decision.needs_keyframe
+}
+
+spec fn Plan.lists(self, window: u64, number: FrameNumber) -> Bool {
+  age = Int(@newest -% number)
+  age < 64 and includes(window, age)
+}

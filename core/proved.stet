@@ -52,6 +52,11 @@ pub fn sets_agree(frames: Frames, shift: u16) -> Bool {
   first.next().map(number => number +% shift) == second.next() and first.window == second.window
 }
 
+pub proof fn members_agree(frames: Frames, shift: u16, number: FrameNumber) {
+  claim frames.has(number)
+    == Frames { ..frames, newest: frames.newest +% shift }.has(number +% shift)
+}
+
 fn apply(edit viewer: Viewer, stream: Stream, event: Event, shift: u16) -> Plan {
   match event {
     :update => viewer.update(stream)
