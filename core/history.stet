@@ -18,6 +18,13 @@ internal type History {
   masks: [u64; window_size] = [0; window_size],
   layers: [Layer; window_size] = [0; window_size],
 }
+  claim (@gaps & @arrived) == 0
+  claim every age in 0..64 { includes(@keyframes, age) == @has_keyframe_at(age) }
+
+// This goes by the frame as it was described, and shares nothing with the code that tracks them.
+internal spec fn History.has_keyframe_at(self, age: Age) -> Bool {
+  includes(@arrived, age) and @layer(age) == 0 and @mask(age) == 0
+}
 
 internal fn History.new() -> History { History {} }
 
@@ -42,6 +49,8 @@ internal fn History.restart(edit self) {
 }
 
 internal fn History.record(edit self, age: Age, frame: Frame) {
+  proved require not includes(@arrived, age)
+
   claim @mask(age) == frame.needs and @layer(age) == frame.layer
   claim every other in 0..64 {
     if other != age {
@@ -49,13 +58,13 @@ internal fn History.record(edit self, age: Age, frame: Frame) {
     }
   }
 
-  @arrived |= only(age)
-  @gaps &= ~only(age)
-  if frame.is_keyframe() { @keyframes |= only(age) }
-
   slot = @slot(age)
   @masks[slot] = frame.needs
   @layers[slot] = frame.layer
+
+  @arrived |= only(age)
+  @gaps &= ~only(age)
+  if frame.is_keyframe() { @keyframes |= only(age) }
 }
 
 // The frames from before the latest keyframe, which are no longer worth showing.
@@ -122,6 +131,6 @@ internal fn History.with_dependents(self, frame: Age, candidates: u64) -> u64 {
   found
 }
 
-fn History.mask(self, age: Age) -> u64 { @masks[@slot(age)] }
+internal fn History.mask(self, age: Age) -> u64 { @masks[@slot(age)] }
 
 fn History.slot(self, age: Age) -> Int { Int((@position -% u32(age)) % window_size) }

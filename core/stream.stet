@@ -25,6 +25,31 @@ pub fn Stream.new() -> Stream { Stream {} }
 pub fn Stream.add(edit self, frame: Frame) -> Arrival {
   claim never allocates
   claim terminates
+  claim result == (old self).arrival_of(frame.number)
+  claim @stale_run == match result {
+    :accepted => 0
+    :duplicate => old @stale_run
+    :too_old => old @stale_run + 1
+  }
+
+  // Viewers slide by `position`, so it has to move just as far as the frames do.
+  spec distance = (old self).slide_for(frame.number)
+  claim @history.position == old @history.position +% distance
+  claim @newest == if distance > 0 { frame.number } else { old @newest }
+
+  // An accepted frame is kept under its own number. The rest keep theirs until they slide out.
+  claim every number: FrameNumber {
+    @frame(number)
+      == if result == :accepted and number == frame.number {
+        frame
+      } else if Int(old @newest -% number) + distance < 64 {
+        (old self).frame(number)
+      } else {
+        none
+      }
+  } by {
+    ages_move_together(old @newest, frame.number, number)
+  }
 
   behind = distance_behind(@newest, frame.number)
   if @history.arrived == 0 or (behind >= window_size and @stale_run == max_stale_run) {
@@ -51,4 +76,36 @@ pub fn Stream.add(edit self, frame: Frame) -> Arrival {
 // until the first has arrived.
 internal fn Stream.age_of(self, number: FrameNumber) -> Int {
   if @history.arrived == 0 { -1 } else { distance_behind(@newest, number) }
+}
+
+// The frame with this number, if it has arrived and is still in the window.
+internal spec fn Stream.frame(self, number: FrameNumber) -> Frame? {
+  age = Int(@newest -% number)
+  if age >= 64 or not includes(@history.arrived, age) { return none }
+  Frame { number, layer: @history.layer(age), needs: @history.mask(age) }
+}
+
+spec fn Stream.arrival_of(self, number: FrameNumber) -> Arrival {
+  if @is_stale(number) and not @starts_anew_at(number) { return :too_old }
+  if @frame(number) is none { :accepted } else { :duplicate }
+}
+
+// How far the window slides when this frame arrives.
+internal spec fn Stream.slide_for(self, number: FrameNumber) -> u32 {
+  ahead = number -% @newest
+  if @starts_anew_at(number) { 64 } else if ahead <= 32_768 { u32(ahead) } else { 0 }
+}
+
+spec fn Stream.starts_anew_at(self, number: FrameNumber) -> Bool {
+  @history.arrived == 0 or (@is_stale(number) and @stale_run == 64)
+}
+
+spec fn Stream.is_stale(self, number: FrameNumber) -> Bool { 64 <= @newest -% number < 32_768 }
+
+proof fn ages_move_together(newest: FrameNumber, added: FrameNumber, number: FrameNumber) {
+  spec moved = Int(newest -% number) + Int(added -% newest)
+
+  claim Int(added -% number) == if moved < 65_536 { moved } else { moved - 65_536 }
+  claim (number == added) == (added -% number == 0)
+  claim (number == added) == (newest -% number == newest -% added)
 }
