@@ -1,9 +1,10 @@
 // This file is only here for its proofs. Each compares a call with the same call in which every
-// frame number is moved by `shift`, and so wraps somewhere else. Two new streams are alike for any
-// shift and `add` keeps them so, which extends the proofs to any series of calls.
+// frame number is moved by `shift`, and so wraps somewhere else. Two new streams or requesters are
+// alike for any shift and each call keeps them so, which extends the proofs to any series of calls.
 
 import ./frames { Frame, FrameNumber, Frames, Layer }
 import ./plan { Plan }
+import ./requester { Requester }
 import ./stream { Stream }
 import ./viewer { Viewer }
 
@@ -55,6 +56,53 @@ pub fn sets_agree(frames: Frames, shift: u16) -> Bool {
 pub proof fn members_agree(frames: Frames, shift: u16, number: FrameNumber) {
   claim frames.has(number)
     == Frames { ..frames, newest: frames.newest +% shift }.has(number +% shift)
+}
+
+spec fn have_asked_alike(requester: Requester, moved: Requester, shift: u16) -> Bool {
+  requester.retry_after == moved.retry_after
+    and requester.keyframe_asked_at == moved.keyframe_asked_at
+    and every number: FrameNumber {
+      requester.asked_at(number) == moved.asked_at(number +% shift)
+    }
+}
+
+pub proof fn new_ones_are_alike(retry_after: Duration, shift: u16) {
+  claim are_alike(Stream.new(), Stream.new(), shift)
+  claim have_asked_alike(Requester.new(retry_after), Requester.new(retry_after), shift)
+}
+
+pub fn requesters_agree(
+  edit requester: Requester,
+  edit moved: Requester,
+  shift: u16,
+  plan: Plan,
+  now: MonotonicTime,
+) -> ProofOnly<Bool> {
+  proved require have_asked_alike(requester, moved, shift)
+
+  claim result and have_asked_alike(requester, moved, shift)
+
+  moved_plan = Plan { ..plan, newest: plan.newest +% shift }
+  due = requester.take_repairs(plan, now)
+  moved_due = moved.take_repairs(moved_plan, now)
+  spec repairs_agree = every number: FrameNumber {
+    due.has(number) == moved_due.has(number +% shift)
+  }
+
+  prove every number: FrameNumber { due.has(number) == moved_due.has(number +% shift) } by {
+    members_agree(plan.repair(), shift, number)
+  }
+
+  prove every number: FrameNumber {
+    requester.asked_at(number) == moved.asked_at(number +% shift)
+  } by {
+    spec in_window = plan.newest -% ((plan.newest -% number) % 64)
+    prove in_window +% shift == moved_plan.newest -% ((moved_plan.newest -% (number +% shift)) % 64)
+    prove due.has(in_window) == moved_due.has(in_window +% shift)
+  }
+
+  keyframes_agree = requester.take_keyframe(plan, now) == moved.take_keyframe(moved_plan, now)
+  proof_only(repairs_agree and keyframes_agree)
 }
 
 fn apply(edit viewer: Viewer, stream: Stream, event: Event, shift: u16) -> Plan {

@@ -3,29 +3,42 @@
 
 import ./frames { FrameNumber, Frames }
 import ./plan { Plan }
-import ./window { only, pop_oldest, window_size }
+import ./window { includes, only, pop_oldest, window_size }
 
 type Asked { number: FrameNumber, at: MonotonicTime }
 
 // Keep one for each stream.
 pub type Requester {
-  retry_after: Duration,
+  internal readonly retry_after: Duration,
   // The latest request for each frame in the window, in a ring.
   repairs: [Asked?; window_size] = [none; window_size],
-  keyframe_asked_at: MonotonicTime? = none,
+  internal readonly keyframe_asked_at: MonotonicTime? = none,
 }
 
 // `retry_after` should be a little more than the round trip to the sender.
-pub fn Requester.new(retry_after: Duration) -> Requester { Requester { retry_after } }
+pub fn Requester.new(retry_after: Duration) -> Requester {
+  claim result.retry_after == retry_after and result.keyframe_asked_at is none
+  claim every number: FrameNumber { result.asked_at(number) is none }
+
+  Requester { retry_after }
+}
 
 // Returns those of the plan's repairs that should be requested now, and notes that they have been.
 pub fn Requester.take_repairs(edit self, plan: Plan, now: MonotonicTime) -> Frames {
   claim never allocates
   claim terminates
+  claim every number: FrameNumber {
+    result.has(number) == (plan.repair().has(number) and @is_due((old self).asked_at(number), now))
+      and @asked_at(number) == (old self).asked_at_after(result, now, number)
+  }
+
+  claim self == Requester { ..old self, repairs: @repairs }
 
   var due: u64 = 0, rest = plan.decision.repair
   while rest != 0 {
     decreases rest
+    invariant (rest & ~plan.decision.repair) == 0
+    invariant has_noted(due, plan.decision.repair & ~rest, plan.newest, old self, self, now)
 
     age = pop_oldest(edit rest)
     number = plan.newest -% u16(age)
@@ -45,9 +58,48 @@ pub fn Requester.take_repairs(edit self, plan: Plan, now: MonotonicTime) -> Fram
 pub fn Requester.take_keyframe(edit self, plan: Plan, now: MonotonicTime) -> Bool {
   claim never allocates
   claim terminates
+  claim result == (plan.needs_keyframe() and @is_due(old @keyframe_asked_at, now))
+  claim self == if result { Requester { ..old self, keyframe_asked_at: now } } else { old self }
 
   if not plan.needs_keyframe() { return false }
   if @keyframe_asked_at is some(at) and now - at < @retry_after { return false }
   @keyframe_asked_at = now
   true
+}
+
+// When this frame was last requested, if that's still remembered.
+internal spec fn Requester.asked_at(self, number: FrameNumber) -> MonotonicTime? {
+  if @repairs[number % 64] is some(asked) and asked.number == number { asked.at } else { none }
+}
+
+spec fn Requester.is_due(self, asked_at: MonotonicTime?, now: MonotonicTime) -> Bool {
+  if asked_at is some(at) { now - at >= @retry_after } else { true }
+}
+
+// A request is forgotten only when another is made for a frame a whole number of windows away.
+spec fn Requester.asked_at_after(
+  self,
+  due: Frames,
+  now: MonotonicTime,
+  number: FrameNumber,
+) -> MonotonicTime? {
+  in_window = due.newest -% ((due.newest -% number) % 64)
+  if due.has(number) { now } else if due.has(in_window) { none } else { @asked_at(number) }
+}
+
+// Where `take_repairs` stands once it has looked at the frames in `done`.
+spec fn has_noted(
+  due: u64,
+  done: u64,
+  newest: FrameNumber,
+  before: Requester,
+  after: Requester,
+  now: MonotonicTime,
+) -> Bool {
+  every age in 0..64 {
+    number = newest -% u16(age)
+    is_due = includes(done, age) and before.is_due(before.asked_at(number), now)
+    latest: Asked? = if is_due { Asked { number, at: now } } else { before.repairs[number % 64] }
+    includes(due, age) == is_due and after.repairs[number % 64] == latest
+  }
 }
