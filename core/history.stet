@@ -26,6 +26,10 @@ internal spec fn History.has_keyframe_at(self, age: Age) -> Bool {
   includes(@arrived, age) and @layer(age) == 0 and @mask(age) == 0
 }
 
+internal spec fn History.has_keyframe_after(self, age: Age) -> Bool {
+  any newer in 0..64 { newer < age and @has_keyframe_at(newer) }
+}
+
 internal fn History.new() -> History { History {} }
 
 internal fn History.advance(edit self, distance: u32) {
@@ -68,7 +72,11 @@ internal fn History.record(edit self, age: Age, frame: Frame) {
 }
 
 // The frames from before the latest keyframe, which are no longer worth showing.
-internal fn History.replaced(self) -> u64 { before_newest(@keyframes) }
+internal fn History.replaced(self) -> u64 {
+  claim every age in 0..64 { includes(result, age) == @has_keyframe_after(age) }
+
+  before_newest(@keyframes)
+}
 
 internal fn History.latest_keyframe(self) -> u64 { @keyframes & ~@replaced() }
 

@@ -44,6 +44,7 @@ pub fn Viewer.update(edit self, stream: Stream) -> Plan {
   claim terminates
   claim keeps_record(old self, self, stream.history, result.decision)
   claim may_send(result.decision.forward, stream.history, @sent, @max_layer)
+  claim holds_nothing_back(result.decision.drop, self, stream.history)
   claim misses_no_keyframe(old self, self, stream.history, result.decision)
 
   @catch_up(stream.history)
@@ -58,6 +59,7 @@ pub fn Viewer.set_max_layer(edit self, stream: Stream, max_layer: Layer) -> Plan
   claim terminates
   claim keeps_record(old self, self, stream.history, result.decision)
   claim may_send(result.decision.forward, stream.history, @sent, @max_layer)
+  claim holds_nothing_back(result.decision.drop, self, stream.history)
   claim misses_no_keyframe(old self, self, stream.history, result.decision)
 
   @catch_up(stream.history)
@@ -73,6 +75,7 @@ pub fn Viewer.report_lost(edit self, stream: Stream, number: FrameNumber) -> Pla
   claim terminates
   claim keeps_record(old self, self, stream.history, result.decision)
   claim may_send(result.decision.forward, stream.history, @sent, @max_layer)
+  claim holds_nothing_back(result.decision.drop, self, stream.history)
   claim misses_no_keyframe(old self, self, stream.history, result.decision)
 
   @catch_up(stream.history)
@@ -87,6 +90,7 @@ pub fn Viewer.report_received(edit self, stream: Stream, number: FrameNumber) ->
   claim terminates
   claim keeps_record(old self, self, stream.history, result.decision)
   claim may_send(result.decision.forward, stream.history, @sent, @max_layer)
+  claim holds_nothing_back(result.decision.drop, self, stream.history)
   claim misses_no_keyframe(old self, self, stream.history, result.decision)
 
   @catch_up(stream.history)
@@ -141,6 +145,7 @@ inline fn Viewer.decide_quickly(edit self, history: History) -> Decision? {
     self == old self
   }
 
+  claim if result is some(decision) { holds_nothing_back(decision.drop, self, history) }
   claim if result is some(decision) { tracks_needs(decision, self, history) }
 
   newest = only(0)
@@ -164,6 +169,7 @@ inline fn Viewer.decide_quickly(edit self, history: History) -> Decision? {
 fn Viewer.decide(edit self, history: History) -> Decision {
   claim is_recorded(result, old @sent, old @withheld, self)
   claim may_send(result.forward, history, @sent, @max_layer)
+  claim holds_nothing_back(result.drop, self, history)
   claim tracks_needs(result, self, history)
   claim if old @needs_keyframe { @needs_keyframe or has_new_keyframe(history, old @sent) }
 
@@ -173,10 +179,7 @@ fn Viewer.decide(edit self, history: History) -> Decision {
   proof grew_by_difference(before.sent, @sent)
   proof grew_by_difference(before.withheld, @withheld)
 
-  unshown = @unshown(history)
-  if (unshown & expired) != 0 { @needs_keyframe = true }
-  @needed = @with_unmet_needs(history, @held(history) | (unshown & ~expired))
-  @need_bursts(history)
+  @find_needed(history, expired)
   @resent |= @lost() & @needed
 
   Decision {
@@ -203,6 +206,7 @@ fn Viewer.start_afresh(edit self, history: History) {
 fn Viewer.settle(edit self, history: History) -> u64 {
   claim (old @sent & ~@sent) == 0 and (old @withheld & ~@withheld) == 0
   claim may_send(@sent & ~(old @sent), history, @sent, @max_layer)
+  claim holds_nothing_back(@withheld & ~(old @withheld), self, history)
   claim if old @needs_keyframe { @needs_keyframe }
 
   obsolete = history.replaced() & ~@needed
@@ -214,17 +218,39 @@ fn Viewer.settle(edit self, history: History) -> u64 {
     // A frame that was ready stays so, because `sent` only grows.
     invariant may_send(@sent & ~(old @sent), history, @sent, @max_layer)
 
+    invariant @has_given_up_on(expired) and (expired & rest) == 0
+    invariant (old @usable & ~@usable) == 0 and (rest & @usable) == 0
+    invariant (rest & ~(old self).unsettled(history)) == 0
+    invariant (@withheld & ~(old @withheld) & ~(old self).unsettled(history)) == 0
+    invariant every done in 0..64 {
+      if includes((old self).unsettled(history), done) and not includes(rest, done) {
+        rest < only(done) and is_settled(done, self, history)
+      }
+    }
+
     age = pop_oldest(edit rest)
     proof may_send_one_more(old @sent, @sent, age, history, @max_layer)
+    spec before = self
     @settle_frame(history, age, obsolete, edit expired)
+    prove every done in 0..64 {
+      if done > age and is_settled(done, before, history) { is_settled(done, self, history) }
+    } by {
+      stays_settled(done, age, before, self, history)
+    }
   }
 
   expired
 }
 
 fn Viewer.settle_frame(edit self, history: History, age: Age, obsolete: u64, edit expired: u64) {
-  proved require includes(history.arrived, age), not includes(@withheld, age)
+  proved require includes(history.arrived, age), not includes(@withheld | @usable | expired, age)
+  proved require @has_given_up_on(expired)
+  proved require (obsolete & ~history.replaced()) == 0
 
+  claim is_settled(age, self, history)
+  claim changes_only(age, old self, self)
+  claim @has_given_up_on(expired)
+  claim (expired & ~only(age)) == (old expired & ~only(age))
   claim @withheld == old @withheld or @withheld == (old @withheld | only(age))
   claim if @sent != old @sent {
     @sent == (old @sent | only(age)) and is_ready(age, history, old @sent, @max_layer)
@@ -241,13 +267,24 @@ fn Viewer.settle_frame(edit self, history: History, age: Age, obsolete: u64, edi
       @needs_keyframe = true
     }
   } else {
+    spec before = self
+    prove (needs & only(age)) == 0
     if is_held { @try_to_send(age, needs) }
-    if (needs & ~@usable) == 0 { @usable |= only(age) & @received }
+    @try_to_show(age, needs)
+    prove changes_only(age, before, self)
+    proof misses_bit(needs, age, before, self)
+    proof misses_bit(expired, age, before, self)
+    prove is_settled(age, self, history)
   }
 }
 
 fn Viewer.try_to_send(edit self, age: Age, needs: u64) {
   proved require not includes(@sent | @withheld, age)
+
+  spec is_sent = (needs & ~(old @sent)) == 0
+  spec is_stranded = not is_sent and (needs & old @withheld) != 0
+  claim changes_only(age, old self, self)
+  claim includes(@sent, age) == is_sent and includes(@withheld, age) == is_stranded
 
   if (needs & ~@sent) == 0 {
     @sent |= only(age)
@@ -257,11 +294,28 @@ fn Viewer.try_to_send(edit self, age: Age, needs: u64) {
   }
 }
 
+fn Viewer.try_to_show(edit self, age: Age, needs: u64) {
+  claim gains_at_most(age, old @usable, @usable)
+  claim if (needs & ~(old @usable)) == 0 and includes(@received, age) { includes(@usable, age) }
+
+  if (needs & ~@usable) == 0 and includes(@received, age) { @usable |= only(age) }
+}
+
 fn Viewer.strand(edit self, age: Age) {
   proved require not includes(@sent, age)
 
   @withheld |= only(age)
   @stranded |= only(age)
+}
+
+fn Viewer.find_needed(edit self, history: History, expired: u64) {
+  claim (@held(history) & ~@needed) == 0
+  claim if old @needs_keyframe { @needs_keyframe }
+
+  unshown = @unshown(history)
+  if (unshown & expired) != 0 { @needs_keyframe = true }
+  @needed = @with_unmet_needs(history, @held(history) | (unshown & ~expired))
+  @need_bursts(history)
 }
 
 // The sent frames that are still worth making usable: those that the viewer has but can't show, and

@@ -16,6 +16,52 @@ spec fn may_send(frames: u64, history: History, sent: u64, max_layer: Layer) -> 
   }
 }
 
+// There's a reason for each frame that was just dropped, is still held, or can't be shown yet.
+spec fn holds_nothing_back(dropped: u64, viewer: Viewer, history: History) -> Bool {
+  every age in 0..64 {
+    if includes(dropped | (history.arrived & ~viewer.withheld), age) {
+      is_settled(age, viewer, history)
+    }
+  }
+}
+
+spec fn is_settled(age: Age, viewer: Viewer, history: History) -> Bool {
+  needs = history.needs(age)
+  is_in_layers = history.layer(age) <= viewer.max_layer
+  could_show = not history.reaches_outside(age) and (needs & ~viewer.usable) == 0
+  if includes(viewer.withheld, age) {
+    is_beyond_repair = history.reaches_outside(age) or (needs & viewer.sent & ~viewer.usable) != 0
+    not is_in_layers
+      or includes(history.replaced(), age)
+      or (needs & viewer.withheld) != 0
+      or (is_beyond_repair and viewer.needs_keyframe)
+  } else if includes(viewer.sent, age) {
+    includes(viewer.usable, age) or not (could_show and includes(viewer.received, age))
+  } else {
+    is_in_layers
+      and not history.reaches_outside(age)
+      and (needs & ~viewer.sent) != 0
+      and (needs & viewer.withheld) == 0
+  }
+}
+
+spec fn Viewer.has_given_up_on(self, frames: u64) -> Bool {
+  (frames & (@usable | ~(@sent | @withheld))) == 0
+}
+
+spec fn changes_only(age: Age, before: Viewer, after: Viewer) -> Bool {
+  gains_at_most(age, before.sent, after.sent)
+    and gains_at_most(age, before.received, after.received)
+    and gains_at_most(age, before.usable, after.usable)
+    and gains_at_most(age, before.withheld, after.withheld)
+    and after.max_layer == before.max_layer
+    and (after.needs_keyframe or not before.needs_keyframe)
+}
+
+spec fn gains_at_most(age: Age, before: u64, after: u64) -> Bool {
+  after == before or after == (before | only(age))
+}
+
 // The viewer counts as sent and as withheld just what its plans have forwarded and dropped, decides
 // no frame twice, and resends only what it has sent.
 spec fn keeps_record(before: Viewer, after: Viewer, history: History, decision: Decision) -> Bool {
@@ -103,4 +149,31 @@ proof fn fewer_unvisited(queued: u64, rest: u64, needed: u64, found: u64) {
   require (queued & ~needed) == 0, (rest & ~queued) == 0, rest != queued, (found & needed) == 0
 
   claim ((rest | found) | ~(needed | found)) < (queued | ~needed)
+}
+
+// A frame only needs older ones, so what's decided of a newer one can't unsettle it.
+proof fn stays_settled(older: Age, age: Age, before: Viewer, after: Viewer, history: History) {
+  require older > age, changes_only(age, before, after), is_settled(older, before, history)
+
+  claim is_settled(older, after, history)
+
+  prove (history.needs(older) & only(age)) == 0
+
+  spec needs = history.needs(older)
+  misses_bit(needs, age, before, after)
+  prove (only(older) & only(age)) == 0
+  misses_bit(only(older), age, before, after)
+}
+
+proof fn misses_bit(frames: u64, age: Age, before: Viewer, after: Viewer) {
+  require (frames & only(age)) == 0, changes_only(age, before, after)
+
+  claim (frames & after.sent) == (frames & before.sent)
+  claim (frames & after.received) == (frames & before.received)
+  claim (frames & after.usable) == (frames & before.usable)
+  claim (frames & after.withheld) == (frames & before.withheld)
+  claim (frames & ~after.sent) == (frames & ~before.sent)
+  claim (frames & ~after.usable) == (frames & ~before.usable)
+  claim (frames & after.sent & ~after.usable) == (frames & before.sent & ~before.usable)
+  claim after.has_given_up_on(frames) == before.has_given_up_on(frames)
 }

@@ -14,7 +14,7 @@ pub fn pop_oldest(edit window: u64) -> Age {
   require window != 0
 
   claim includes(old window, result) and window == (old window & ~only(result))
-  claim window < old window
+  claim window < old window and window < only(result)
 
   age = max_age - window.leading_zeros()
   window &= ~only(age)
@@ -41,7 +41,13 @@ pub fn overflows(window: u64, distance: u32) -> Bool {
 pub fn older_than(age: Age) -> u64 { ~u64(1) <<% age }
 
 // All the frames that are older than the window's newest, or none if it's empty.
-pub fn before_newest(window: u64) -> u64 { window ^ (0 -% window) }
+pub fn before_newest(window: u64) -> u64 {
+  claim every age in 0..64 {
+    includes(result, age) == any newer in 0..64 { newer < age and includes(window, newer) }
+  }
+
+  window ^ (0 -% window)
+}
 
 // Each of `starts` that's in the window, with the unbroken run of older frames behind it. Adding a
 // start sends a carry through its run, which clears it.
