@@ -84,9 +84,17 @@ internal fn History.layer(self, age: Age) -> Layer { @layers[@slot(age)] }
 
 // Those of `frames` that are in this layer or a lower one.
 internal fn History.up_to_layer(self, frames: u64, max_layer: Layer) -> u64 {
+  claim every age in 0..64 {
+    includes(result, age) == (includes(frames, age) and @layer(age) <= max_layer)
+  }
+
   var found: u64 = 0, rest = frames
   while rest != 0 {
     decreases rest
+    invariant (rest & ~frames) == 0
+    invariant every age in 0..64 {
+      includes(found, age) == (includes(frames & ~rest, age) and @layer(age) <= max_layer)
+    }
 
     age = pop_oldest(edit rest)
     if @layer(age) <= max_layer { found |= only(age) }

@@ -45,6 +45,7 @@ pub fn Viewer.update(edit self, stream: Stream) -> Plan {
   claim keeps_record(old self, self, stream.history, result.decision)
   claim may_send(result.decision.forward, stream.history, @sent, @max_layer)
   claim holds_nothing_back(result.decision.drop, self, stream.history)
+  claim repairs_just_what_matters(result.decision, self, stream.history)
   claim misses_no_keyframe(old self, self, stream.history, result.decision)
 
   @catch_up(stream.history)
@@ -60,6 +61,7 @@ pub fn Viewer.set_max_layer(edit self, stream: Stream, max_layer: Layer) -> Plan
   claim keeps_record(old self, self, stream.history, result.decision)
   claim may_send(result.decision.forward, stream.history, @sent, @max_layer)
   claim holds_nothing_back(result.decision.drop, self, stream.history)
+  claim repairs_just_what_matters(result.decision, self, stream.history)
   claim misses_no_keyframe(old self, self, stream.history, result.decision)
 
   @catch_up(stream.history)
@@ -76,6 +78,7 @@ pub fn Viewer.report_lost(edit self, stream: Stream, number: FrameNumber) -> Pla
   claim keeps_record(old self, self, stream.history, result.decision)
   claim may_send(result.decision.forward, stream.history, @sent, @max_layer)
   claim holds_nothing_back(result.decision.drop, self, stream.history)
+  claim repairs_just_what_matters(result.decision, self, stream.history)
   claim misses_no_keyframe(old self, self, stream.history, result.decision)
 
   @catch_up(stream.history)
@@ -91,6 +94,7 @@ pub fn Viewer.report_received(edit self, stream: Stream, number: FrameNumber) ->
   claim keeps_record(old self, self, stream.history, result.decision)
   claim may_send(result.decision.forward, stream.history, @sent, @max_layer)
   claim holds_nothing_back(result.decision.drop, self, stream.history)
+  claim repairs_just_what_matters(result.decision, self, stream.history)
   claim misses_no_keyframe(old self, self, stream.history, result.decision)
 
   @catch_up(stream.history)
@@ -146,6 +150,7 @@ inline fn Viewer.decide_quickly(edit self, history: History) -> Decision? {
   }
 
   claim if result is some(decision) { holds_nothing_back(decision.drop, self, history) }
+  claim if result is some(decision) { repairs_just_what_matters(decision, self, history) }
   claim if result is some(decision) { tracks_needs(decision, self, history) }
 
   newest = only(0)
@@ -170,6 +175,7 @@ fn Viewer.decide(edit self, history: History) -> Decision {
   claim is_recorded(result, old @sent, old @withheld, self)
   claim may_send(result.forward, history, @sent, @max_layer)
   claim holds_nothing_back(result.drop, self, history)
+  claim repairs_just_what_matters(result, self, history)
   claim tracks_needs(result, self, history)
   claim if old @needs_keyframe { @needs_keyframe or has_new_keyframe(history, old @sent) }
 
@@ -197,7 +203,7 @@ fn Viewer.decide(edit self, history: History) -> Decision {
 fn Viewer.start_afresh(edit self, history: History) {
   @needs_keyframe = false
   @stranded = 0
-  @needed &= @with_unmet_needs(history, @needed & history.arrived & ~history.replaced())
+  @needed &= @with_unmet_needs(history, @needed & ~history.replaced())
 }
 
 // Sends or withholds each frame that needn't be held, and finds those that have become usable. A
@@ -310,6 +316,7 @@ fn Viewer.strand(edit self, age: Age) {
 
 fn Viewer.find_needed(edit self, history: History, expired: u64) {
   claim (@held(history) & ~@needed) == 0
+  claim needs_only_what_matters(self, history) and needs_all_that_matters(self, history)
   claim if old @needs_keyframe { @needs_keyframe }
 
   unshown = @unshown(history)
@@ -321,17 +328,33 @@ fn Viewer.find_needed(edit self, history: History, expired: u64) {
 // The sent frames that are still worth making usable: those that the viewer has but can't show, and
 // lost ones that are newer than anything it can show.
 fn Viewer.unshown(self, history: History) -> u64 {
+  claim every age in 0..64 {
+    includes(@held(history) | result, age) == is_awaited(age, self, history)
+  }
+
   frames = (@received & ~@usable) | (@lost() & ~before_newest(@usable))
   history.up_to_layer(frames & ~history.replaced(), @max_layer)
 }
 
 // These frames, and all the unusable ones that they need, directly or not.
 fn Viewer.with_unmet_needs(self, history: History, frames: u64) -> u64 {
-  claim (frames & ~result) == 0
+  claim (frames & ~result) == 0 and has_unmet_needs_of(result, result, @usable, history)
+  claim every age in 0..64 {
+    if includes(result, age) {
+      includes(frames, age) or holds_up(age, result, @usable, history)
+    }
+  }
 
-  var needed = frames, rest = frames
+  var needed = frames, rest = frames & history.arrived
   while rest != 0 {
     decreases rest | ~needed
+    invariant (rest & ~(needed & history.arrived)) == 0
+    invariant has_unmet_needs_of(needed, needed & ~rest, @usable, history)
+    invariant every age in 0..64 {
+      if includes(needed, age) {
+        includes(frames, age) or holds_up(age, needed, @usable, history)
+      }
+    }
 
     spec queued = rest
     age = pop_oldest(edit rest)
@@ -348,6 +371,14 @@ fn Viewer.with_unmet_needs(self, history: History, frames: u64) -> u64 {
 // out would take a round trip for each frame of a burst. The guess isn't worth making once the
 // viewer needs a keyframe, as it does if the burst runs to the end of the window.
 fn Viewer.need_bursts(edit self, history: History) {
+  claim every age in 0..64 {
+    if includes(old @needed, age) {
+      includes(@needed, age)
+    } else {
+      not includes(@needed, age) or is_in_burst(age, @needed, history)
+    }
+  }
+
   guessed = runs_from(@needed, history.gaps) & ~@needed
   if includes(guessed, max_age) { @needs_keyframe = true }
   if not @needs_keyframe { @needed |= guessed }

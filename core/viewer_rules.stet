@@ -80,6 +80,65 @@ spec fn grew_by(before: u64, after: u64, added: u64) -> Bool {
   (before & added) == 0 and after == (before | added)
 }
 
+// Just the needed frames are repaired, and none but those is resent.
+spec fn repairs_just_what_matters(decision: Decision, viewer: Viewer, history: History) -> Bool {
+  decision.repair == (viewer.needed & ~history.arrived)
+    and (decision.resend & ~(viewer.needed & viewer.sent & ~viewer.received)) == 0
+    and needs_only_what_matters(viewer, history)
+    and needs_all_that_matters(viewer, history)
+}
+
+// The last two reasons each name a newer needed frame, so a chain of them ends at an awaited one.
+spec fn needs_only_what_matters(viewer: Viewer, history: History) -> Bool {
+  every age in 0..64 {
+    if includes(viewer.needed, age) {
+      is_awaited(age, viewer, history)
+        or holds_up(age, viewer.needed, viewer.usable, history)
+        or is_in_burst(age, viewer.needed, history)
+    }
+  }
+}
+
+spec fn needs_all_that_matters(viewer: Viewer, history: History) -> Bool {
+  has_unmet_needs_of(viewer.needed, viewer.needed, viewer.usable, history) and every age in 0..64 {
+    if includes(history.arrived, age) and is_awaited(age, viewer, history) {
+      includes(viewer.needed, age) or viewer.needs_keyframe
+    }
+  }
+}
+
+// The viewer is waiting to show this frame for its own sake.
+spec fn is_awaited(age: Age, viewer: Viewer, history: History) -> Bool {
+  if not includes(viewer.sent, age) {
+    return includes(history.arrived, age) and not includes(viewer.withheld, age)
+  }
+
+  not includes(viewer.usable, age)
+    and history.layer(age) <= viewer.max_layer
+    and not includes(history.replaced(), age)
+    and (includes(viewer.received, age) or not includes(before_newest(viewer.usable), age))
+}
+
+// The frame can't be shown, and one of `frames` is known to need it.
+spec fn holds_up(age: Age, frames: u64, usable: u64, history: History) -> Bool {
+  not includes(usable, age) and any newer in 0..64 {
+    includes(frames, newer)
+      and includes(history.arrived, newer)
+      and includes(history.needs(newer), age)
+  }
+}
+
+// The frame is missing, and so is the next, which is one of `frames`.
+spec fn is_in_burst(age: Age, frames: u64, history: History) -> Bool {
+  age > 0 and includes(history.gaps, age) and includes(history.gaps & frames, age - 1)
+}
+
+spec fn has_unmet_needs_of(needed: u64, frames: u64, usable: u64, history: History) -> Bool {
+  every age in 0..64 {
+    if holds_up(age, frames, usable, history) { includes(needed, age) }
+  }
+}
+
 // Once a needed frame has left the window, every plan asks for a keyframe until a new one comes.
 spec fn misses_no_keyframe(
   before: Viewer,
