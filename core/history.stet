@@ -30,6 +30,10 @@ internal spec fn History.has_keyframe_after(self, age: Age) -> Bool {
   any newer in 0..64 { newer < age and @has_keyframe_at(newer) }
 }
 
+internal spec fn History.has_latest_keyframe_at(self, age: Age) -> Bool {
+  @has_keyframe_at(age) and not @has_keyframe_after(age)
+}
+
 internal fn History.new() -> History { History {} }
 
 internal fn History.advance(edit self, distance: u32) {
@@ -78,7 +82,11 @@ internal fn History.replaced(self) -> u64 {
   before_newest(@keyframes)
 }
 
-internal fn History.latest_keyframe(self) -> u64 { @keyframes & ~@replaced() }
+internal fn History.latest_keyframe(self) -> u64 {
+  claim every age in 0..64 { includes(result, age) == @has_latest_keyframe_at(age) }
+
+  @keyframes & ~@replaced()
+}
 
 internal fn History.layer(self, age: Age) -> Layer { @layers[@slot(age)] }
 

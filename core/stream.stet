@@ -2,7 +2,7 @@
 
 import ./frames { Frame, FrameNumber, distance_behind }
 import ./history { History }
-import ./window { includes, window_size }
+import ./window { includes, only, window_size }
 
 // After this many frames in a row that are too old, the next such frame restarts the numbering.
 // Otherwise a sender that restarted, or one stray number, could shut out 32,768 frames.
@@ -75,6 +75,8 @@ pub fn Stream.add(edit self, frame: Frame) -> Arrival {
 // The age can be past the window's end, or negative for a frame that's still to come, as all are
 // until the first has arrived.
 internal fn Stream.age_of(self, number: FrameNumber) -> Int {
+  claim @bit_for(number) == if 0 <= result < 64 { only(result) } else { 0 }
+
   if @history.arrived == 0 { -1 } else { distance_behind(@newest, number) }
 }
 
@@ -83,6 +85,12 @@ internal spec fn Stream.frame(self, number: FrameNumber) -> Frame? {
   age = Int(@newest -% number)
   if age >= 64 or not includes(@history.arrived, age) { return none }
   Frame { number, layer: @history.layer(age), needs: @history.mask(age) }
+}
+
+// The window's bit for this number, or 0 if it has none.
+internal spec fn Stream.bit_for(self, number: FrameNumber) -> u64 {
+  age = Int(@newest -% number)
+  if @history.arrived != 0 and age < 64 { only(age) } else { 0 }
 }
 
 spec fn Stream.arrival_of(self, number: FrameNumber) -> Arrival {

@@ -47,6 +47,7 @@ pub fn Viewer.update(edit self, stream: Stream) -> Plan {
   claim holds_nothing_back(result.decision.drop, self, stream.history)
   claim repairs_just_what_matters(result.decision, self, stream.history)
   claim misses_no_keyframe(old self, self, stream.history, result.decision)
+  claim takes_reports(old self, self, lost: 0, received: 0)
 
   @catch_up(stream.history)
   @plan(stream)
@@ -63,6 +64,7 @@ pub fn Viewer.set_max_layer(edit self, stream: Stream, max_layer: Layer) -> Plan
   claim holds_nothing_back(result.decision.drop, self, stream.history)
   claim repairs_just_what_matters(result.decision, self, stream.history)
   claim misses_no_keyframe(old self, self, stream.history, result.decision)
+  claim takes_reports(old self, self, lost: 0, received: 0) and @max_layer == max_layer
 
   @catch_up(stream.history)
   @max_layer = max_layer
@@ -80,6 +82,7 @@ pub fn Viewer.report_lost(edit self, stream: Stream, number: FrameNumber) -> Pla
   claim holds_nothing_back(result.decision.drop, self, stream.history)
   claim repairs_just_what_matters(result.decision, self, stream.history)
   claim misses_no_keyframe(old self, self, stream.history, result.decision)
+  claim takes_reports(old self, self, lost: stream.bit_for(number), received: 0)
 
   @catch_up(stream.history)
   @mark_lost(stream.history, stream.age_of(number))
@@ -96,13 +99,18 @@ pub fn Viewer.report_received(edit self, stream: Stream, number: FrameNumber) ->
   claim holds_nothing_back(result.decision.drop, self, stream.history)
   claim repairs_just_what_matters(result.decision, self, stream.history)
   claim misses_no_keyframe(old self, self, stream.history, result.decision)
+  claim takes_reports(old self, self, lost: 0, received: stream.bit_for(number))
 
   @catch_up(stream.history)
-  if Age.of(stream.age_of(number)) is some(age) { @received |= only(age) & @sent }
+  @mark_received(stream.age_of(number))
   @plan(stream)
 }
 
 fn Viewer.mark_lost(edit self, history: History, behind: Int) {
+  spec reported = if 0 <= behind < 64 { only(behind) } else { 0 }
+  claim @lost() == ((old self).lost() | (reported & @sent))
+  claim if old @needs_keyframe { @needs_keyframe }
+
   if Age.of(behind) is some(age) {
     if not includes(@sent, age) { return }
     @received &= ~only(age)
@@ -116,7 +124,16 @@ fn Viewer.mark_lost(edit self, history: History, behind: Int) {
   }
 }
 
+fn Viewer.mark_received(edit self, behind: Int) {
+  spec reported = if 0 <= behind < 64 { only(behind) } else { 0 }
+  claim @lost() == ((old self).lost() & ~reported)
+
+  if Age.of(behind) is some(age) { @received |= only(age) & @sent }
+}
+
 fn Viewer.catch_up(edit self, history: History) {
+  claim @lost() == slide((old self).lost(), history.position -% old @position)
+
   distance = history.position -% @position
 
   // A few stranded frames are normal, and aren't worth a keyframe unless more keep coming.
@@ -152,6 +169,7 @@ inline fn Viewer.decide_quickly(edit self, history: History) -> Decision? {
   claim if result is some(decision) { holds_nothing_back(decision.drop, self, history) }
   claim if result is some(decision) { repairs_just_what_matters(decision, self, history) }
   claim if result is some(decision) { tracks_needs(decision, self, history) }
+  claim @lost() == (old self).lost()
 
   newest = only(0)
   if @unsettled(history) != newest or includes(@sent | history.keyframes, 0) { return none }
@@ -177,6 +195,7 @@ fn Viewer.decide(edit self, history: History) -> Decision {
   claim holds_nothing_back(result.drop, self, history)
   claim repairs_just_what_matters(result, self, history)
   claim tracks_needs(result, self, history)
+  claim @lost() == (old self).lost()
   claim if old @needs_keyframe { @needs_keyframe or has_new_keyframe(history, old @sent) }
 
   before = self
@@ -213,6 +232,7 @@ fn Viewer.settle(edit self, history: History) -> u64 {
   claim (old @sent & ~@sent) == 0 and (old @withheld & ~@withheld) == 0
   claim may_send(@sent & ~(old @sent), history, @sent, @max_layer)
   claim holds_nothing_back(@withheld & ~(old @withheld), self, history)
+  claim @lost() == (old self).lost()
   claim if old @needs_keyframe { @needs_keyframe }
 
   obsolete = history.replaced() & ~@needed
@@ -256,6 +276,7 @@ fn Viewer.settle_frame(edit self, history: History, age: Age, obsolete: u64, edi
   claim is_settled(age, self, history)
   claim changes_only(age, old self, self)
   claim @has_given_up_on(expired)
+  claim @lost() == (old self).lost()
   claim (expired & ~only(age)) == (old expired & ~only(age))
   claim @withheld == old @withheld or @withheld == (old @withheld | only(age))
   claim if @sent != old @sent {
@@ -291,6 +312,7 @@ fn Viewer.try_to_send(edit self, age: Age, needs: u64) {
   spec is_stranded = not is_sent and (needs & old @withheld) != 0
   claim changes_only(age, old self, self)
   claim includes(@sent, age) == is_sent and includes(@withheld, age) == is_stranded
+  claim @lost() == (old self).lost()
 
   if (needs & ~@sent) == 0 {
     @sent |= only(age)

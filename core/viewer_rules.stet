@@ -80,6 +80,13 @@ spec fn grew_by(before: u64, after: u64, added: u64) -> Bool {
   (before & added) == 0 and after == (before | added)
 }
 
+// A sent frame counts as lost from when it's reported lost until it's reported received.
+spec fn takes_reports(before: Viewer, after: Viewer, lost: u64, received: u64) -> Bool {
+  distance = after.position -% before.position
+  newly_lost = lost & slide(before.sent, distance)
+  after.lost() == ((slide(before.lost(), distance) | newly_lost) & ~received)
+}
+
 // Just the needed frames are repaired, and none but those is resent.
 spec fn repairs_just_what_matters(decision: Decision, viewer: Viewer, history: History) -> Bool {
   decision.repair == (viewer.needed & ~history.arrived)
@@ -163,7 +170,9 @@ spec fn tracks_needs(decision: Decision, after: Viewer, history: History) -> Boo
 }
 
 spec fn has_new_keyframe(history: History, sent: u64) -> Bool {
-  (history.latest_keyframe() & ~sent) != 0
+  any age in 0..64 {
+    history.has_latest_keyframe_at(age) and not includes(sent, age)
+  }
 }
 
 proof fn may_send_one_more(before: u64, sent: u64, age: Age, history: History, max_layer: Layer) {
