@@ -45,6 +45,15 @@ pub Frames is Iterator {
         and if @has(number) { result is some(given) and 0 < number -% given < 64 }
     }
 
+    // This says the same in ages.
+    claim if result is some(given) {
+      age = Int(@newest -% given)
+      age < 64 and includes(old @window, age) and every other in 0..64 {
+        includes(old @window, other) == (other == age or includes(@window, other))
+          and (other < age or not includes(@window, other))
+      }
+    }
+
     if @window == 0 { return none }
     age = pop_oldest(edit @window)
     @newest -% u16(age)

@@ -21,9 +21,27 @@ internal type History {
   claim (@gaps & @arrived) == 0
   claim every age in 0..64 { includes(@keyframes, age) == @has_keyframe_at(age) }
 
+internal spec fn History.has_frame_at(self, age: Age, layer: Layer, mask: u64) -> Bool {
+  includes(@arrived, age) and @layer(age) == layer and @mask(age) == mask
+}
+
+// This has the frames of `before`, older by `distance`, and any other is at the age `added`.
+internal spec fn History.follows(self, before: History, distance: u32, added: Int) -> Bool {
+  every age in 0..64 {
+    if includes(before.arrived, age) and age + distance < 64 {
+      @has_frame_at(age + distance, before.layer(age), before.mask(age))
+    }
+  }
+    and every age in 0..64 {
+      if includes(@arrived, age) and age != added {
+        age >= distance and includes(before.arrived, age - distance)
+      }
+    }
+}
+
 // This goes by the frame as it was described, and shares nothing with the code that tracks them.
 internal spec fn History.has_keyframe_at(self, age: Age) -> Bool {
-  includes(@arrived, age) and @layer(age) == 0 and @mask(age) == 0
+  @has_frame_at(age, layer: 0, mask: 0)
 }
 
 internal spec fn History.has_keyframe_after(self, age: Age) -> Bool {

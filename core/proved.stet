@@ -105,7 +105,7 @@ pub fn requesters_agree(
   proof_only(repairs_agree and keyframes_agree)
 }
 
-fn apply(edit viewer: Viewer, stream: Stream, event: Event, shift: u16) -> Plan {
+internal fn apply(edit viewer: Viewer, stream: Stream, event: Event, shift: u16) -> Plan {
   match event {
     :update => viewer.update(stream)
     :set_max_layer(layer) => viewer.set_max_layer(stream, layer)

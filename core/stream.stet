@@ -51,6 +51,15 @@ pub fn Stream.add(edit self, frame: Frame) -> Arrival {
     ages_move_together(old @newest, frame.number, number)
   }
 
+  // This says the same in ages, which is how viewers see it.
+  spec added = if distance > 0 { 0 } else { Int(old @newest -% frame.number) }
+  claim @history.follows(old @history, distance, added)
+  claim if result == :accepted {
+    added < 64 and @history.has_frame_at(added, frame.layer, frame.needs)
+  } else {
+    @history == old @history
+  }
+
   behind = distance_behind(@newest, frame.number)
   if @history.arrived == 0 or (behind >= window_size and @stale_run == max_stale_run) {
     @newest = frame.number

@@ -20,7 +20,7 @@ spec fn may_send(frames: u64, history: History, sent: u64, max_layer: Layer) -> 
 spec fn holds_nothing_back(dropped: u64, viewer: Viewer, history: History) -> Bool {
   every age in 0..64 {
     if includes(dropped | (history.arrived & ~viewer.withheld), age) {
-      is_settled(age, viewer, history)
+      includes(history.arrived, age) and is_settled(age, viewer, history)
     }
   }
 }
@@ -172,6 +172,51 @@ spec fn tracks_needs(decision: Decision, after: Viewer, history: History) -> Boo
 spec fn has_new_keyframe(history: History, sent: u64) -> Bool {
   any age in 0..64 {
     history.has_latest_keyframe_at(age) and not includes(sent, age)
+  }
+}
+
+// How far the stream has slid since the viewer last looked.
+internal spec fn Viewer.lag(self, stream: Stream) -> u32 { stream.history.position -% @position }
+
+internal spec fn Viewer.has_sent(self, stream: Stream, age: Age) -> Bool {
+  includes(slide(@sent, @lag(stream)), age)
+}
+
+internal spec fn Viewer.has_withheld(self, stream: Stream, age: Age) -> Bool {
+  includes(slide(@withheld, @lag(stream)), age)
+}
+
+internal proof fn Viewer.falls_behind(self, before: Stream, after: Stream, distance: u32) {
+  require after.history.position == before.history.position +% distance
+  require @lag(before) + distance <= u32.max_value()
+
+  claim @lag(after) == @lag(before) + distance
+  claim every age in 0..64 {
+    @has_sent(after, age) == (age >= distance and @has_sent(before, age - distance))
+      and @has_withheld(after, age) == (age >= distance and @has_withheld(before, age - distance))
+  }
+}
+
+// Restates what a viewer's calls claim of whole words.
+internal proof fn Viewer.frame_by_frame(self, before: Viewer, stream: Stream, decision: Decision) {
+  require keeps_record(before, self, stream.history, decision)
+  require may_send(decision.forward, stream.history, @sent, @max_layer)
+
+  claim every age in 0..64 {
+    @has_sent(stream, age) == (before.has_sent(stream, age) or includes(decision.forward, age))
+      and @has_withheld(stream, age)
+        == (before.has_withheld(stream, age) or includes(decision.drop, age))
+      and not (@has_sent(stream, age) and @has_withheld(stream, age))
+      and not (before.has_sent(stream, age) and includes(decision.forward, age))
+      and not (before.has_withheld(stream, age) and includes(decision.drop, age))
+  }
+
+  claim every age in 0..64 {
+    every bit in 0..64 {
+      if includes(decision.forward, age) and includes(stream.history.mask(age), bit) {
+        age + bit + 1 < 64 and @has_sent(stream, age + bit + 1)
+      }
+    }
   }
 }
 
