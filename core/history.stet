@@ -176,3 +176,16 @@ internal fn History.with_dependents(self, frame: Age, candidates: u64) -> u64 {
 internal fn History.mask(self, age: Age) -> u64 { @masks[@slot(age)] }
 
 fn History.slot(self, age: Age) -> Int { Int((@position -% u32(age)) % window_size) }
+
+// A keyframe that was replaced stays so, since the one that replaced it leaves the window later.
+internal proof fn History.revives_no_keyframe(self, before: History, distance: u32, added: Int) {
+  require @follows(before, distance, added)
+
+  claim every age in 0..64 {
+    if age >= distance
+        and includes(before.arrived, age - distance)
+        and @has_latest_keyframe_at(age) {
+      before.has_latest_keyframe_at(age - distance)
+    }
+  }
+}

@@ -52,7 +52,7 @@ pub fn Stream.add(edit self, frame: Frame) -> Arrival {
   }
 
   // This says the same in ages, which is how viewers see it.
-  spec added = if distance > 0 { 0 } else { Int(old @newest -% frame.number) }
+  spec added = (old self).age_for(frame.number)
   claim @history.follows(old @history, distance, added)
   claim if result == :accepted {
     added < 64 and @history.has_frame_at(added, frame.layer, frame.needs)
@@ -111,6 +111,10 @@ spec fn Stream.arrival_of(self, number: FrameNumber) -> Arrival {
 internal spec fn Stream.slide_for(self, number: FrameNumber) -> u32 {
   ahead = number -% @newest
   if @starts_anew_at(number) { 64 } else if ahead <= 32_768 { u32(ahead) } else { 0 }
+}
+
+internal spec fn Stream.age_for(self, number: FrameNumber) -> Int {
+  if @slide_for(number) > 0 { 0 } else { Int(@newest -% number) }
 }
 
 spec fn Stream.starts_anew_at(self, number: FrameNumber) -> Bool {

@@ -186,6 +186,10 @@ internal spec fn Viewer.has_withheld(self, stream: Stream, age: Age) -> Bool {
   includes(slide(@withheld, @lag(stream)), age)
 }
 
+internal spec fn Viewer.is_owed_keyframe(self, stream: Stream) -> Bool {
+  @needs_keyframe or overflows(@needed, @lag(stream))
+}
+
 internal proof fn Viewer.falls_behind(self, before: Stream, after: Stream, distance: u32) {
   require after.history.position == before.history.position +% distance
   require @lag(before) + distance <= u32.max_value()
@@ -216,6 +220,31 @@ internal proof fn Viewer.frame_by_frame(self, before: Viewer, stream: Stream, de
       if includes(decision.forward, age) and includes(stream.history.mask(age), bit) {
         age + bit + 1 < 64 and @has_sent(stream, age + bit + 1)
       }
+    }
+  }
+}
+
+// There's never a reason to hold or drop the latest keyframe.
+internal proof fn Viewer.gets_latest_keyframe(
+  self,
+  before: Viewer,
+  stream: Stream,
+  decision: Decision,
+) {
+  require keeps_record(before, self, stream.history, decision)
+  require holds_nothing_back(decision.drop, self, stream.history)
+  require misses_no_keyframe(before, self, stream.history, decision)
+
+  claim every age in 0..64 {
+    if stream.history.has_latest_keyframe_at(age) {
+      not includes(decision.drop, age) and (@has_sent(stream, age) or @has_withheld(stream, age))
+    }
+  }
+
+  claim if before.is_owed_keyframe(stream) and not decision.needs_keyframe {
+    any age in 0..64 {
+      stream.history.has_latest_keyframe_at(age)
+        and (includes(decision.forward, age) or before.has_withheld(stream, age))
     }
   }
 }

@@ -25,7 +25,7 @@ pub fn serve(earlier: [Frame], max_layer: Layer, turns: [Turn]) {
   }
 
   var viewer = Viewer.new(max_layer)
-  carry_out(edit viewer, stream, edit ledger, :update)
+  _ = carry_out(edit viewer, stream, edit ledger, :update)
   for turn in turns {
     invariant matches_stream(ledger, stream) and matches_viewer(ledger, viewer, stream)
     invariant viewer.lag(stream) == 0
@@ -37,7 +37,7 @@ pub fn serve(earlier: [Frame], max_layer: Layer, turns: [Turn]) {
       add_while_watched(edit stream, edit ledger, frame, viewer)
     }
 
-    carry_out(edit viewer, stream, edit ledger, turn.event)
+    _ = carry_out(edit viewer, stream, edit ledger, turn.event)
   }
 }
 
@@ -77,22 +77,40 @@ fn add_while_watched(
   claim viewer.lag(stream) <= viewer.lag(old stream) + 32_768
 
   spec before = stream
+  prove every age in 0..64 {
+    if viewer.has_withheld(stream, age) { includes(stream.history.arrived, age) }
+  }
+
   if stream.add(frame) == :accepted { ledger = proof_only(ledger.with_accepted(frame)) }
-  proof viewer.falls_behind(before, stream, before.slide_for(frame.number))
+  spec distance = before.slide_for(frame.number)
+  proof viewer.falls_behind(before, stream, distance)
+  proof stream.history.revives_no_keyframe(before.history, distance, before.age_for(frame.number))
 }
 
-fn carry_out(edit viewer: Viewer, stream: Stream, edit ledger: ProofOnly<Ledger>, event: Event) {
+fn carry_out(
+  edit viewer: Viewer,
+  stream: Stream,
+  edit ledger: ProofOnly<Ledger>,
+  event: Event,
+) -> Plan {
   proved require matches_stream(ledger, stream), matches_viewer(ledger, viewer, stream)
 
   claim matches_stream(ledger, stream)
   claim matches_viewer(ledger, viewer, stream)
   claim viewer.lag(stream) == 0
 
+  // Rule 3: the request stands until a plan forwards a frame of layer 0 that needs nothing.
+  claim if (old viewer).is_owed_keyframe(stream) {
+    result.needs_keyframe() or forwards_keyframe(result, ledger)
+  }
+
   spec before = viewer
   plan = apply(edit viewer, stream, event, 0)
   proof viewer.frame_by_frame(before, stream, plan.decision)
+  proof viewer.gets_latest_keyframe(before, stream, plan.decision)
   forward_all(edit ledger, plan.forward(), viewer.max_layer)
   discard_all(edit ledger, plan.drop())
+  plan
 }
 
 fn forward_all(edit ledger: ProofOnly<Ledger>, frames: Frames, max_layer: Layer) {
@@ -167,14 +185,22 @@ spec fn matches_stream(ledger: Ledger, stream: Stream) -> Bool {
     }
 }
 
-// The viewer's windows say what the ledger does of the last 64 places.
+// The viewer's windows say what the ledger does of the last 64 places, and it hasn't dropped the
+// latest keyframe.
 spec fn matches_viewer(ledger: Ledger, viewer: Viewer, stream: Stream) -> Bool {
   every place in ledger.sent { ledger.has_accepted(place) }
     and every place in ledger.dropped { ledger.has_accepted(place) }
     and every age in 0..64 {
       viewer.has_sent(stream, age) == ledger.sent.has(ledger.newest_place - age)
         and viewer.has_withheld(stream, age) == ledger.dropped.has(ledger.newest_place - age)
+        and not (viewer.has_withheld(stream, age) and stream.history.has_latest_keyframe_at(age))
     }
+}
+
+spec fn forwards_keyframe(plan: Plan, ledger: Ledger) -> Bool {
+  any entry in ledger.accepted {
+    entry.layer == 0 and entry.needs == 0 and has_place(plan.forward(), ledger, entry.place)
+  }
 }
 
 spec fn has_place(frames: Frames, ledger: Ledger, place: Int) -> Bool {
