@@ -36,7 +36,11 @@ pub type Viewer {
   claim (@received & ~@sent) == 0 and (@usable & ~@received) == 0
 
 // Makes a viewer that takes the layers from 0 to `max_layer`. It may join a stream at any time.
-pub fn Viewer.new(max_layer: Layer) -> Viewer { Viewer { max_layer } }
+pub fn Viewer.new(max_layer: Layer) -> Viewer {
+  claim result.max_layer == max_layer
+
+  Viewer { max_layer }
+}
 
 // Decides on the frames that the stream has gained. Call it after each one that's accepted.
 pub fn Viewer.update(edit self, stream: Stream) -> Plan {

@@ -74,6 +74,7 @@ spec fn is_recorded(decision: Decision, sent: u64, withheld: u64, after: Viewer)
   grew_by(sent, after.sent, decision.forward)
     and grew_by(withheld, after.withheld, decision.drop)
     and (decision.resend & ~after.sent) == 0
+    and decision.usable == after.usable
 }
 
 spec fn grew_by(before: u64, after: u64, added: u64) -> Bool {
@@ -221,6 +222,40 @@ internal proof fn Viewer.frame_by_frame(self, before: Viewer, stream: Stream, de
         age + bit + 1 < 64 and @has_sent(stream, age + bit + 1)
       }
     }
+  }
+}
+
+// Rule 4 from the viewer's side: none of the reasons in `is_settled` can keep back a frame that it
+// wants and could show.
+pub proof fn showable_frame_is_forwarded(
+  before: Viewer,
+  after: Viewer,
+  stream: Stream,
+  decision: Decision,
+  age: Age,
+) {
+  spec history = stream.history
+
+  require keeps_record(before, after, history, decision)
+  require holds_nothing_back(decision.drop, after, history)
+
+  spec is_new = includes(history.arrived, age)
+    and not before.has_sent(stream, age)
+    and not before.has_withheld(stream, age)
+  spec is_wanted = history.layer(age) <= after.max_layer and not history.has_keyframe_after(age)
+  spec could_show =
+    not history.reaches_outside(age) and (history.needs(age) & ~decision.usable) == 0
+  claim if is_new and is_wanted and could_show { includes(decision.forward, age) }
+
+  usable_needs_are_met(history.needs(age), after)
+  prove if is_new { is_settled(age, after, history) }
+}
+
+proof fn usable_needs_are_met(needs: u64, viewer: Viewer) {
+  claim if (needs & ~viewer.usable) == 0 {
+    (needs & ~viewer.sent) == 0
+      and (needs & viewer.withheld) == 0
+      and (needs & viewer.sent & ~viewer.usable) == 0
   }
 }
 

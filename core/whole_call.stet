@@ -98,6 +98,8 @@ fn carry_out(
   claim matches_stream(ledger, stream)
   claim matches_viewer(ledger, viewer, stream)
   claim viewer.lag(stream) == 0
+  claim viewer.max_layer
+    == if event is :set_max_layer(layer) { layer } else { old viewer.max_layer }
 
   // Rule 3: the request stands until a plan forwards a frame of layer 0 that needs nothing.
   claim if (old viewer).is_owed_keyframe(stream) {
