@@ -226,7 +226,7 @@ fn Viewer.decide(edit self, history: History) -> Decision {
 fn Viewer.start_afresh(edit self, history: History) {
   @needs_keyframe = false
   @stranded = 0
-  @needed &= @with_unmet_needs(history, @needed & ~history.replaced())
+  @needed = @with_unmet_needs(history, @needed & ~history.replaced())
 }
 
 // Sends or withholds each frame that needn't be held, and finds those that have become usable. A

@@ -87,3 +87,12 @@ test "a late keyframe doesn't replace the frames that a later one is waiting for
   expect plan.repair().list() == [1]
   expect call.arrive(1, needs: [0]).forward().list() == [1, 2, 3, 6]
 }
+
+test "nor does it replace those that arrived along with it, since the viewer last looked" {
+  var call = Call.started(0)
+  _ = call.arrive(2, needs: [0])
+  _ = call.arrive(5, needs: [3, 4])
+  _ = call.stream.add(Frame { number: 1, layer: 0, needs: 0b1 })
+  _ = call.stream.add(Frame { number: 3, layer: 0, needs: 0b10 })
+  expect call.arrive(4, needs: []).forward().list() == [1, 3, 4, 5]
+}

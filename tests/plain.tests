@@ -110,7 +110,7 @@ pub fn PlainCall.decide(edit self) -> PlainPlan {
   if @keyframe >= @oldest() and not @sent.has(@keyframe) {
     @needs_keyframe = false
     @stranded = Set()
-    @needed = @needed.intersection(@needed_from_keyframe_on())
+    @needed = @needed_from_keyframe_on()
   }
 
   expired = @sort_frames(edit plan)
