@@ -56,7 +56,16 @@ test "a resend that's never received ends in a keyframe, with nothing forwarded 
 test "a loss that's reported too late needs a keyframe" {
   var call = Call.started(0)
   _ = call.chain(1, 70)
-  expect call.lose(6).needs_keyframe()
+  behind = each(64, 65, 1000, 32_767, 32_768)
+  expect call.lose(u16.wrap(70 - behind)).needs_keyframe() == (behind < 32_768)
+}
+
+test "a loss gets a keyframe and no resend once what it needs has left the window" {
+  var call = Call.started(0)
+  newest = each(63, 64)
+  _ = call.chain(1, newest)
+  plan = call.lose(1)
+  expect plan.resend().is_empty() == (newest == 64) and plan.needs_keyframe() == (newest == 64)
 }
 
 test "a keyframe makes up for such a loss, unless a later frame reaches behind it" {
