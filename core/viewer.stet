@@ -205,8 +205,6 @@ fn Viewer.decide(edit self, history: History) -> Decision {
   before = self
   if (history.latest_keyframe() & ~@sent) != 0 { @start_afresh(history) }
   expired = @settle(history)
-  proof grew_by_difference(before.sent, @sent)
-  proof grew_by_difference(before.withheld, @withheld)
 
   @find_needed(history, expired)
   @resent |= @lost() & @needed
@@ -299,13 +297,10 @@ fn Viewer.settle_frame(edit self, history: History, age: Age, obsolete: u64, edi
     }
   } else {
     spec before = self
-    prove (needs & only(age)) == 0
     if is_held { @try_to_send(age, needs) }
     @try_to_show(age, needs)
-    prove changes_only(age, before, self)
     proof misses_bit(needs, age, before, self)
     proof misses_bit(expired, age, before, self)
-    prove is_settled(age, self, history)
   }
 }
 

@@ -248,7 +248,6 @@ pub proof fn showable_frame_is_forwarded(
   claim if is_new and is_wanted and could_show { includes(decision.forward, age) }
 
   usable_needs_are_met(history.needs(age), after)
-  prove if is_new { is_settled(age, after, history) }
 }
 
 proof fn usable_needs_are_met(needs: u64, viewer: Viewer) {
@@ -309,12 +308,6 @@ proof fn one_more_bit(before: u64, sent: u64, age: Age, other: Age, needs: u64) 
   claim if (needs & ~sent) == 0 { (needs & ~(sent | only(age))) == 0 }
 }
 
-proof fn grew_by_difference(before: u64, after: u64) {
-  require (before & ~after) == 0
-
-  claim grew_by(before, after, after & ~before)
-}
-
 proof fn usable_frames_were_sent(needs: u64, usable: u64, received: u64, sent: u64) {
   require (usable & ~received) == 0, (received & ~sent) == 0
 
@@ -334,11 +327,8 @@ proof fn stays_settled(older: Age, age: Age, before: Viewer, after: Viewer, hist
 
   claim is_settled(older, after, history)
 
-  prove (history.needs(older) & only(age)) == 0
-
   spec needs = history.needs(older)
   misses_bit(needs, age, before, after)
-  prove (only(older) & only(age)) == 0
   misses_bit(only(older), age, before, after)
 }
 

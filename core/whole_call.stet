@@ -27,11 +27,10 @@ pub fn serve(earlier: [Frame], max_layer: Layer, turns: [Turn]) {
   var viewer = Viewer.new(max_layer)
   _ = carry_out(edit viewer, stream, edit ledger, :update)
   for turn in turns {
+    // This is what carries the claims about one call over to any number of them.
     invariant matches_stream(ledger, stream) and matches_viewer(ledger, viewer, stream)
-    invariant viewer.lag(stream) == 0
 
     for unseen, frame in turn.frames {
-      invariant matches_stream(ledger, stream) and matches_viewer(ledger, viewer, stream)
       invariant viewer.lag(stream) <= unseen * 32_768
 
       add_while_watched(edit stream, edit ledger, frame, viewer)
@@ -134,7 +133,6 @@ fn forward_all(edit ledger: ProofOnly<Ledger>, frames: Frames, max_layer: Layer)
 
   for number in copy frames {
     invariant ledger == Ledger { ..old ledger, sent: ledger.sent }
-    invariant _rest.newest == frames.newest
     invariant has_gained(
       old ledger.sent,
       ledger.sent,
@@ -158,7 +156,6 @@ fn discard_all(edit ledger: ProofOnly<Ledger>, frames: Frames) {
 
   for number in copy frames {
     invariant ledger == Ledger { ..old ledger, dropped: ledger.dropped }
-    invariant _rest.newest == frames.newest
     invariant has_gained(
       old ledger.dropped,
       ledger.dropped,
