@@ -1,6 +1,6 @@
 // One viewer's share of a stream, and the decisions about what to send it.
 
-part viewer_rules
+part viewer_lemmas, viewer_rules
 
 import ./frames { FrameNumber, Layer }
 import ./history { History }

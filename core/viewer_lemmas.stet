@@ -1,0 +1,132 @@
+// The lemmas behind a viewer's claims. None of this is compiled.
+
+part of viewer
+
+internal proof fn Viewer.falls_behind(self, before: Stream, after: Stream, distance: u32) {
+  require after.history.position == before.history.position +% distance
+  require @lag(before) + distance <= u32.max_value()
+
+  claim @lag(after) == @lag(before) + distance
+  claim every age in 0..64 {
+    @has_sent(after, age) == (age >= distance and @has_sent(before, age - distance))
+      and @has_withheld(after, age) == (age >= distance and @has_withheld(before, age - distance))
+  }
+}
+
+// Restates what a viewer's calls claim of whole words.
+internal proof fn Viewer.frame_by_frame(self, before: Viewer, stream: Stream, decision: Decision) {
+  require keeps_record(before, self, stream.history, decision)
+  require may_send(decision.forward, stream.history, @sent, @max_layer)
+
+  claim every age in 0..64 {
+    @has_sent(stream, age) == (before.has_sent(stream, age) or includes(decision.forward, age))
+      and @has_withheld(stream, age)
+        == (before.has_withheld(stream, age) or includes(decision.drop, age))
+      and not (@has_sent(stream, age) and @has_withheld(stream, age))
+      and not (before.has_sent(stream, age) and includes(decision.forward, age))
+      and not (before.has_withheld(stream, age) and includes(decision.drop, age))
+  }
+
+  claim every age in 0..64 {
+    every bit in 0..64 {
+      if includes(decision.forward, age) and includes(stream.history.mask(age), bit) {
+        age + bit + 1 < 64 and @has_sent(stream, age + bit + 1)
+      }
+    }
+  }
+}
+
+proof fn usable_needs_are_met(needs: u64, viewer: Viewer) {
+  claim if (needs & ~viewer.usable) == 0 {
+    (needs & ~viewer.sent) == 0
+      and (needs & viewer.withheld) == 0
+      and (needs & viewer.sent & ~viewer.usable) == 0
+  }
+}
+
+// There's never a reason to hold or drop the latest keyframe.
+internal proof fn Viewer.gets_latest_keyframe(
+  self,
+  before: Viewer,
+  stream: Stream,
+  decision: Decision,
+) {
+  require keeps_record(before, self, stream.history, decision)
+  require holds_nothing_back(decision.drop, self, stream.history)
+  require misses_no_keyframe(before, self, stream.history, decision)
+
+  claim every age in 0..64 {
+    if stream.history.has_latest_keyframe_at(age) {
+      not includes(decision.drop, age) and (@has_sent(stream, age) or @has_withheld(stream, age))
+    }
+  }
+
+  claim if before.is_owed_keyframe(stream) and not decision.needs_keyframe {
+    any age in 0..64 {
+      stream.history.has_latest_keyframe_at(age)
+        and (includes(decision.forward, age) or before.has_withheld(stream, age))
+    }
+  }
+}
+
+proof fn may_send_one_more(before: u64, sent: u64, age: Age, history: History, max_layer: Layer) {
+  require may_send(sent & ~before, history, sent, max_layer)
+
+  claim if is_ready(age, history, sent, max_layer) {
+    may_send((sent | only(age)) & ~before, history, sent | only(age), max_layer)
+  }
+
+  // Without this, the claim is proved only by a long search.
+  prove every other in 0..64 {
+    if is_ready(age, history, sent, max_layer) and includes((sent | only(age)) & ~before, other) {
+      is_ready(other, history, sent | only(age), max_layer)
+    }
+  } by {
+    one_more_bit(before, sent, age, other, history.needs(other))
+  }
+}
+
+proof fn one_more_bit(before: u64, sent: u64, age: Age, other: Age, needs: u64) {
+  claim if includes((sent | only(age)) & ~before, other) {
+    other == age or includes(sent & ~before, other)
+  }
+
+  claim if (needs & ~sent) == 0 { (needs & ~(sent | only(age))) == 0 }
+}
+
+proof fn usable_frames_were_sent(needs: u64, usable: u64, received: u64, sent: u64) {
+  require (usable & ~received) == 0, (received & ~sent) == 0
+
+  claim if (needs & ~usable) == 0 { (needs & ~(sent | 1)) == 0 }
+}
+
+// A frame is unvisited if it's queued or hasn't been found yet.
+proof fn fewer_unvisited(queued: u64, rest: u64, needed: u64, found: u64) {
+  require (queued & ~needed) == 0, (rest & ~queued) == 0, rest != queued, (found & needed) == 0
+
+  claim ((rest | found) | ~(needed | found)) < (queued | ~needed)
+}
+
+// A frame only needs older ones, so what's decided of a newer one can't unsettle it.
+proof fn stays_settled(older: Age, age: Age, before: Viewer, after: Viewer, history: History) {
+  require older > age, changes_only(age, before, after), is_settled(older, before, history)
+
+  claim is_settled(older, after, history)
+
+  spec needs = history.needs(older)
+  misses_bit(needs, age, before, after)
+  misses_bit(only(older), age, before, after)
+}
+
+proof fn misses_bit(frames: u64, age: Age, before: Viewer, after: Viewer) {
+  require (frames & only(age)) == 0, changes_only(age, before, after)
+
+  claim (frames & after.sent) == (frames & before.sent)
+  claim (frames & after.received) == (frames & before.received)
+  claim (frames & after.usable) == (frames & before.usable)
+  claim (frames & after.withheld) == (frames & before.withheld)
+  claim (frames & ~after.sent) == (frames & ~before.sent)
+  claim (frames & ~after.usable) == (frames & ~before.usable)
+  claim (frames & after.sent & ~after.usable) == (frames & before.sent & ~before.usable)
+  claim after.has_given_up_on(frames) == before.has_given_up_on(frames)
+}
