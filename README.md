@@ -68,14 +68,27 @@ An update takes about 7 ns for each viewer, or 8 ns with 5% of frames lost, from
 
 ## What's proved
 
-- A frame is forwarded only if it has arrived, is in the viewer's layers, and all that it needs was forwarded to that viewer, earlier or in the same plan. No frame in the window is forwarded twice, or both forwarded and dropped. So none is forwarded whose dependency was withheld.
-- Adding any amount to every frame number, so that they wrap somewhere else, changes no answer of a stream or a viewer.
-- When a frame that a viewer counts as needed leaves the window, every plan asks for a keyframe until a new one arrives. It counts at least each frame that its last plan held, resent or listed for repair. That it finds the right losses to list is only tested.
+The proofs assume that a viewer is always given the same stream, that it's called at least once in every 131,071 frames, and that its plans are carried out.
+
+- **Dependencies.** A frame is forwarded only if it was accepted, is in the viewer's layers, and all that it needs was forwarded to that viewer before it. No frame is forwarded twice, or both forwarded and dropped. That's proved of the numbers that you give and get, over a call of any length, with wraps, restarts and a viewer that joins late (core/whole_call.stet). After a restart every frame counts as new, even if its number was used before.
+- **Numbers.** A stream accepts, refuses and restarts just as NOTES.md says, and keeps each frame under its own number until it leaves the window. A report changes whether that one frame counts as lost, and no other. A loop over a set gives just the numbers that it `has`, oldest first.
+- **Wrapping.** Adding any amount to every frame number, so that they wrap somewhere else, changes no answer of a stream, a viewer, a requester or `has` (core/proved.stet).
+- **Forwarding at once.** A frame that's in the viewer's layers, has no keyframe after it and needs only `usable()` frames is forwarded by the next call, unless it was forwarded or dropped before. A frame is held only while it needs one that hasn't been sent, and none that was dropped.
+- **Dropping.** A frame is dropped only if it's above the viewer's layer, has a keyframe after it or needs a dropped frame. Otherwise it needs one that has left the window or was sent and isn't usable, and then the plan asks for a keyframe.
+- **Repairs.** A frame is listed for repair or resent only if it's *needed*, and every needed frame that hasn't arrived is listed.
+  - A viewer is *waiting to show* its held frames. It's also waiting to show the sent frames in its layers that aren't usable and have no keyframe after them, apart from lost ones with a usable frame after them. All of those are needed, though a sent one may be left out if the plan asks for a keyframe.
+  - So is each frame in the window that a needed one depends on, if it isn't usable.
+  - Nothing else is, except that a missing frame may be needed because the next one is missing and needed.
+- **Keyframes.** When a frame that was needed at the viewer's last call leaves the window, every plan asks for a keyframe until one forwards a frame of layer 0 that needs nothing.
+- **Requests.** A requester asks for just what a plan wants, less what it asked for within `retry_after`. It forgets a request only when it makes another for a frame that's a multiple of 64 away.
 - No call panics. Every call that changes a stream, a viewer or a requester ends, and none of them allocates.
 
 ## What's only tested
 
-- That a number is given the right place in the window, and that a plan lists the right numbers, oldest first.
-- That a frame is forwarded as soon as it can be, which frames are usable, which losses are repaired, and when else a keyframe is requested. Long random runs compare every decision with a plain version that has no bits and no wrapping.
-- That pictures recover, in simulated calls that lose and reorder frames on both links.
-- The Requester's timing, and a viewer's size.
+Long random runs, with restarts and late viewers, compare every decision with a plain version that has no bits and no wrapping. Only they and the examples check these:
+- That `usable()` leaves out a frame whose dependency was lost. It's proved to hold only sent frames that aren't lost, and all of those whose dependencies it holds. The proofs of repairs and keyframes take its word for what a viewer can show.
+- That a needed loss is resent once for each report, and that a whole burst of missing frames is repaired at once.
+- Which frames before a keyframe are kept for a later frame's sake.
+- When else a keyframe is requested, and that none is requested for no reason.
+
+Other tests check that pictures recover in simulated calls that lose and reorder frames on both links, a set's `size()` and `is_empty()`, and a viewer's size.
