@@ -78,6 +78,16 @@ test "a keyframe makes up for such a loss, unless a later frame reaches behind i
   expect call.lose(6).needs_keyframe()
 }
 
+test "a loss that's reported too late still makes its dependents unusable" {
+  var call = Call.started(0)
+  _ = call.chain(1, 70)
+  expect call.lose(u16(each(6, 1))).usable().is_empty()
+
+  _ = call.arrive(71, needs: [])
+  plan = call.arrive(72, needs: [70, 71])
+  expect plan.usable().list() == [71] and plan.needs_keyframe()
+}
+
 test "reports about frames that weren't sent change nothing" {
   var call = Call.started(0)
   _ = call.arrive(1, needs: [0], layer: 1)
