@@ -13,9 +13,11 @@ data Trial {
   trouble: F64,
   call: Call,
   plain: PlainCall,
-  // What the package's plans have told the present viewer, for the test that keeps track of that.
+  // What the package's plans have told the present viewer, for the tests that keep track of that.
   sent: Set<Int> = Set(),
   dropped: Set<Int> = Set(),
+  // Those of `sent` that it has reported lost, and not since reported received.
+  lost: Set<Int> = Set(),
 }
 
 fn Trial.new(seed: u64, trouble: F64) -> Trial {
@@ -63,6 +65,7 @@ fn Trial.replace_viewer(edit self) {
   @plain = @plain.with_new_viewer(max_layer)
   @sent = Set()
   @dropped = Set()
+  @lost = Set()
 }
 
 fn Trial.recent_number(edit self) -> Int {
@@ -89,11 +92,13 @@ fn Trial.step(edit self) -> Plan {
   @plain.look()
 
   if @is_troubled() {
-    number = @recent_number()
+    number = @recent_number() - if @rng.chance(0.1) { @rng.below(200) } else { 0 }
+    if @sent.has(number) { @lost.add(number) }
     @plain.report_lost(number)
     @call.lose(u16.wrap(number))
   } else if @is_troubled(2.0) {
     number = @recent_number()
+    _ = @lost.swap_remove(number)
     _ = @plain.lost.swap_remove(number)
     @call.receive(u16.wrap(number))
   } else if @is_troubled(0.3) {
@@ -153,6 +158,28 @@ test "no frame is decided twice, or sent without all that it needs" (seed: u64) 
 
     expect (plan.resend + plan.usable).all(number => trial.sent.has(number))
     expect not plan.repair.any(number => trial.plain.frames.has(number))
+  }
+}
+
+// What a decoder could show, given all that it was ever sent and didn't report lost.
+fn Trial.showable(self) -> Set<Int> {
+  var shown = Set<Int>()
+  for number in @sent.difference(@lost).keys().sorted() {
+    if @plain.frames[number].needs.all(needed => shown.has(needed)) { shown.add(number) }
+  }
+
+  shown
+}
+
+test "a decoder could show every usable frame, however late a loss is reported" (seed: u64) {
+  var trial = Trial.new(seed, trouble: 0.05)
+  for _ in 0..300 {
+    step = trial.step()
+    _ = trial.plain.decide()
+    plan = trial.read(step)
+    trial.sent.extend(plan.forward)
+    showable = trial.showable()
+    expect plan.usable.filter(number => not showable.has(number)) == []
   }
 }
 
