@@ -158,19 +158,32 @@ internal fn History.needs_others(self, frames: u64) -> Bool {
   false
 }
 
-// A frame, with those of `candidates` that need it directly or through each other.
-internal fn History.with_dependents(self, frame: Age, candidates: u64) -> u64 {
-  claim includes(result, frame)
+// A frame, with those of `candidates` that may need it directly or through each other. It may have
+// left the window.
+internal fn History.with_dependents(self, behind: Int, candidates: u64) -> u64 {
+  claim if 0 <= behind < 64 { includes(result, behind) }
 
-  var found = only(frame), rest = candidates & ~older_than(frame)
+  var found: u64 = 0, rest = candidates
+  if Age.of(behind) is some(age) {
+    found = only(age)
+    rest &= ~older_than(age)
+  }
+
   while rest != 0 {
     decreases rest
 
     age = pop_oldest(edit rest)
-    if (@needs(age) & found) != 0 { found |= only(age) }
+    if (@needs(age) & found) != 0 or @may_reach(age, behind) { found |= only(age) }
   }
 
   found
+}
+
+// Whether this frame needs one outside the window that's no further back than `behind`. What those
+// need is forgotten, so any of them may rest on the frame that's there.
+fn History.may_reach(self, age: Age, behind: Int) -> Bool {
+  outside = @mask(age) >> (max_age - age)
+  outside != 0 and window_size + outside.trailing_zeros() <= behind
 }
 
 internal fn History.mask(self, age: Age) -> u64 { @masks[@slot(age)] }

@@ -121,6 +121,8 @@ fn Viewer.mark_lost(edit self, history: History, behind: Int) {
     @usable &= ~history.with_dependents(age, @usable)
     @resent &= ~only(age)
   } else if behind > 0 {
+    @usable &= ~history.with_dependents(behind, @usable)
+
     // It has left the window, so assume that it's needed unless a keyframe made a clean start.
     if history.keyframes == 0 or history.needs_others(~history.replaced()) {
       @needs_keyframe = true

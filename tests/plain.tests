@@ -93,16 +93,20 @@ pub fn PlainCall.report_lost(edit self, number: Int) {
     reaches_behind =
       @frames.any((at, frame) => at > @keyframe and frame.needs.any(n => n < @keyframe))
     if @keyframe < @oldest() or reaches_behind { @needs_keyframe = true }
+    @spoil(Set.of(List.filled_by(@oldest() - number, later => number + later)))
   } else if @sent.has(number) {
     @lost.add(number)
     @unanswered_reports.add(number)
-    var spoiled = Set.of([number])
-    for later in number..=@newest {
-      if @usable.has(later) and @frames[later].needs.any(n => spoiled.has(n)) { spoiled.add(later) }
-    }
-
-    @usable = @usable.difference(spoiled)
+    @spoil(Set.of([number]))
   }
+}
+
+fn PlainCall.spoil(edit self, take spoiled: Set<Int>) {
+  for later in @oldest()..=@newest {
+    if @usable.has(later) and @frames[later].needs.any(n => spoiled.has(n)) { spoiled.add(later) }
+  }
+
+  @usable = @usable.difference(spoiled)
 }
 
 pub fn PlainCall.decide(edit self) -> PlainPlan {

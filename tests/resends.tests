@@ -88,6 +88,14 @@ test "a loss that's reported too late still makes its dependents unusable" {
   expect plan.usable().list() == [71] and plan.needs_keyframe()
 }
 
+test "but not the frames that are known to skip over it" {
+  var call = Call.started(0)
+  _ = call.chain(1, 6)
+  _ = call.arrive(7, needs: [5])
+  _ = call.chain(8, 70)
+  expect call.lose(6).usable().size() == 64
+}
+
 test "reports about frames that weren't sent change nothing" {
   var call = Call.started(0)
   _ = call.arrive(1, needs: [0], layer: 1)
