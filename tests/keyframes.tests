@@ -96,3 +96,14 @@ test "nor does it replace those that arrived along with it, since the viewer las
   _ = call.stream.add(Frame { number: 3, layer: 0, needs: 0b10 })
   expect call.arrive(4, needs: []).forward().list() == [1, 3, 4, 5]
 }
+
+test "a late keyframe doesn't answer a request that's for the frames after it" {
+  var call = Call.started(0)
+  _ = call.chain(2, 59)
+  _ = call.arrive(61, needs: [59, 60])
+  expect call.chain(62, 65).needs_keyframe()
+
+  plan = call.arrive(60, needs: [])
+  expect plan.forward().list() == [60] and plan.needs_keyframe()
+  expect not call.arrive(66, needs: []).needs_keyframe()
+}
