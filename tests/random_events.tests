@@ -183,6 +183,26 @@ test "a decoder could show every usable frame, however late a loss is reported" 
   }
 }
 
+test "a request ends only at a keyframe that's newer than all the viewer has missed" (seed: u64) {
+  var trial = Trial.new(seed, trouble: 0.25), was_asking = false, missed = List<Int>()
+  for _ in 0..300 {
+    step = trial.step()
+    _ = trial.plain.decide()
+    plan = trial.read(step)
+    frames = trial.plain.frames
+
+    // A viewer that has just joined has missed nothing, and nor has one in a layer that it left.
+    missed.retain(n => trial.dropped.has(n) and frames[n].layer <= trial.plain.max_layer)
+    if was_asking and not plan.needs_keyframe {
+      expect missed.filter(number => number > trial.plain.keyframe) == []
+    }
+
+    missed.extend(plan.drop.filter(number => frames[number].layer <= trial.plain.max_layer))
+    trial.dropped.extend(plan.drop)
+    was_asking = plan.needs_keyframe
+  }
+}
+
 test "each request is made at once, and again only when its time is up" (seed: u64) {
   retry_after = 100ms
   var trial = Trial.new(seed, trouble: 0.25), requester = Requester.new(retry_after)
