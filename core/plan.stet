@@ -29,7 +29,8 @@ pub fn Plan.drop(self) -> Frames { @frames(@decision.drop) }
 // listed for as long as this viewer is waiting for it.
 pub fn Plan.repair(self) -> Frames { @frames(@decision.repair) }
 
-// Whether to request a keyframe from the sender. It stays true until one is forwarded.
+// Whether to request a keyframe from the sender. It stays true until one is forwarded that's newer
+// than the frames that the viewer has missed.
 pub fn Plan.needs_keyframe(self) -> Bool { @decision.needs_keyframe }
 
 // The frames in the window that the viewer can show, going by its reports so far.

@@ -222,10 +222,11 @@ fn Viewer.decide(edit self, history: History) -> Decision {
 }
 
 // A keyframe is about to be sent, so nothing that the viewer lacked before it matters, unless the
-// keyframe is late and a frame after it is already waiting for that.
+// keyframe is late and a frame after it is already waiting for that. If such a frame has been
+// dropped, the keyframe is too late to answer a request.
 fn Viewer.start_afresh(edit self, history: History) {
-  @needs_keyframe = false
-  @stranded = 0
+  @stranded &= ~history.replaced()
+  if @stranded == 0 { @needs_keyframe = false }
   @needed = @with_unmet_needs(history, @needed & ~history.replaced())
 }
 

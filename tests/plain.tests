@@ -112,8 +112,8 @@ fn PlainCall.spoil(edit self, take spoiled: Set<Int>) {
 pub fn PlainCall.decide(edit self) -> PlainPlan {
   var plan = PlainPlan {}
   if @keyframe >= @oldest() and not @sent.has(@keyframe) {
-    @needs_keyframe = false
-    @stranded = Set()
+    @stranded.retain(number => number > @keyframe)
+    if @stranded.is_empty() { @needs_keyframe = false }
     @needed = @needed_from_keyframe_on()
   }
 
