@@ -107,3 +107,15 @@ test "a late keyframe doesn't answer a request that's for the frames after it" {
   expect plan.forward().list() == [60] and plan.needs_keyframe()
   expect not call.arrive(66, needs: []).needs_keyframe()
 }
+
+test "a frame from before a keyframe is given up once nothing after it is waiting" {
+  var call = Call.started(1)
+  _ = call.arrive(3, needs: [])
+  _ = call.arrive(5, needs: [2, 4], layer: 1)
+  expect call.arrive(2, needs: [1]).repair().list() == [1, 4]
+
+  plan = if each(true, false) { call.switch_to(0) } else { call.arrive(4, needs: [3], layer: 2) }
+  expect plan.drop().has(5) and plan.drop().has(2) and plan.repair().is_empty()
+  _ = call.arrive(6, needs: [3])
+  expect not call.chain(7, 200).needs_keyframe()
+}
