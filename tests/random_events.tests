@@ -203,6 +203,36 @@ test "a request ends only at a keyframe that's newer than all the viewer has mis
   }
 }
 
+// The frames that may be keeping the viewer from showing one that it wants, from the latest
+// keyframe on. A missing frame could need any before it.
+fn Trial.may_matter(self, usable: [Int]) -> Set<Int> {
+  var found = Set<Int>(), is_any_missing = false
+  for number in reverse @plain.oldest()..@plain.newest + 1 {
+    if usable.has(number) or @dropped.has(number) { continue }
+    if is_any_missing { found.add(number) }
+    if @plain.frames.get(number) is some(frame) {
+      if number >= @plain.keyframe and frame.layer <= @plain.max_layer { found.add(number) }
+      if found.has(number) { found.extend(frame.needs) }
+    } else if found.has(number) {
+      is_any_missing = true
+    }
+  }
+
+  found
+}
+
+test "nothing is repaired or resent that couldn't help the viewer's picture" (seed: u64) {
+  var trial = Trial.new(seed, trouble: 0.25)
+  for _ in 0..300 {
+    step = trial.step()
+    _ = trial.plain.decide()
+    plan = trial.read(step)
+    trial.dropped.extend(plan.drop)
+    may_matter = trial.may_matter(plan.usable)
+    expect (plan.repair + plan.resend).filter(number => not may_matter.has(number)) == []
+  }
+}
+
 test "each request is made at once, and again only when its time is up" (seed: u64) {
   retry_after = 100ms
   var trial = Trial.new(seed, trouble: 0.25), requester = Requester.new(retry_after)
