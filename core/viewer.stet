@@ -207,6 +207,7 @@ fn Viewer.decide(edit self, history: History) -> Decision {
   before = self
   if (history.latest_keyframe() & ~@sent) != 0 { @start_afresh(history) }
   expired = @settle(history)
+  if (@held(history) & history.replaced()) != 0 { @drop_abandoned(history) }
 
   @find_needed(history, expired)
   @resent |= @lost() & @needed
@@ -336,6 +337,36 @@ fn Viewer.strand(edit self, age: Age) {
 
   @withheld |= only(age)
   @stranded |= only(age)
+}
+
+// A frame from before the latest keyframe is held only for as long as a later one may need it.
+fn Viewer.drop_abandoned(edit self, history: History) {
+  claim (old @withheld & ~@withheld) == 0
+  claim (@withheld & ~(old @withheld) & ~history.arrived) == 0
+  claim every age in 0..64 {
+    if includes(history.arrived, age) and is_settled(age, old self, history) {
+      is_settled(age, self, history)
+    }
+  }
+
+  spec before = self
+  kept = @with_possible_needs(history, @held(history) & ~history.replaced())
+  @withheld |= @held(history) & ~kept
+  prove every age in 0..64 {
+    if includes(history.arrived, age) and is_settled(age, before, history) {
+      is_settled(age, self, history)
+    }
+  } by {
+    stays_settled_keeping(kept, age, before, self, history)
+  }
+}
+
+// Like `with_unmet_needs`, but a missing frame from before the keyframe may need any that's older.
+fn Viewer.with_possible_needs(self, history: History, frames: u64) -> u64 {
+  claim (frames & ~result) == 0 and has_unmet_needs_of(result, result, @usable, history)
+
+  needed = @with_unmet_needs(history, frames)
+  needed | before_newest(needed & history.replaced() & ~history.arrived)
 }
 
 fn Viewer.find_needed(edit self, history: History, expired: u64) {

@@ -119,3 +119,12 @@ test "a frame from before a keyframe is given up once nothing after it is waitin
   _ = call.arrive(6, needs: [3])
   expect not call.chain(7, 200).needs_keyframe()
 }
+
+test "a burst from before a keyframe can be repaired in any order for a frame after it" {
+  var call = Call.started(0)
+  _ = call.arrive(4, needs: [])
+  _ = call.arrive(5, needs: [3])
+  expect call.arrive(2, needs: [1]).repair().list() == [1, 3]
+  _ = call.arrive(3, needs: [2])
+  expect call.arrive(1, needs: [0]).forward().list() == [1, 2, 3, 5]
+}

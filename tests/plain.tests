@@ -114,11 +114,15 @@ pub fn PlainCall.decide(edit self) -> PlainPlan {
   if @keyframe >= @oldest() and not @sent.has(@keyframe) {
     @stranded.retain(number => number > @keyframe)
     if @stranded.is_empty() { @needs_keyframe = false }
-    @needed = @needed_from_keyframe_on()
+    @needed = @with_unmet_needs(@needed.keys().filter(number => number >= @keyframe))
   }
 
   expired = @sort_frames(edit plan)
   plan.usable = @usable.keys().filter(number => number >= @oldest()).sorted()
+  abandoned = @abandoned()
+  @withheld.extend(abandoned)
+  plan.drop = (plan.drop + abandoned).sorted()
+
   @find_needed(expired, newest_usable: plan.usable.last() else Int.min_value())
   for number in @needed.keys().sorted() {
     if not @frames.has(number) { plan.repair.push(number) }
@@ -128,9 +132,9 @@ pub fn PlainCall.decide(edit self) -> PlainPlan {
   PlainPlan { ..plan, needs_keyframe: @needs_keyframe }
 }
 
-// The needed frames from the keyframe on, and all that those are waiting for.
-fn PlainCall.needed_from_keyframe_on(self) -> Set<Int> {
-  var found = Set.of(@needed.keys().filter(number => number >= @keyframe))
+// These frames, and all that they're waiting for.
+fn PlainCall.with_unmet_needs(self, numbers: [Int]) -> Set<Int> {
+  var found = Set.of(numbers)
   for number in reverse @oldest()..@newest + 1 {
     if found.has(number) and @frames.get(number) is some(frame) {
       found.extend(frame.needs.filter(n => not @usable.has(n)))
@@ -168,6 +172,15 @@ fn PlainCall.sort_frames(edit self, edit plan: PlainPlan) -> Set<Int> {
   }
 
   expired
+}
+
+// The held frames that nothing from the keyframe on may be waiting for.
+fn PlainCall.abandoned(self) -> List<Int> {
+  window = List.filled_by(64, index => @oldest() + index)
+  held = window.filter(n => @frames.has(n) and not @sent.has(n) and not @withheld.has(n))
+  needed = @with_unmet_needs(held.filter(n => n >= @keyframe))
+  missing = needed.keys().filter(n => n < @keyframe and not @frames.has(n))
+  held.filter(n => not needed.has(n) and not missing.any(later => later > n))
 }
 
 fn PlainCall.find_needed(edit self, expired: Set<Int>, newest_usable: Int) {
