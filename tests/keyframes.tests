@@ -128,3 +128,21 @@ test "a burst from before a keyframe can be repaired in any order for a frame af
   _ = call.arrive(3, needs: [2])
   expect call.arrive(1, needs: [0]).forward().list() == [1, 2, 3, 5]
 }
+
+test "a keyframe that was sent doesn't replace awaited frames that arrive together" {
+  var call = Call.started(0)
+  _ = call.arrive(2, needs: [0])
+  _ = call.arrive(4, needs: [])
+  _ = call.arrive(5, needs: [3, 4])
+  _ = call.stream.add(Frame { number: 3, layer: 0, needs: 0b10 })
+  expect call.arrive(1, needs: [0]).forward().list() == [1, 3, 5]
+}
+
+test "a viewer that joins also gets what the frames after its keyframe need" {
+  var call = Call.started(0), late = Viewer.new(0)
+  _ = call.chain(1, 2)
+  _ = call.arrive(3, needs: [])
+  _ = call.arrive(4, needs: [1, 3])
+  plan = late.update(call.stream)
+  expect plan.forward().list() == [0, 1, 3, 4] and plan.drop().list() == [2]
+}
