@@ -233,6 +233,31 @@ test "nothing is repaired or resent that couldn't help the viewer's picture" (se
   }
 }
 
+// The frames that rest on one that's unwanted, already dropped or outside the window.
+fn Trial.doomed(self, usable: [Int]) -> Set<Int> {
+  var found = Set<Int>()
+  for number in @plain.oldest()..=@plain.newest {
+    frame = @plain.frames.get(number) else continue
+    if usable.has(number) { continue }
+    needs_doomed = frame.needs.any(needed => needed < @plain.oldest() or found.has(needed))
+    if needs_doomed or frame.layer > @plain.max_layer or @dropped.has(number) { found.add(number) }
+  }
+
+  found
+}
+
+test "no plan drops a frame from the keyframe on that could still be shown" (seed: u64) {
+  var trial = Trial.new(seed, trouble: 0.25)
+  for _ in 0..300 {
+    step = trial.step()
+    _ = trial.plain.decide()
+    plan = trial.read(step)
+    doomed = trial.doomed(plan.usable)
+    expect plan.drop.filter(n => n >= trial.plain.keyframe and not doomed.has(n)) == []
+    trial.dropped.extend(plan.drop)
+  }
+}
+
 test "each request is made at once, and again only when its time is up" (seed: u64) {
   retry_after = 100ms
   var trial = Trial.new(seed, trouble: 0.25), requester = Requester.new(retry_after)
