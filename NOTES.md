@@ -16,9 +16,9 @@
 ## Other rules
 - A frame that's 1 to 32,768 ahead of the newest is new, and one that's 64 or more behind is too old. The first description of a frame is the one that counts.
 - After 64 frames that are too old, with none accepted between, the next such frame restarts the numbering. A smaller step back looks like duplicates, so a server that knows of a restart should make a new stream and new viewers.
-- A keyframe replaces the frames before it. Those not yet sent are dropped, and none is repaired. The exception is a frame that one after the keyframe is already waiting for, even if the keyframe arrives last. It's dropped when that wait ends.
+- A keyframe replaces the frames before it. Those not yet sent are dropped, and none is repaired. The exception is a frame that a wanted one after the keyframe is waiting for, or may be, since a missing frame from before the keyframe could need any that's older. It's dropped when that wait ends.
 - A keyframe ends a request only if no frame after it has already been dropped that the viewer wanted and still wants.
-- A viewer that joins starts from the latest keyframe in the window. With none there, it needs a keyframe as soon as a frame that it wants reaches outside the window.
+- A viewer that joins starts from the latest keyframe in the window, with the same exception. With no keyframe there, it needs a keyframe as soon as a frame that it wants reaches outside the window.
 - When a missing frame is needed, so is the unbroken run of missing frames just before it, unless the viewer needs a keyframe anyway. If that run reaches the end of the window, the viewer needs a keyframe at once.
 - A forwarded frame counts as received until the viewer reports it lost. It's resent if a frame that the viewer is waiting to show needs it, or if the viewer can show nothing newer. Frames that need it are still forwarded meanwhile.
 - A loss that's reported after its frame has left the window costs a keyframe, unless the window has one that no later frame reaches behind. Every later frame that has also left the window is taken to need it, so whatever rests on those is no longer usable or forwarded.

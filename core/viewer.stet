@@ -207,7 +207,7 @@ fn Viewer.decide(edit self, history: History) -> Decision {
   before = self
   if (history.latest_keyframe() & ~@sent) != 0 { @start_afresh(history) }
   expired = @settle(history)
-  if (@held(history) & history.replaced()) != 0 { @drop_abandoned(history) }
+  @drop_abandoned(history)
 
   @find_needed(history, expired)
   @resent |= @lost() & @needed
@@ -222,13 +222,11 @@ fn Viewer.decide(edit self, history: History) -> Decision {
   }
 }
 
-// A keyframe is about to be sent, so nothing that the viewer lacked before it matters, unless the
-// keyframe is late and a frame after it is already waiting for that. If such a frame has been
-// dropped, the keyframe is too late to answer a request.
+// A keyframe is about to be sent, which answers the viewer's request, unless it's so late that a
+// frame after it is already stranded.
 fn Viewer.start_afresh(edit self, history: History) {
   @stranded &= ~history.replaced()
   if @stranded == 0 { @needs_keyframe = false }
-  @needed = @with_unmet_needs(history, @needed & ~history.replaced())
 }
 
 // Sends or withholds each frame that needn't be held, and finds those that have become usable. A
@@ -241,7 +239,7 @@ fn Viewer.settle(edit self, history: History) -> u64 {
   claim @lost() == (old self).lost()
   claim if old @needs_keyframe { @needs_keyframe }
 
-  obsolete = history.replaced() & ~@needed
+  obsolete = @obsolete(history)
   var expired: u64 = 0, rest = @unsettled(history)
   while rest != 0 {
     decreases rest
@@ -339,7 +337,7 @@ fn Viewer.strand(edit self, age: Age) {
   @stranded |= only(age)
 }
 
-// A frame from before the latest keyframe is held only for as long as a later one may need it.
+// Drops the frames that were being kept only for one that `settle` has just dropped.
 fn Viewer.drop_abandoned(edit self, history: History) {
   claim (old @withheld & ~@withheld) == 0
   claim (@withheld & ~(old @withheld) & ~history.arrived) == 0
@@ -347,26 +345,24 @@ fn Viewer.drop_abandoned(edit self, history: History) {
     if includes(history.arrived, age) and is_settled(age, old self, history) {
       is_settled(age, self, history)
     }
+  } by {
+    stays_settled_without((old self).obsolete(history), age, old self, self, history)
   }
 
-  spec before = self
-  kept = @with_possible_needs(history, @held(history) & ~history.replaced())
-  @withheld |= @held(history) & ~kept
-  prove every age in 0..64 {
-    if includes(history.arrived, age) and is_settled(age, before, history) {
-      is_settled(age, self, history)
-    }
-  } by {
-    stays_settled_keeping(kept, age, before, self, history)
-  }
+  @withheld |= @obsolete(history)
 }
 
-// Like `with_unmet_needs`, but a missing frame from before the keyframe may need any that's older.
-fn Viewer.with_possible_needs(self, history: History, frames: u64) -> u64 {
-  claim (frames & ~result) == 0 and has_unmet_needs_of(result, result, @usable, history)
+// The held frames from before the latest keyframe that no wanted frame after it may need. A missing
+// frame from before the keyframe may need any that's older.
+fn Viewer.obsolete(self, history: History) -> u64 {
+  claim are_dispensable(result, self, history)
 
-  needed = @with_unmet_needs(history, frames)
-  needed | before_newest(needed & history.replaced() & ~history.arrived)
+  held = @held(history)
+  replaced = history.replaced()
+  if (held & replaced) == 0 { return 0 }
+
+  needed = @with_unmet_needs(history, history.up_to_layer(held & ~replaced, @max_layer))
+  held & replaced & ~needed & ~before_newest(needed & replaced & ~history.arrived)
 }
 
 fn Viewer.find_needed(edit self, history: History, expired: u64) {

@@ -131,24 +131,20 @@ proof fn misses_bit(frames: u64, age: Age, before: Viewer, after: Viewer) {
   claim after.has_given_up_on(frames) == before.has_given_up_on(frames)
 }
 
-// Dropping replaced frames unsettles nothing, if no frame that's still held needs them.
-proof fn stays_settled_keeping(
-  kept: u64,
+proof fn stays_settled_without(
+  dropped: u64,
   age: Age,
   before: Viewer,
   after: Viewer,
   history: History,
 ) {
-  spec dropped = before.held(history) & ~kept
-
-  require (dropped & ~history.replaced()) == 0
-  require has_unmet_needs_of(kept, kept, before.usable, history)
+  require are_dispensable(dropped, before, history)
   require after == Viewer { ..before, withheld: before.withheld | dropped }
   require includes(history.arrived, age), is_settled(age, before, history)
 
   claim is_settled(age, after, history)
 
-  if includes(kept, age) { share_no_frame(history.needs(age), dropped) }
+  if includes(after.held(history), age) { share_no_frame(history.needs(age), dropped) }
 }
 
 proof fn share_no_frame(first: u64, second: u64) {

@@ -45,6 +45,18 @@ spec fn is_settled(age: Age, viewer: Viewer, history: History) -> Bool {
   }
 }
 
+// These are held frames with a keyframe after them, which no other that's held and wanted needs.
+spec fn are_dispensable(frames: u64, viewer: Viewer, history: History) -> Bool {
+  held = viewer.held(history)
+  (frames & ~(held & history.replaced())) == 0 and every age in 0..64 {
+    if includes(held & ~frames, age) and history.layer(age) <= viewer.max_layer {
+      every other in 0..64 {
+        not (includes(history.needs(age), other) and includes(frames, other))
+      }
+    }
+  }
+}
+
 spec fn Viewer.has_given_up_on(self, frames: u64) -> Bool {
   (frames & (@usable | ~(@sent | @withheld))) == 0
 }

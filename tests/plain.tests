@@ -114,12 +114,11 @@ pub fn PlainCall.decide(edit self) -> PlainPlan {
   if @keyframe >= @oldest() and not @sent.has(@keyframe) {
     @stranded.retain(number => number > @keyframe)
     if @stranded.is_empty() { @needs_keyframe = false }
-    @needed = @with_unmet_needs(@needed.keys().filter(number => number >= @keyframe))
   }
 
   expired = @sort_frames(edit plan)
   plan.usable = @usable.keys().filter(number => number >= @oldest()).sorted()
-  abandoned = @abandoned()
+  abandoned = @obsolete()
   @withheld.extend(abandoned)
   plan.drop = (plan.drop + abandoned).sorted()
 
@@ -145,11 +144,12 @@ fn PlainCall.with_unmet_needs(self, numbers: [Int]) -> Set<Int> {
 }
 
 fn PlainCall.sort_frames(edit self, edit plan: PlainPlan) -> Set<Int> {
+  obsolete = @obsolete()
   var expired = Set<Int>()
   for number in @oldest()..=@newest {
     frame = @frames.get(number) else continue
     if @withheld.has(number) or @usable.has(number) { continue }
-    is_wanted = frame.layer <= @max_layer and (number >= @keyframe or @needed.has(number))
+    is_wanted = frame.layer <= @max_layer and not obsolete.has(number)
     is_expired = frame.needs.any(n => n < @oldest() or expired.has(n))
     if is_expired and (is_wanted or @sent.has(number)) { expired.add(number) }
 
@@ -175,10 +175,10 @@ fn PlainCall.sort_frames(edit self, edit plan: PlainPlan) -> Set<Int> {
 }
 
 // The held frames that nothing from the keyframe on may be waiting for.
-fn PlainCall.abandoned(self) -> List<Int> {
+fn PlainCall.obsolete(self) -> List<Int> {
   window = List.filled_by(64, index => @oldest() + index)
   held = window.filter(n => @frames.has(n) and not @sent.has(n) and not @withheld.has(n))
-  needed = @with_unmet_needs(held.filter(n => n >= @keyframe))
+  needed = @with_unmet_needs(held.filter(n => n >= @keyframe and @frames[n].layer <= @max_layer))
   missing = needed.keys().filter(n => n < @keyframe and not @frames.has(n))
   held.filter(n => not needed.has(n) and not missing.any(later => later > n))
 }
