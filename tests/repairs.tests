@@ -35,6 +35,12 @@ test "a stream's first keyframe is repaired, without the frames that never came 
   expect call.arrive(-1, needs: []).forward().list() == [65_535, 0]
 }
 
+test "a burst is repaired all at once even if the frame after it was the first to arrive" {
+  var call = Call.new(0)
+  _ = call.arrive(5, needs: [4])
+  expect call.arrive(0, needs: []).repair().list() == [1, 2, 3, 4]
+}
+
 test "nothing is repaired for a frame that also needs a withheld one" {
   var call = Call.started(0)
   _ = call.arrive(1, needs: [0], layer: 1)
