@@ -19,6 +19,8 @@ internal type History {
   layers: [Layer; window_size] = [0; window_size],
 }
   claim (@gaps & @arrived) == 0
+  // Every frame after one that has arrived is accounted for.
+  claim (@arrived & before_newest(~(@arrived | @gaps))) == 0
   claim every age in 0..64 { includes(@keyframes, age) == @has_keyframe_at(age) }
 
 internal spec fn History.has_frame_at(self, age: Age, layer: Layer, mask: u64) -> Bool {
