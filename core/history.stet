@@ -11,7 +11,7 @@ internal type History {
   // viewer looks at least once in 2^32 frames.
   pub readonly position: u32 = 0,
   pub readonly arrived: u64 = 0,
-  // Frames that the numbering passed over. Those from before the stream began aren't among them.
+  // The missing frames, apart from those before the earliest that has ever arrived.
   pub readonly gaps: u64 = 0,
   pub readonly keyframes: u64 = 0,
   // These are rings. A slot means something only if its frame has arrived.
@@ -91,7 +91,7 @@ internal fn History.record(edit self, age: Age, frame: Frame) {
   @layers[slot] = frame.layer
 
   @arrived |= only(age)
-  @gaps &= ~only(age)
+  @gaps = (@gaps | ~older_than(age)) & ~@arrived
   if frame.is_keyframe() { @keyframes |= only(age) }
 }
 

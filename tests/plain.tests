@@ -17,7 +17,7 @@ pub data PlainPlan {
 
 pub data PlainCall {
   max_layer: Int,
-  // The frame that began the present numbering.
+  // The earliest frame of the present numbering.
   first: Int,
   newest: Int,
   frames: Map<Int, PlainFrame> = Map(),
@@ -54,6 +54,7 @@ pub fn PlainCall.add(edit self, given: Int, layer: Int, distances: [Int]) -> Pla
 
   if @frames.has(number) { return :duplicate }
   @frames[number] = PlainFrame { layer, needs: distances.map(distance => number - distance) }
+  @first = min(@first, number)
   @newest = max(@newest, number)
   @stale_run = 0
   if layer == 0 and distances.is_empty() { @keyframe = max(@keyframe, number) }
