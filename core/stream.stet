@@ -48,6 +48,7 @@ pub fn Stream.add(edit self, frame: Frame) -> Arrival {
         none
       }
   } by {
+    // When the newest number moves, every frame's age moves by the same amount.
     ages_move_together(old @newest, frame.number, number)
   }
 
