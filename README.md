@@ -39,7 +39,7 @@ A **Frame** has three fields:
 - `layer` is 0 for the base quality. A viewer takes every layer up to its `max_layer`.
 - `needs` has bit 0 set if the frame needs the one just before it, bit 1 for the one before that, and so on. A frame of layer 0 that needs nothing is a *keyframe*.
 
-Keep a **Stream** and a **Requester** for each sender, and a **Viewer** for each person watching that stream. A viewer must always be given the same stream, and nothing checks that.
+Keep a **Stream** and a **Requester** for each sender, and a **Viewer** for each person watching that stream. A viewer must always be given the same stream, and nothing checks that. If a sender restarts its numbering, make all three anew, since a stream can't always tell.
 
 | Call | When |
 |-|-|
@@ -56,7 +56,7 @@ Each of the viewer's calls returns a **Plan**, which you have to carry out.
 | `resend()`, then `forward()` | Send these to the viewer. They may be up to 63 frames old, so keep each accepted frame's data, say at `number % 64`. |
 | `drop()` | These will never be sent to it. A frame that's neither forwarded nor dropped is held until what it needs arrives, or it leaves the window. |
 | `repair()`, `needs_keyframe()` | What the viewer is still waiting for from the sender. The Requester merges these across viewers, and says when to ask and ask again. |
-| `usable()` | The frames in the window that the viewer can show, going by its reports. |
+| `usable()` | The frames in the window that the viewer can show, going by its reports. After a loss, it leaves out any that it can't be sure of because they need a frame that has left the window. |
 
 Each set of frames can be looped over, oldest first, and has `has(number)`, `size()` and `is_empty()`.
 
@@ -68,13 +68,13 @@ An update takes about 7 ns for each viewer, or 8 ns with 5% of frames lost, from
 
 ## What's proved
 
-The proofs assume that a viewer is always given the same stream, that it's called at least once in every 131,071 frames, and that its plans are carried out.
+The proofs assume that a viewer is always given the same stream, that it's called at least once in every 131,071 frames, and that its plans are carried out. They also take two frames with the same number to be the same frame, until the numbers wrap or the stream notices a restart. It doesn't notice one that goes back by less than about 128, and then forwards frames that can't be shown.
 
 - **Dependencies.** A frame is forwarded only if it was accepted, is in the viewer's layers, and all that it needs was forwarded to that viewer before it. No frame is forwarded twice, or both forwarded and dropped. That's proved of the numbers that you give and get, over a call of any length, with wraps, restarts and a viewer that joins late (core/whole_call.stet). After a restart every frame counts as new, even if its number was used before.
 - **Numbers.** A stream accepts, refuses and restarts just as NOTES.md says, and keeps each frame under its own number until it leaves the window. A report changes whether that one frame counts as lost, and no other. A loop over a set gives just the numbers that it `has`, oldest first.
 - **Wrapping.** Adding any amount to every frame number, so that they wrap somewhere else, changes no answer of a stream, a viewer, a requester or `has` (core/proved.stet).
 - **Forwarding at once.** A frame that's in the viewer's layers, has no keyframe after it and needs only `usable()` frames is forwarded by the next call, unless it was forwarded or dropped before. A frame is held only while it needs one that hasn't been sent, and none that was dropped.
-- **Dropping.** A frame is dropped only if it's above the viewer's layer, has a keyframe after it or needs a dropped frame. Otherwise it needs one that has left the window or was sent and isn't usable, and then the plan asks for a keyframe.
+- **Dropping.** A frame is dropped only if it's above the viewer's layer, has a keyframe after it, needs a dropped frame or is beyond repair. The last means that it needs a frame that has left the window, or a sent one that isn't usable, and then the plan asks for a keyframe.
 - **Repairs.** A frame is listed for repair or resent only if it's *needed*, and every needed frame that hasn't arrived is listed.
   - A viewer is *waiting to show* its held frames. It's also waiting to show the sent frames in its layers that aren't usable and have no keyframe after them, apart from lost ones with a usable frame after them. All of those are needed, though a sent one may be left out if the plan asks for a keyframe.
   - So is each frame in the window that a needed one depends on, if it isn't usable.
@@ -85,10 +85,11 @@ The proofs assume that a viewer is always given the same stream, that it's calle
 
 ## What's only tested
 
-Long random runs, with restarts and late viewers, compare every decision with a plain version that has no bits and no wrapping. Only they and the examples check these:
-- That `usable()` leaves out a frame whose dependency was lost. It's proved to hold only sent frames that aren't lost, and all of those whose dependencies it holds. The proofs of repairs and keyframes take its word for what a viewer can show.
+Long random runs, with restarts and late viewers, compare every decision with a plain version that has no bits and no wrapping. Others judge the plans by what a viewer could show. Only they and the examples check these:
+- That `usable()` leaves out a frame whose dependency was lost, however late that's reported. It's proved to hold only sent frames that aren't lost, and all of those whose dependencies it holds. The proofs of forwarding at once, dropping, repairs and keyframes take its word for what a viewer can show.
 - That a needed loss is resent once for each report, and that a whole burst of missing frames is repaired at once.
-- Which frames before a keyframe are kept for a later frame's sake.
+- Which frames before a keyframe are kept for a later frame's sake, and for how long.
+- That a keyframe which arrives too late to help doesn't end a request.
 - When else a keyframe is requested, and that none is requested for no reason.
 
 Other tests check that pictures recover in simulated calls that lose and reorder frames on both links, a set's `size()` and `is_empty()`, and a viewer's size.

@@ -33,7 +33,7 @@ pub fn Plan.repair(self) -> Frames { @frames(@decision.repair) }
 // than the frames that the viewer has missed.
 pub fn Plan.needs_keyframe(self) -> Bool { @decision.needs_keyframe }
 
-// The frames in the window that the viewer can show, going by its reports so far.
+// The frames in the window that the viewer is known to be able to show, going by its reports.
 pub fn Plan.usable(self) -> Frames { @frames(@decision.usable) }
 
 fn Plan.frames(self, window: u64) -> Frames { Frames { newest: @newest, window } }
