@@ -1,11 +1,7 @@
 # Notes
 
 ## Open questions
-- **Which link loses frames?** The spec doesn't say, so both do. A frame that never reached the server is requested from the sender, and one that never reached a viewer is resent by the server.
-- **Is a frame still "needed" once the picture has moved on without it?** It's taken to be, until a keyframe replaces it. So an unrepaired loss that held up only one frame of a high layer still costs a keyframe.
-- **May viewers share state?** It's assumed that they may. The masks and layers of the last 64 frames are kept once for each sender, and don't count toward a viewer's few words.
-- **Should a loss that's reported 64 or more frames late pause the picture?** What rested on it is no longer known, so frames that may have are dropped until the keyframe comes. If the loss was harmless, that's a needless pause of one round trip.
-- REVIEWS.md lists the other gaps that are for the owner to decide.
+None.
 
 ## Rules that must always hold
 1. A viewer is never sent a frame unless it was first sent every frame that this one needs.
@@ -13,16 +9,20 @@
 3. When a frame that a viewer needs leaves the window unrepaired, a keyframe (a fresh complete frame) is requested.
 4. A frame that a viewer wants and could show is forwarded at once, and only once. None above its layer is forwarded.
 5. A loss is repaired only if it may be keeping a viewer from showing something.
-6. A viewer costs a few words, and no frame causes an allocation.
+6. A viewer costs a few words, and no frame causes an allocation. Viewers share their stream's masks and layers, which don't count toward those words.
 
 ## Other rules
+- Both links lose frames. One that never reached the server is requested from the sender, and one that never reached a viewer is resent by the server.
 - A frame that's 1 to 32,768 ahead of the newest is new, and one that's 64 or more behind is too old. The first description of a frame is the one that counts.
 - After 64 frames that are too old, with none accepted between, the next such frame restarts the numbering. A step back of less than about 128 never gets that far, and looks like old frames and duplicates. So a server that knows of a restart should make a new stream and new viewers.
+- A restart that goes back too little to notice, and a viewer that's given the wrong stream, are the server's to avoid. Either can have frames forwarded without their needs.
+- A lost frame stays needed until a keyframe replaces it, even once the picture has moved on. So an unrepaired loss that held up only one frame of a high layer still costs a keyframe.
+- A loss that could be repaired still costs a keyframe if the frame that's waiting for it also needs one that has since left the window.
 - A keyframe replaces the frames before it. Those not yet sent are dropped, and none is repaired. The exception is a frame that a wanted one after the keyframe is waiting for, or may be, since a missing frame from before the keyframe could need any that's older. It's dropped when that wait ends.
 - A viewer that joins starts from the latest keyframe in the window, with the same exception. With no keyframe there, it needs a keyframe as soon as a frame that it wants reaches outside the window.
 - A late keyframe doesn't end a request if a frame after it that the viewer wants has already been dropped.
 - When a missing frame is needed, so is the unbroken run of missing frames just before it, unless the viewer needs a keyframe anyway. If that run reaches the end of the window, the viewer needs a keyframe at once.
 - A forwarded frame counts as received until the viewer reports it lost. It's resent if a frame that the viewer is waiting to show needs it, or if the viewer can show nothing newer. Frames that need it are still forwarded meanwhile.
-- A loss that's reported after its frame has left the window costs a keyframe, unless the window has one that no later frame reaches behind. Every later frame that has also left the window is taken to need it, so whatever rests on those is no longer usable or forwarded.
+- A loss that's reported after its frame has left the window costs a keyframe, unless the window has one that no later frame reaches behind. Every later frame that has also left the window is taken to need it, so whatever rests on those is no longer usable or forwarded, even if the loss was harmless.
 - A dropped frame stays dropped, even if the viewer then moves up a layer. Wanted frames that are dropped because of it cost a keyframe only if one of them leaves the window, and one was among the newest 32 frames at the viewer's call before. After a jump of more than 32, that can be the same frame.
 - A Requester goes by a frame's number alone. So if a restart reuses a number that was just requested, the new request waits for that one's retry.
