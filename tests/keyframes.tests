@@ -146,3 +146,47 @@ test "a viewer that joins also gets what the frames after its keyframe need" {
   plan = late.update(call.stream)
   expect plan.forward().list() == [0, 1, 3, 4] and plan.drop().list() == [2]
 }
+
+test "a keyframe is requested as soon as the base picture freezes" {
+  var call = Call.started(2)
+  _ = call.arrive(2, needs: [])
+  late = call.arrive(1, needs: [0])
+  expect late.drop().list() == [1] and not late.needs_keyframe()
+
+  frozen = call.arrive(3, needs: [1])
+  expect frozen.drop().list() == [3] and frozen.needs_keyframe()
+  next = call.arrive(4, needs: [3])
+  expect next.drop().list() == [4] and next.needs_keyframe()
+
+  fresh = call.arrive(5, needs: [])
+  expect fresh.forward().list() == [5] and not fresh.needs_keyframe()
+}
+
+test "but not for a base frame that needs a dropped one and has a keyframe after it" {
+  var call = Call.started(1)
+  _ = call.arrive(1, needs: [0], layer: 2)
+  _ = call.arrive(3, needs: [])
+  _ = call.arrive(4, needs: [2], layer: 1)
+  plan = call.arrive(2, needs: [1])
+  expect plan.drop().list() == [2, 4] and not plan.needs_keyframe()
+}
+
+test "a keyframe from before a dropped base frame doesn't end the request" {
+  var call = Call.started(0)
+  _ = call.arrive(2, needs: [1])
+  _ = call.arrive(11, needs: [2])
+  frozen = call.arrive(65, needs: [11], layer: 1)
+  expect frozen.drop().list() == [2, 11, 65] and frozen.needs_keyframe()
+
+  plan = call.arrive(10, needs: [])
+  expect plan.forward().list() == [10] and plan.needs_keyframe()
+}
+
+test "nor does it if that frame was dropped because it needs a dropped one" {
+  var call = Call.started(0)
+  _ = call.arrive(1, needs: [0], layer: 1)
+  expect call.arrive(3, needs: [1]).needs_keyframe()
+
+  plan = call.arrive(2, needs: [])
+  expect plan.forward().list() == [2] and plan.needs_keyframe()
+}

@@ -28,6 +28,21 @@ test "a layer that can start from the base needs no keyframe" {
   expect not call.chain(5, 200).needs_keyframe()
 }
 
+test "after a move up, only a dropped base frame costs a keyframe at once" {
+  var call = Call.started(0)
+  unwanted = call.arrive(1, needs: [0], layer: 1)
+  expect unwanted.drop().list() == [1] and not unwanted.needs_keyframe()
+  expect not call.switch_to(1).needs_keyframe()
+
+  stranded = call.arrive(2, needs: [1], layer: 1)
+  expect stranded.drop().list() == [2] and not stranded.needs_keyframe()
+  base = call.arrive(3, needs: [0])
+  expect base.forward().list() == [3] and not base.needs_keyframe()
+
+  frozen = call.arrive(4, needs: [2])
+  expect frozen.drop().list() == [4] and frozen.needs_keyframe()
+}
+
 test "a layer that never starts gets a keyframe a window later, however sparse it is" {
   var call = Call.started(0)
   period = each(2..64)
