@@ -10,6 +10,7 @@ None.
 4. A frame that a viewer wants and could show is forwarded at once, and only once. None above its layer is forwarded.
 5. A loss is repaired only if it may be keeping a viewer from showing something.
 6. A viewer costs a few words, and no frame causes an allocation. Viewers share their stream's masks and layers, which don't count toward those words.
+7. A plan that drops a frame of layer 0 with no keyframe after it asks for a keyframe.
 
 ## Other rules
 - Both links lose frames. One that never reached the server is requested from the sender, and one that never reached a viewer is resent by the server.

@@ -227,3 +227,23 @@ pub proof fn showable_frame_is_forwarded(
 
   usable_needs_are_met(history.needs(age), after)
 }
+
+// Rule 7: whatever the reason for dropping a base frame, the picture isn't left frozen with no
+// keyframe on its way.
+pub proof fn frozen_picture_gets_request(
+  before: Viewer,
+  after: Viewer,
+  stream: Stream,
+  decision: Decision,
+  age: Age,
+) {
+  spec history = stream.history
+
+  require keeps_record(before, after, history, decision)
+  require holds_nothing_back(decision.drop, after, history)
+  require misses_no_keyframe(before, after, history, decision)
+
+  spec is_frozen =
+    includes(decision.drop, age) and history.layer(age) == 0 and not history.has_keyframe_after(age)
+  claim if is_frozen { decision.needs_keyframe }
+}
