@@ -25,5 +25,5 @@ None.
 - When a missing frame is needed, so is the unbroken run of missing frames just before it, unless the viewer needs a keyframe anyway. If that run reaches the end of the window, the viewer needs a keyframe at once.
 - A forwarded frame counts as received until the viewer reports it lost. It's resent if a frame that the viewer is waiting to show needs it, or if the viewer can show nothing newer. Frames that need it are still forwarded meanwhile.
 - A loss that's reported after its frame has left the window costs a keyframe, unless the window has one that no later frame reaches behind. Every later frame that has also left the window is taken to need it, so whatever rests on those is no longer usable or forwarded, even if the loss was harmless.
-- A dropped frame stays dropped, even if the viewer then moves up a layer. Wanted frames that are dropped because of it cost a keyframe only if one of them leaves the window, and one was among the newest 32 frames at the viewer's call before. After a jump of more than 32, that can be the same frame.
+- A dropped frame stays dropped, even if the viewer then moves up a layer. Apart from rule 7, wanted frames that are dropped because of it cost a keyframe only if one of them leaves the window, and one was among the newest 32 frames at the viewer's call before. After a jump of more than 32, that can be the same frame.
 - A Requester goes by a frame's number alone. So if a restart reuses a number that was just requested, the new request waits for that one's retry.

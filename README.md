@@ -79,7 +79,7 @@ The proofs assume that a viewer is always given the same stream, that it's calle
   - A viewer is *waiting to show* its held frames. It's also waiting to show the sent frames in its layers that aren't usable and have no keyframe after them, apart from lost ones with a usable frame after them. All of those are needed, though a sent one may be left out if the plan asks for a keyframe.
   - So is each frame in the window that a needed one depends on, if it isn't usable.
   - Nothing else is, except that a missing frame may be needed because the next one is missing and needed.
-- **Keyframes.** When a frame that was needed at the viewer's last call leaves the window, every plan asks for a keyframe until one forwards a frame of layer 0 that needs nothing.
+- **Keyframes.** When a frame that was needed at the viewer's last call leaves the window, every plan asks for a keyframe until one forwards a frame of layer 0 that needs nothing. The same holds from any plan that drops a frame of layer 0 with no keyframe after it.
 - **Requests.** A requester asks for just what a plan wants, less what it asked for within `retry_after`. It forgets a request only when it makes another for a frame that's a multiple of 64 away.
 - No call panics. Every call that changes a stream, a viewer or a requester ends, and none of them allocates.
 
@@ -90,6 +90,6 @@ Long random runs, with restarts and late viewers, compare every decision with a 
 - That a needed loss is resent once for each report, and that a whole burst of missing frames is repaired at once.
 - Which frames before a keyframe are kept for a later frame's sake, and for how long.
 - That a keyframe which arrives too late to help doesn't end a request.
-- When else a keyframe is requested, and that none is requested for no reason.
+- When else a keyframe is requested, as for a higher layer that's stuck, and that none is requested for no reason.
 
 Other tests check that pictures recover in simulated calls that lose and reorder frames on both links, a set's `size()` and `is_empty()`, and a viewer's size.

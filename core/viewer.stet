@@ -299,14 +299,14 @@ fn Viewer.settle_frame(edit self, history: History, age: Age, obsolete: u64, edi
     }
   } else {
     spec before = self
-    if is_held { @try_to_send(age, needs) }
+    if is_held { @try_to_send(history, age, needs) }
     @try_to_show(age, needs)
     proof misses_bit(needs, age, before, self)
     proof misses_bit(expired, age, before, self)
   }
 }
 
-fn Viewer.try_to_send(edit self, age: Age, needs: u64) {
+fn Viewer.try_to_send(edit self, history: History, age: Age, needs: u64) {
   proved require not includes(@sent | @withheld, age)
 
   spec is_sent = (needs & ~(old @sent)) == 0
@@ -320,6 +320,9 @@ fn Viewer.try_to_send(edit self, age: Age, needs: u64) {
     @received |= only(age)
   } else if (needs & @withheld) != 0 {
     @strand(age)
+
+    // A higher layer usually starts again by itself, so `catch_up` gives it a window to do so.
+    if history.layer(age) == 0 and not includes(history.replaced(), age) { @needs_keyframe = true }
   }
 }
 

@@ -33,7 +33,7 @@ spec fn is_settled(age: Age, viewer: Viewer, history: History) -> Bool {
     is_beyond_repair = history.reaches_outside(age) or (needs & viewer.sent & ~viewer.usable) != 0
     not is_in_layers
       or includes(history.replaced(), age)
-      or (needs & viewer.withheld) != 0
+      or ((needs & viewer.withheld) != 0 and (history.layer(age) > 0 or viewer.needs_keyframe))
       or (is_beyond_repair and viewer.needs_keyframe)
   } else if includes(viewer.sent, age) {
     includes(viewer.usable, age) or not (could_show and includes(viewer.received, age))

@@ -122,6 +122,7 @@ pub fn PlainCall.decide(edit self) -> PlainPlan {
   abandoned = @obsolete()
   @withheld.extend(abandoned)
   plan.drop = (plan.drop + abandoned).sorted()
+  if plan.drop.any(n => @frames[n].layer == 0 and n > @keyframe) { @needs_keyframe = true }
 
   @find_needed(expired, newest_usable: plan.usable.last() else Int.min_value())
   for number in @needed.keys().sorted() {
