@@ -1,0 +1,84 @@
+import framewindow { Frame, Viewer }
+import ./call { Call }
+
+// A call that has had the keyframe `first`, and then a chain of frames up to `last`.
+fn running(first: Int, last: Int) -> Call {
+  var call = Call.new(2)
+  expect not call.arrive(first, needs: []).needs_keyframe()
+  expect not call.chain(first + 1, last).needs_keyframe()
+  call
+}
+
+// A base frame is refused as too old, and costs no keyframe.
+fn refuse(edit call: Call, number: Int, is_keyframe: Bool = false) {
+  frame = Frame { number: u16.wrap(number), layer: 0, needs: if is_keyframe { 0 } else { 1 } }
+  expect call.stream.add(frame) == :too_old
+  plan = call.viewer.update(call.stream)
+  expect plan.forward().is_empty() and not plan.needs_keyframe()
+}
+
+// After 0 to 1000, the sender has started again at 0. The stream will notice at 64.
+fn about_to_restart() -> Call {
+  var call = running(0, 1000)
+  for number in 0..64 { refuse(edit call, number, is_keyframe: number == 0) }
+  call
+}
+
+test "a restart costs a keyframe at once, even for a viewer that joins after it" {
+  var call = about_to_restart(), late = Viewer.new(0)
+  noticed = call.arrive(64, needs: [63])
+  for plan in [noticed, late.update(call.stream)] {
+    expect plan.forward().is_empty() and plan.repair().list() == [63] and plan.needs_keyframe()
+  }
+
+  answered = call.arrive(65, needs: [])
+  for plan in [answered, late.update(call.stream)] {
+    expect plan.forward().list() == [65] and plan.drop().list() == [64]
+    expect not plan.needs_keyframe()
+  }
+}
+
+test "so it does if the frames are above the viewer's layer, or can be shown" {
+  var call = about_to_restart(), late = Viewer.new(0)
+  layer = u8(each(1, 3))
+  for number in 64..300 {
+    plan = call.arrive(number, needs: [], layer)
+    expect plan.forward().has(u16(number)) == (layer == 1) and plan.needs_keyframe()
+  }
+
+  expect late.update(call.stream).needs_keyframe()
+}
+
+test "a restart at a keyframe costs no other" {
+  var call = about_to_restart()
+  plan = call.arrive(64, needs: [])
+  expect plan.forward().list() == [64] and not plan.needs_keyframe()
+  expect not call.chain(65, 200).needs_keyframe()
+}
+
+test "a stream's first frame isn't a restart" {
+  var call = Call.new(2)
+  first = call.arrive(1, needs: [0])
+  expect first.repair().list() == [0] and not first.needs_keyframe()
+  expect call.arrive(0, needs: []).forward().list() == [0, 1]
+}
+
+test "no burst is guessed at after a restart, until a keyframe comes, even a late one" {
+  var call = about_to_restart()
+  _ = call.arrive(64, needs: [63])
+  expect call.arrive(68, needs: [67]).repair().list() == [63, 67]
+
+  plan = call.arrive(63, needs: [])
+  expect plan.forward().list() == [63, 64] and plan.repair().list() == [65, 66, 67]
+  expect not plan.needs_keyframe()
+}
+
+test "a keyframe that's too late for one viewer ends a restart's request only for the others" {
+  var call = about_to_restart(), low = Viewer.new(0)
+  _ = call.arrive(64, needs: [], layer: 3)
+  expect call.arrive(65, needs: [64], layer: 1).drop().list() == [65]
+  expect low.update(call.stream).needs_keyframe()
+
+  expect call.arrive(63, needs: []).needs_keyframe()
+  expect not low.update(call.stream).needs_keyframe()
+}
