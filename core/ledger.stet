@@ -11,6 +11,8 @@ internal spec data Ledger {
   newest: FrameNumber = 0,
   newest_place: Int = 0,
   accepted: List<Entry> = [],
+  // The numbering has restarted, and no keyframe has been accepted from then on.
+  awaits_keyframe: Bool = false,
   // The places of the frames that one viewer's plans have forwarded and dropped.
   sent: List<Int> = [],
   dropped: List<Int> = [],
@@ -53,6 +55,10 @@ internal spec fn Ledger.with_accepted(self, frame: Frame) -> Ledger {
     next.newest = frame.number
     next.newest_place += Int(frame.number -% @newest)
   }
+
+  // Only a restart lets in a frame that's this far behind.
+  if @accepted.size > 0 and 64 <= @newest -% frame.number < 32_768 { next.awaits_keyframe = true }
+  if frame.layer == 0 and frame.needs == 0 { next.awaits_keyframe = false }
 
   entry = Entry { place: next.place_of(frame.number), layer: frame.layer, needs: frame.needs }
   Ledger { ..next, accepted: @accepted + [entry] }

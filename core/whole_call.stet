@@ -105,6 +105,9 @@ fn carry_out(
     result.needs_keyframe() or forwards_keyframe(result, ledger)
   }
 
+  // Rule 8.
+  claim if old ledger.awaits_keyframe { result.needs_keyframe() }
+
   spec before = viewer
   plan = apply(edit viewer, stream, event, 0)
   proof viewer.frame_by_frame(before, stream, plan.decision)
