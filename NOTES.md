@@ -17,6 +17,7 @@ None.
 - Both links lose frames. One that never reached the server is requested from the sender, and one that never reached a viewer is resent by the server.
 - A frame that's 1 to 32,768 ahead of the newest is new, and one that's 64 or more behind is too old. The first description of a frame is the one that counts.
 - After 64 frames that are too old, with none accepted between, the next such frame restarts the numbering. A step back of less than about 128 never gets that far, and looks like old frames and duplicates. So a server that knows of a restart should make a new stream and new viewers.
+- A stream's first frame isn't a restart, and a restart at a keyframe costs no other. A viewer's request after a restart ends as any other does, so it can outlast the stream's wait.
 - A restart that goes back too little to notice, and a viewer that's given the wrong stream, are the server's to avoid. Either can have frames forwarded without their needs.
 - A lost frame stays needed until a keyframe replaces it, even once the picture has moved on. So an unrepaired loss that held up only one frame of a high layer still costs a keyframe.
 - A loss that could be repaired still costs a keyframe if the frame that's waiting for it also needs one that has since left the window.

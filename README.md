@@ -80,6 +80,7 @@ The proofs assume that a viewer is always given the same stream, that it's calle
   - So is each frame in the window that a needed one depends on, if it isn't usable.
   - Nothing else is, except that a missing frame may be needed because the next one is missing and needed.
 - **Keyframes.** When a frame that was needed at the viewer's last call leaves the window, every plan asks for a keyframe until one forwards a frame of layer 0 that needs nothing. The same holds from any plan that drops a frame of layer 0 with no keyframe after it.
+- **Restarts.** From a restart that the stream notices until it accepts a keyframe, every plan asks for one, even for a viewer that joins meanwhile.
 - **Requests.** A requester asks for just what a plan wants, less what it asked for within `retry_after`. It forgets a request only when it makes another for a frame that's a multiple of 64 away.
 - No call panics. Every call that changes a stream, a viewer or a requester ends, and none of them allocates.
 

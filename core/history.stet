@@ -14,6 +14,8 @@ internal type History {
   // The missing frames, apart from those before the earliest that has ever arrived.
   pub readonly gaps: u64 = 0,
   pub readonly keyframes: u64 = 0,
+  // The sender has restarted, and no keyframe has arrived since.
+  pub readonly awaits_keyframe: Bool = false,
   // These are rings. A slot means something only if its frame has arrived.
   masks: [u64; window_size] = [0; window_size],
   layers: [Layer; window_size] = [0; window_size],
@@ -22,6 +24,7 @@ internal type History {
   // Every frame after one that has arrived is accounted for.
   claim (@arrived & before_newest(~(@arrived | @gaps))) == 0
   claim every age in 0..64 { includes(@keyframes, age) == @has_keyframe_at(age) }
+  claim if @awaits_keyframe { @keyframes == 0 }
 
 internal spec fn History.has_frame_at(self, age: Age, layer: Layer, mask: u64) -> Bool {
   includes(@arrived, age) and @layer(age) == layer and @mask(age) == mask
@@ -70,10 +73,13 @@ internal fn History.advance(edit self, distance: u32) {
   @keyframes = slide(@keyframes, distance)
 }
 
-// Forgets every frame, in a way that makes the viewers forget them too.
+// Forgets every frame, in a way that makes the viewers forget them too. If there were any, the
+// viewers need a keyframe.
 internal fn History.restart(edit self) {
+  had_frames = @arrived != 0
   @advance(window_size)
   @gaps = 0
+  if had_frames { @awaits_keyframe = true }
 }
 
 internal fn History.record(edit self, age: Age, frame: Frame) {
@@ -92,7 +98,10 @@ internal fn History.record(edit self, age: Age, frame: Frame) {
 
   @arrived |= only(age)
   @gaps = (@gaps | ~older_than(age)) & ~@arrived
-  if frame.is_keyframe() { @keyframes |= only(age) }
+  if frame.is_keyframe() {
+    @keyframes |= only(age)
+    @awaits_keyframe = false
+  }
 }
 
 // The frames from before the latest keyframe, which are no longer worth showing.

@@ -144,7 +144,7 @@ fn Viewer.catch_up(edit self, history: History) {
 
   // A few stranded frames are normal, and aren't worth a keyframe unless more keep coming.
   is_stuck = overflows(@stranded, distance) and (@stranded & newer_half) != 0
-  if is_stuck or overflows(@needed, distance) { @needs_keyframe = true }
+  if is_stuck or overflows(@needed, distance) or history.awaits_keyframe { @needs_keyframe = true }
 
   @position = history.position
   @sent = slide(@sent, distance)

@@ -159,7 +159,8 @@ spec fn has_unmet_needs_of(needed: u64, frames: u64, usable: u64, history: Histo
   }
 }
 
-// Once a needed frame has left the window, every plan asks for a keyframe until a new one comes.
+// Once a needed frame has left the window or the sender has restarted, every plan asks for a
+// keyframe until a new one comes.
 spec fn misses_no_keyframe(
   before: Viewer,
   after: Viewer,
@@ -167,7 +168,7 @@ spec fn misses_no_keyframe(
   decision: Decision,
 ) -> Bool {
   distance = history.position -% before.position
-  is_owed = before.needs_keyframe or overflows(before.needed, distance)
+  is_owed = before.needs_keyframe or overflows(before.needed, distance) or history.awaits_keyframe
   tracks_needs(decision, after, history)
     and (not is_owed
       or decision.needs_keyframe

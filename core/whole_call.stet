@@ -105,7 +105,7 @@ fn carry_out(
     result.needs_keyframe() or forwards_keyframe(result, ledger)
   }
 
-  // Rule 8.
+  // Rule 8: after a restart, it stands at least until the stream has accepted a keyframe.
   claim if old ledger.awaits_keyframe { result.needs_keyframe() }
 
   spec before = viewer
@@ -176,6 +176,7 @@ spec fn matches_stream(ledger: Ledger, stream: Stream) -> Bool {
   history = stream.history
   ledger.newest == stream.newest
     and (ledger.accepted.size == 0) == (history.arrived == 0)
+    and ledger.awaits_keyframe == history.awaits_keyframe
     and every entry in ledger.accepted {
       age = ledger.newest_place - entry.place
       age >= 64 or (age >= 0 and history.has_frame_at(age, entry.layer, entry.needs))

@@ -61,5 +61,5 @@ test "no frame from before a restart stands in for one that the new numbering ne
   plan = call.arrive(100, needs: [100 - reach])
   expect plan.forward().is_empty() and plan.usable().is_empty()
   expect plan.repair().has(u16(100 - reach)) == (reach < 64)
-  expect plan.needs_keyframe() == (reach == 64)
+  expect plan.needs_keyframe()
 }

@@ -23,6 +23,7 @@ pub data PlainCall {
   frames: Map<Int, PlainFrame> = Map(),
   keyframe: Int = Int.min_value(),
   stale_run: Int = 0,
+  awaits_keyframe: Bool = false,
   needs_keyframe: Bool = false,
   sent: Set<Int> = Set(),
   lost: Set<Int> = Set(),
@@ -50,6 +51,7 @@ pub fn PlainCall.add(edit self, given: Int, layer: Int, distances: [Int]) -> Pla
     if @stale_run <= 64 { return :too_old }
     number += 65_536
     @first = number
+    @awaits_keyframe = true
   }
 
   if @frames.has(number) { return :duplicate }
@@ -57,7 +59,11 @@ pub fn PlainCall.add(edit self, given: Int, layer: Int, distances: [Int]) -> Pla
   @first = min(@first, number)
   @newest = max(@newest, number)
   @stale_run = 0
-  if layer == 0 and distances.is_empty() { @keyframe = max(@keyframe, number) }
+  if layer == 0 and distances.is_empty() {
+    @keyframe = max(@keyframe, number)
+    @awaits_keyframe = false
+  }
+
   :accepted
 }
 
@@ -69,6 +75,7 @@ pub fn PlainCall.with_new_viewer(self, max_layer: Int) -> PlainCall {
     frames: @frames,
     keyframe: @keyframe,
     stale_run: @stale_run,
+    awaits_keyframe: @awaits_keyframe,
   }
 }
 
@@ -117,6 +124,7 @@ pub fn PlainCall.decide(edit self) -> PlainPlan {
     if @stranded.is_empty() { @needs_keyframe = false }
   }
 
+  if @awaits_keyframe { @needs_keyframe = true }
   expired = @sort_frames(edit plan)
   plan.usable = @usable.keys().filter(number => number >= @oldest()).sorted()
   abandoned = @obsolete()
