@@ -82,3 +82,43 @@ test "a keyframe that's too late for one viewer ends a restart's request only fo
   expect call.arrive(63, needs: []).needs_keyframe()
   expect not low.update(call.stream).needs_keyframe()
 }
+
+test "copies of old frames don't pass for a restart" {
+  var call = running(0, 200)
+  different = each(1, 10, 64)
+  for index in 0..200 {
+    number = index % different
+    refuse(edit call, number, is_keyframe: number == 0)
+  }
+
+  plan = call.arrive(201, needs: [200])
+  expect plan.forward().list() == [201] and not plan.needs_keyframe()
+}
+
+test "a restart is noticed despite copies and a stale frame before it, wherever numbers wrap" {
+  first = each(0, 65_500)
+  var call = running(first, first + 1000)
+  refuse(edit call, first + 900)
+  for index in 0..128 { refuse(edit call, first + index / 2, is_keyframe: index < 2) }
+  expect call.arrive(first + 64, needs: [first + 63]).needs_keyframe()
+}
+
+test "a frame up to 63 behind a run's newest changes nothing, and nor does a duplicate" {
+  var call = about_to_restart()
+  refuse(edit call, each(63, 62, 0))
+  expect call.stream.add(Frame { number: 1000, layer: 0, needs: 1 }) == :duplicate
+  expect call.arrive(64, needs: [63]).needs_keyframe()
+}
+
+test "a frame that's 64 behind a run's newest is the first of a new run" {
+  var call = about_to_restart()
+  refuse(edit call, -1)
+  for number in 64..127 { refuse(edit call, number) }
+  expect call.arrive(127, needs: [126]).needs_keyframe()
+}
+
+test "a run counts frames, however far apart their numbers are" {
+  var call = running(0, 1000)
+  for number in 0..640 by 10 { refuse(edit call, number) }
+  expect call.arrive(640, needs: [639]).needs_keyframe()
+}
