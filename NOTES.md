@@ -12,6 +12,7 @@ None.
 6. A viewer costs a few words, and no frame causes an allocation. Viewers share their stream's masks and layers, which don't count toward those words.
 7. A plan that drops a frame of layer 0 with no keyframe after it asks for a keyframe.
 8. After a noticed restart, every plan asks for a keyframe until the stream has accepted one.
+9. Fewer than 65 different numbers never restart a stream, however often they're repeated.
 
 ## Other rules
 - Both links lose frames. One that never reached the server is requested from the sender, and one that never reached a viewer is resent by the server.
