@@ -17,7 +17,9 @@ None.
 ## Other rules
 - Both links lose frames. One that never reached the server is requested from the sender, and one that never reached a viewer is resent by the server.
 - A frame that's 1 to 32,768 ahead of the newest is new, and one that's 64 or more behind is too old. The first description of a frame is the one that counts.
-- After 64 frames that are too old, with none accepted between, the next such frame restarts the numbering. A step back of less than about 128 never gets that far, and looks like old frames and duplicates. So a server that knows of a restart should make a new stream and new viewers.
+- Only rising numbers count toward a restart. The first too-old frame since the last accepted one starts a run, and each later one is compared with the run's newest, allowing for the wrap. If it's ahead, it joins the run. If it's the same or up to 63 behind, it changes nothing. If it's 64 or more behind, it starts the run anew.
+- The 65th frame of a run restarts the numbering, and the rest are refused as too old. An accepted frame ends the run, and a duplicate of a frame in the window doesn't.
+- A step back of less than about 128 never makes a run that long, and looks like old frames and duplicates. Nor may a longer one, if its frames are lost or reordered, or follow a stale frame that's up to 63 ahead of them. So a server that knows of a restart should make a new stream and new viewers.
 - A stream's first frame isn't a restart, and a restart at a keyframe costs no other. A viewer's request after a restart ends as any other does, so it can outlast the stream's wait.
 - A restart that goes back too little to notice, and a viewer that's given the wrong stream, are the server's to avoid. Either can have frames forwarded without their needs.
 - A lost frame stays needed until a keyframe replaces it, even once the picture has moved on. So an unrepaired loss that held up only one frame of a high layer still costs a keyframe.

@@ -68,7 +68,7 @@ An update takes about 7 ns for each viewer, or 8 ns with 5% of frames lost, from
 
 ## What's proved
 
-The proofs assume that a viewer is always given the same stream, that it's called at least once in every 131,071 frames, and that its plans are carried out. They also take two frames with the same number to be the same frame, until the numbers wrap or the stream notices a restart. It doesn't notice one that goes back by less than about 128, and then forwards frames that can't be shown.
+The proofs assume that a viewer is always given the same stream, that it's called at least once in every 131,071 frames, and that its plans are carried out. They also take two frames with the same number to be the same frame, until the numbers wrap or the stream notices a restart. That takes 65 rising numbers that are too old. So it doesn't notice one that goes back by less than about 128, or somewhat more if frames are lost, reordered or stale, and then forwards frames that can't be shown.
 
 - **Dependencies.** A frame is forwarded only if it was accepted, is in the viewer's layers, and all that it needs was forwarded to that viewer before it. No frame is forwarded twice, or both forwarded and dropped. That's proved of the numbers that you give and get, over a call of any length, with wraps, restarts and a viewer that joins late (core/whole_call.stet). After a restart every frame counts as new, even if its number was used before.
 - **Numbers.** A stream accepts, refuses and restarts just as NOTES.md says, and keeps each frame under its own number until it leaves the window. A report changes whether that one frame counts as lost, and no other. A loop over a set gives just the numbers that it `has`, oldest first.
@@ -80,7 +80,7 @@ The proofs assume that a viewer is always given the same stream, that it's calle
   - So is each frame in the window that a needed one depends on, if it isn't usable.
   - Nothing else is, except that a missing frame may be needed because the next one is missing and needed.
 - **Keyframes.** When a frame that was needed at the viewer's last call leaves the window, every plan asks for a keyframe until one forwards a frame of layer 0 that needs nothing. The same holds from any plan that drops a frame of layer 0 with no keyframe after it.
-- **Restarts.** From a restart that the stream notices until it accepts a keyframe, every plan asks for one, even for a viewer that joins meanwhile.
+- **Restarts.** From a restart that the stream notices until it accepts a keyframe, every plan asks for one, even for a viewer that joins meanwhile. Fewer than 65 different numbers never restart a stream, however often they're repeated (core/repeats.stet).
 - **Requests.** A requester asks for just what a plan wants, less what it asked for within `retry_after`. It forgets a request only when it makes another for a frame that's a multiple of 64 away.
 - No call panics. Every call that changes a stream, a viewer or a requester ends, and none of them allocates.
 

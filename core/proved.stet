@@ -10,10 +10,11 @@ import ./viewer { Viewer }
 
 pub type Event = update | set_max_layer(Layer) | lost(FrameNumber) | received(FrameNumber)
 
-// An empty stream's `newest` means nothing yet.
+// The newest number of an empty stream or an empty run means nothing.
 spec fn are_alike(stream: Stream, moved: Stream, shift: u16) -> Bool {
   stream.history == moved.history
     and stream.stale_run == moved.stale_run
+    and (stream.stale_run == 0 or moved.stale_newest == stream.stale_newest +% shift)
     and (stream.history.arrived == 0 or moved.newest == stream.newest +% shift)
 }
 

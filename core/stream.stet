@@ -4,7 +4,7 @@ import ./frames { Frame, FrameNumber, distance_behind }
 import ./history { History }
 import ./window { includes, only, window_size }
 
-// After this many frames in a row that are too old, the next such frame restarts the numbering.
+// After a rising run of this many frames that are too old, the next one restarts the numbering.
 // Otherwise a sender that restarted, or one stray number, could shut out 32,768 frames.
 const max_stale_run = window_size
 
@@ -14,6 +14,8 @@ pub type Stream {
   internal readonly newest: FrameNumber = 0,
   internal readonly history: History = History.new(),
   internal readonly stale_run: StaleRun = 0,
+  // The newest frame of that run, unless it's empty.
+  internal readonly stale_newest: FrameNumber = 0,
 }
 
 pub type Arrival = accepted | duplicate | too_old
@@ -26,10 +28,10 @@ pub fn Stream.add(edit self, frame: Frame) -> Arrival {
   claim never allocates
   claim terminates
   claim result == (old self).arrival_of(frame.number)
-  claim @stale_run == match result {
-    :accepted => 0
-    :duplicate => old @stale_run
-    :too_old => old @stale_run + 1
+  claim match result {
+    :accepted => @stale_run == 0
+    :duplicate => self == old self
+    :too_old => (@stale_run, @stale_newest) == (old self).run_after(frame.number)
   }
 
   // Viewers slide by `position`, so it has to move just as far as the frames do.
@@ -62,18 +64,30 @@ pub fn Stream.add(edit self, frame: Frame) -> Arrival {
   }
 
   behind = distance_behind(@newest, frame.number)
-  if @history.arrived == 0 or (behind >= window_size and @stale_run == max_stale_run) {
+  behind_run = distance_behind(@stale_newest, frame.number)
+  is_restart = behind >= window_size and behind_run < 0 and @stale_run == max_stale_run
+  prove @starts_anew_at(frame.number) == (@history.arrived == 0 or is_restart)
+  if @history.arrived == 0 or is_restart {
+    prove distance == 64 and added == 0
     @newest = frame.number
     @history.restart()
     @history.record(0, frame)
   } else if behind >= window_size {
-    @stale_run += 1
+    // A stray frame far ahead of a restarted numbering mustn't keep it from being noticed.
+    if behind_run >= window_size { @stale_run = 0 }
+    if @stale_run == 0 or behind_run < 0 {
+      @stale_run += 1
+      @stale_newest = frame.number
+    }
+
     return :too_old
   } else if behind < 0 {
+    prove distance == -behind and added == 0
     @newest = frame.number
     @history.advance(u32(-behind))
     @history.record(0, frame)
   } else {
+    prove distance == 0 and added == behind
     if includes(@history.arrived, behind) { return :duplicate }
     @history.record(behind, frame)
   }
@@ -119,7 +133,17 @@ internal spec fn Stream.age_for(self, number: FrameNumber) -> Int {
 }
 
 spec fn Stream.starts_anew_at(self, number: FrameNumber) -> Bool {
-  @history.arrived == 0 or (@is_stale(number) and @stale_run == 64)
+  @history.arrived == 0 or (@is_stale(number) and @run_after(number).0 == 65)
+}
+
+// The size of the run and its newest frame, once this stale one has been compared with it.
+spec fn Stream.run_after(self, number: FrameNumber) -> (Int, FrameNumber) {
+  if @stale_run == 0 { return (1, number) }
+  match @stale_newest -% number {
+    0..=63 => (@stale_run, @stale_newest)
+    64..=32_767 => (1, number)
+    else => (@stale_run + 1, number)
+  }
 }
 
 spec fn Stream.is_stale(self, number: FrameNumber) -> Bool { 64 <= @newest -% number < 32_768 }

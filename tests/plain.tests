@@ -22,7 +22,7 @@ pub data PlainCall {
   newest: Int,
   frames: Map<Int, PlainFrame> = Map(),
   keyframe: Int = Int.min_value(),
-  stale_run: Int = 0,
+  stale_run: List<Int> = [],
   awaits_keyframe: Bool = false,
   needs_keyframe: Bool = false,
   sent: Set<Int> = Set(),
@@ -47,8 +47,13 @@ pub fn PlainCall.add(edit self, given: Int, layer: Int, distances: [Int]) -> Pla
   // A restarted numbering goes on a whole lap later, so that no two frames share a number.
   var number = if given <= @newest - 32_768 { given + 65_536 } else { given }
   if number < @oldest() {
-    @stale_run += 1
-    if @stale_run <= 64 { return :too_old }
+    if @stale_run.all(earlier => earlier < number) {
+      @stale_run.push(number)
+    } else if @stale_run.any(earlier => earlier - number >= 64) {
+      @stale_run = [number]
+    }
+
+    if @stale_run.size <= 64 { return :too_old }
     number += 65_536
     @first = number
     @awaits_keyframe = true
@@ -58,7 +63,7 @@ pub fn PlainCall.add(edit self, given: Int, layer: Int, distances: [Int]) -> Pla
   @frames[number] = PlainFrame { layer, needs: distances.map(distance => number - distance) }
   @first = min(@first, number)
   @newest = max(@newest, number)
-  @stale_run = 0
+  @stale_run = []
   if layer == 0 and distances.is_empty() {
     @keyframe = max(@keyframe, number)
     @awaits_keyframe = false

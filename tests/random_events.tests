@@ -50,12 +50,18 @@ fn Trial.add(edit self, number: Int, layer: Int, distances: [Int]) {
   expect arrival.name == expected.name
 }
 
-// Sends about as many stale frames as it takes to restart the numbering. The last often reaches to
-// the end of the window, where the old numbering's frames would be if any were left.
+// Sends about as many rising stale frames as it takes to restart the numbering, among copies and
+// strays. The last often reaches to the end of the window, where the old numbering's frames would
+// be if any were left.
 fn Trial.jump_back(edit self) {
   last = @plain.newest - 64 - @rng.below(if @rng.chance(0.5) { 3 } else { 32_000 })
   earlier = if @rng.chance(0.7) { 64 } else { 62 + @rng.below(2) }
-  for number in last - earlier..last { @add_frame(number) }
+  for number in last - earlier..last {
+    @add_frame(number)
+    if @rng.chance(0.1) { @add_frame(number - @rng.below(3)) }
+    if @rng.chance(0.005) { @add_frame(number - 62 - @rng.below(4)) }
+  }
+
   if @rng.chance(0.5) { @add(last, 0, [62 + @rng.below(3)]) } else { @add_frame(last) }
 }
 
