@@ -64,7 +64,7 @@ A frame can only be sent or repaired while all that it needs is among the last 6
 
 ## Speed
 
-An update takes about 7 ns for each viewer, or 8 ns with 5% of frames lost, from 10 viewers to a million (bench/main.stet). With a whole window of frames held, it takes about 400 ns.
+An update takes about 5 to 8 ns for each viewer with 10 to 1,000 viewers, and about 5 to 20 ns with a million, depending on the machine and its load. That's with up to 5% of frames lost (bench/main.stet). With a whole window of frames held, it takes about 400 ns.
 
 ## What's proved
 
