@@ -15,15 +15,17 @@ The plain version in the tests shared every one. Frame 0 is a keyframe, and a fr
 | 2 is held for the missing 1, and kept past keyframe 3 because 5 needs it. Then 5 is dropped. | 2 is dropped too (rule 5). | It kept asking for 1, and then for a needless keyframe. |
 | A stream's first arrivals are 5 and then 0. | 1 to 4 are repaired at once (NOTES.md). | It asked for only 4. |
 
-### For the owner to decide
-Each was tried, and is left as it was built.
+### Gaps that the owner has since decided
+NOTES.md has each as a rule or a limit.
 
-1. **A sender that restarts up to 127 numbers back isn't noticed.** Its keyframe is refused. The frames after it are forwarded as if they followed the old ones, and no keyframe is requested. The cure is for a frame to say which numbering it's in, or for the server to make a new stream, as README.md now says.
-2. **A viewer that's given the wrong stream gets frames without their needs.** One that had only frame 0 of its own stream was sent another's 501, without 500. A check would need an id for each stream, from the caller.
-3. **A frame that needs a dropped one waits 64 frames for its keyframe, even in the base layer.** Keyframe 2 arrives, then 1, which is dropped, and then 3, which needs 1. The picture is frozen and nothing is requested until 67. It could ask at once for the base layer, at the cost of more keyframes.
-4. **A restart that's noticed can freeze the picture for 128 frames:** 64 to notice, and 64 more in the hope of a repair. It could ask for a keyframe as soon as it notices.
-5. **65 stale frames in a row pass for a restart,** even if they're copies of one. An old keyframe was forwarded again that way, and the next live frame cost a keyframe. It could count only rising numbers.
-6. **Some keyframes aren't strictly needed.** One is requested for a lost high-layer frame that the picture has passed, for a repairable loss whose dependent also needs a frame that has since left the window, and for a single frame that was dropped after a move up, if it leaves the window in a jump of more than 32.
+| What the review found | The decision |
+|-|-|
+| A sender that restarts up to 127 numbers back isn't noticed. Its keyframe is refused, and the frames after it are forwarded as if they followed the old ones. | It's the server's to avoid. |
+| A viewer that's given the wrong stream gets frames without their needs. | It's the server's to avoid. |
+| A frame that needed a dropped one waited 64 frames for its keyframe, even in the base layer. | The base layer asks at once (rule 7). |
+| A noticed restart could freeze the picture for 128 frames. | It asks as soon as it's noticed (rule 8). |
+| 65 stale frames in a row passed for a restart, even if they were copies of one. | Only rising numbers count (rule 9). |
+| Three keyframes aren't strictly needed: for a lost high-layer frame that the picture has passed, for a repairable loss whose dependent also needs a frame that has since left the window, and for a single frame that was dropped after a move up, if it leaves the window in a jump of more than 32. | They stay. |
 
 Two named gaps seem harmless. A request for a restarted number waits one retry. A viewer that isn't called while the numbers move by 2^32 takes old frames for new ones, but that needs at least 131,072 frames without a call.
 
