@@ -66,6 +66,8 @@ pub fn Stream.add(edit self, frame: Frame) -> Arrival {
   behind = distance_behind(@newest, frame.number)
   behind_run = distance_behind(@stale_newest, frame.number)
   is_restart = behind >= window_size and behind_run < 0 and @stale_run == max_stale_run
+
+  // This step, and those in the branches, keep the run out of the proofs about the window.
   prove @starts_anew_at(frame.number) == (@history.arrived == 0 or is_restart)
   if @history.arrived == 0 or is_restart {
     prove distance == 64 and added == 0
