@@ -13,6 +13,11 @@ None.
 7. A plan that drops a frame of layer 0 with no keyframe after it asks for a keyframe.
 8. After a noticed restart, every plan asks for a keyframe until the stream has accepted one.
 9. Fewer than 65 different numbers never restart a stream, however often they're repeated.
+10. An overdue frame above layer 0 is sent or resent only if a timely or base frame needs it, or may.
+11. Patience never gives up on a timely frame or a base frame, nor on anything that such a frame is waiting for.
+12. A viewer that's left waiting to show an overdue base frame, and can show nothing newer, asks for a keyframe.
+
+A frame is *overdue* if it's more than the viewer's patience behind the stream's newest, and otherwise it's *timely*. An overdue frame above layer 0 isn't wanted for its own sake, so in these notes a viewer "wants" or "needs" one only for the sake of another.
 
 ## Other rules
 - Both links lose frames. One that never reached the server is requested from the sender, and one that never reached a viewer is resent by the server.
@@ -22,13 +27,20 @@ None.
 - A step back of less than about 128 never makes a run that long, and looks like old frames and duplicates. Nor may a longer one, if its frames are lost or reordered, or follow a stale frame that's up to 63 ahead of them. So a server that knows of a restart should make a new stream and new viewers.
 - A stream's first frame isn't a restart, and a restart at a keyframe costs no other. A viewer's request after a restart ends as any other does, so it can outlast the stream's wait.
 - A restart that goes back too little to notice, and a viewer that's given the wrong stream, are the server's to avoid. Either can have frames forwarded without their needs.
-- A lost frame stays needed until a keyframe replaces it, even once the picture has moved on. So an unrepaired loss that held up only one frame of a high layer still costs a keyframe.
+- A lost frame stays needed until a keyframe replaces it or the viewer gives up on all that it holds up, even once the picture has moved on. So with a patience of 63 or more, an unrepaired loss that held up only one frame of a high layer still costs a keyframe.
 - A loss that could be repaired still costs a keyframe if the frame that's waiting for it also needs one that has since left the window.
 - A keyframe replaces the frames before it. Those not yet sent are dropped, and none is repaired. The exception is a frame that a wanted one after the keyframe is waiting for, or may be, since a missing frame from before the keyframe could need any that's older. It's dropped when that wait ends.
 - A viewer that joins starts from the latest keyframe in the window, with the same exception. With no keyframe there, it needs a keyframe as soon as a frame that it wants reaches outside the window.
 - A late keyframe doesn't end a request if a frame after it that the viewer wants has already been dropped.
 - When a missing frame is needed, so is the unbroken run of missing frames just before it, unless the viewer needs a keyframe anyway. If that run reaches the end of the window, the viewer needs a keyframe at once.
-- A forwarded frame counts as received until the viewer reports it lost. It's resent if a frame that the viewer is waiting to show needs it, or if the viewer can show nothing newer. Frames that need it are still forwarded meanwhile.
+- A forwarded frame counts as received until the viewer reports it lost. It's resent if a frame that the viewer is waiting to show needs it, or if it's timely or of layer 0 and the viewer can show nothing newer. Frames that need it are still forwarded meanwhile.
 - A loss that's reported after its frame has left the window costs a keyframe, unless the window has one that no later frame reaches behind. Every later frame that has also left the window is taken to need it, so whatever rests on those is no longer usable or forwarded, even if the loss was harmless.
 - A dropped frame stays dropped, even if the viewer then moves up a layer. Apart from rule 7, wanted frames that are dropped because of it cost a keyframe only if one of them leaves the window, and one was among the newest 32 frames at the viewer's call before. After a jump of more than 32, that can be the same frame.
+- A viewer's patience is 0 to 255 frames, and starts at 63. It applies from the plan of the call that sets it, outlasts a restart, and affects no other viewer.
+- An overdue frame above layer 0 that hasn't been sent is dropped, even if it has only just arrived or could be shown. That drop asks for no keyframe, now or later. A later frame that needs it is treated like any that needs a dropped frame.
+- Such a frame is kept if one that's still to be sent is waiting for it, directly or through others. That one must be timely or of layer 0, be in the viewer's layers, and have no keyframe after it. If it's waiting for a missing frame, all that are older than the missing one are kept too.
+- A kept frame is treated like a timely one: it's forwarded once it can be, its needs are repaired, and a keyframe can replace it. It's dropped by the plan in which the wait ends, unless that plan forwards it. A frame counts as still to be sent at the start of the plan that drops it, so that plan can forward what it was waiting for.
+- A viewer doesn't wait to show an overdue frame above layer 0 that was sent and isn't usable. It waits again if more patience makes that frame timely.
+- What only such frames needed isn't repaired or resent, and leaves the window without a keyframe. But a frame that was needed at the viewer's last call costs one if it has left by the next, whatever the patience.
+- Rule 12 goes by frames that have arrived, since a missing one's layer is unknown. Repairs and resends go on, and the request ends as any other does, so neither a repair nor more patience ends it.
 - A Requester goes by a frame's number alone. So if a restart reuses a number that was just requested, the new request waits for that one's retry.
