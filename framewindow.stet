@@ -20,6 +20,7 @@ pub type Stream = stream.Stream
 pub type Arrival = stream.Arrival
 
 pub type Viewer = viewer.Viewer
+pub type Patience = viewer.Patience
 pub type Plan = plan.Plan
 
 pub type Requester = requester.Requester

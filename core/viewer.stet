@@ -7,14 +7,18 @@ import ./history { History }
 import ./plan { Decision, Plan }
 import ./stream { Stream }
 import ./window {
-  Age, before_newest, includes, max_age, only, overflows, pop_oldest, runs_from, slide,
+  Age, before_newest, includes, max_age, older_than, only, overflows, pop_oldest, runs_from, slide,
 }
 
 const newer_half: u64 = 0xffff_ffff
 
+// How far behind the newest a frame can be before it's overdue. From 63 up, none in the window is.
+pub type Patience = u8
+
 // A viewer follows one stream for life. Nothing ties the two, so always pass it the same one.
 pub type Viewer {
   pub readonly max_layer: Layer,
+  pub readonly patience: Patience = max_age,
   needs_keyframe: Bool = false,
   // Where the stream's history stood when the windows below were last slid.
   position: u32 = 0,
@@ -37,7 +41,7 @@ pub type Viewer {
 
 // Makes a viewer that takes the layers from 0 to `max_layer`. It may join a stream at any time.
 pub fn Viewer.new(max_layer: Layer) -> Viewer {
-  claim result.max_layer == max_layer
+  claim result.max_layer == max_layer and result.patience == 63
 
   Viewer { max_layer }
 }
@@ -73,6 +77,23 @@ pub fn Viewer.set_max_layer(edit self, stream: Stream, max_layer: Layer) -> Plan
   @catch_up(stream.history)
   @max_layer = max_layer
   @stranded = stream.history.up_to_layer(@stranded, max_layer)
+  @plan(stream)
+}
+
+// Changes how long the viewer waits, from this plan on. Overdue frames above layer 0 are given up,
+// unless a timely or base frame is waiting for them. Frames that were dropped stay dropped.
+pub fn Viewer.set_patience(edit self, stream: Stream, patience: Patience) -> Plan {
+  claim never allocates
+  claim terminates
+  claim keeps_record(old self, self, stream.history, result.decision)
+  claim may_send(result.decision.forward, stream.history, @sent, @max_layer)
+  claim holds_nothing_back(result.decision.drop, self, stream.history)
+  claim repairs_just_what_matters(result.decision, self, stream.history)
+  claim misses_no_keyframe(old self, self, stream.history, result.decision)
+  claim takes_reports(old self, self, lost: 0, received: 0) and @patience == patience
+
+  @catch_up(stream.history)
+  @patience = patience
   @plan(stream)
 }
 
@@ -239,7 +260,7 @@ fn Viewer.settle(edit self, history: History) -> u64 {
   claim @lost() == (old self).lost()
   claim if old @needs_keyframe { @needs_keyframe }
 
-  obsolete = @obsolete(history)
+  unwanted = @unwanted(history)
   var expired: u64 = 0, rest = @unsettled(history)
   while rest != 0 {
     decreases rest
@@ -261,7 +282,7 @@ fn Viewer.settle(edit self, history: History) -> u64 {
     age = pop_oldest(edit rest)
     proof may_send_one_more(old @sent, @sent, age, history, @max_layer)
     spec before = self
-    @settle_frame(history, age, obsolete, edit expired)
+    @settle_frame(history, age, unwanted, edit expired)
     prove every done in 0..64 {
       if done > age and is_settled(done, before, history) { is_settled(done, self, history) }
     } by {
@@ -272,10 +293,10 @@ fn Viewer.settle(edit self, history: History) -> u64 {
   expired
 }
 
-fn Viewer.settle_frame(edit self, history: History, age: Age, obsolete: u64, edit expired: u64) {
+fn Viewer.settle_frame(edit self, history: History, age: Age, unwanted: u64, edit expired: u64) {
   proved require includes(history.arrived, age), not includes(@withheld | @usable | expired, age)
   proved require @has_given_up_on(expired)
-  proved require (obsolete & ~history.replaced()) == 0
+  proved require (unwanted & ~history.replaced()) == 0
 
   claim is_settled(age, self, history)
   claim changes_only(age, old self, self)
@@ -289,7 +310,7 @@ fn Viewer.settle_frame(edit self, history: History, age: Age, obsolete: u64, edi
 
   is_held = not includes(@sent, age)
   needs = history.needs(age)
-  if is_held and (history.layer(age) > @max_layer or includes(obsolete, age)) {
+  if is_held and (history.layer(age) > @max_layer or includes(unwanted, age)) {
     @withheld |= only(age)
   } else if history.reaches_outside(age) or (needs & expired) != 0 {
     expired |= only(age)
@@ -349,18 +370,35 @@ fn Viewer.drop_abandoned(edit self, history: History) {
       is_settled(age, self, history)
     }
   } by {
-    stays_settled_without((old self).obsolete(history), age, old self, self, history)
+    stays_settled_without((old self).unwanted(history), age, old self, self, history)
   }
 
-  @withheld |= @obsolete(history)
+  @withheld |= @unwanted(history)
 }
 
-// The held frames from before the latest keyframe that no wanted frame after it may need. A missing
-// frame from before the keyframe may need any that's older.
-fn Viewer.obsolete(self, history: History) -> u64 {
+// The held frames that the viewer wants neither for their own sake nor for another's.
+fn Viewer.unwanted(self, history: History) -> u64 {
   claim are_dispensable(result, self, history)
 
+  given_up = @given_up(history)
+  given_up | @obsolete(history, @held(history) & ~given_up)
+}
+
+// The held frames that are too late, and that no timely or base frame is waiting for. A missing
+// frame may need any that's older.
+fn Viewer.given_up(self, history: History) -> u64 {
   held = @held(history)
+  late = @too_late(history, held)
+  if late == 0 { return 0 }
+
+  wanted = history.up_to_layer(held & ~late & ~history.replaced(), @max_layer)
+  needed = @with_unmet_needs(history, wanted)
+  late & ~needed & ~before_newest(needed & ~history.arrived)
+}
+
+// Those of `held` from before the latest keyframe that none after it may need. A missing frame from
+// before the keyframe may need any that's older.
+fn Viewer.obsolete(self, history: History, held: u64) -> u64 {
   replaced = history.replaced()
   if (held & replaced) == 0 { return 0 }
 
@@ -436,6 +474,16 @@ fn Viewer.need_bursts(edit self, history: History) {
   guessed = runs_from(@needed, history.gaps) & ~@needed
   if includes(guessed, max_age) { @needs_keyframe = true }
   if not @needs_keyframe { @needed |= guessed }
+}
+
+// Those of `frames` that are overdue and above layer 0, and so aren't wanted for their own sake.
+fn Viewer.too_late(self, history: History, frames: u64) -> u64 {
+  overdue = frames & @overdue()
+  overdue & ~history.up_to_layer(overdue, 0)
+}
+
+fn Viewer.overdue(self) -> u64 {
+  if @patience < max_age { older_than(@patience) } else { 0 }
 }
 
 fn Viewer.unsettled(self, history: History) -> u64 { history.arrived & ~@usable & ~@withheld }

@@ -1,6 +1,6 @@
 // A stream with one viewer, for tests that spell out their frames.
 
-import framewindow { Frame, Layer, Plan, Stream, Viewer }
+import framewindow { Frame, Layer, Patience, Plan, Stream, Viewer }
 
 pub data Call { stream: Stream, viewer: Viewer }
 
@@ -38,6 +38,10 @@ pub fn Call.go_stale_before(edit self, number: Int) {
 
 pub fn Call.switch_to(edit self, max_layer: Layer) -> Plan {
   @viewer.set_max_layer(@stream, max_layer)
+}
+
+pub fn Call.set_patience(edit self, patience: Patience) -> Plan {
+  @viewer.set_patience(@stream, patience)
 }
 
 pub fn Call.lose(edit self, number: u16) -> Plan { @viewer.report_lost(@stream, number) }

@@ -17,6 +17,7 @@ pub data PlainPlan {
 
 pub data PlainCall {
   max_layer: Int,
+  patience: Int = 63,
   // The earliest frame of the present numbering.
   first: Int,
   newest: Int,
@@ -132,7 +133,7 @@ pub fn PlainCall.decide(edit self) -> PlainPlan {
   if @awaits_keyframe { @needs_keyframe = true }
   expired = @sort_frames(edit plan)
   plan.usable = @usable.keys().filter(number => number >= @oldest()).sorted()
-  abandoned = @obsolete()
+  abandoned = @unwanted()
   @withheld.extend(abandoned)
   plan.drop = (plan.drop + abandoned).sorted()
   if plan.drop.any(n => @frames[n].layer == 0 and n > @keyframe) { @needs_keyframe = true }
@@ -159,12 +160,12 @@ fn PlainCall.with_unmet_needs(self, numbers: [Int]) -> Set<Int> {
 }
 
 fn PlainCall.sort_frames(edit self, edit plan: PlainPlan) -> Set<Int> {
-  obsolete = @obsolete()
+  unwanted = @unwanted()
   var expired = Set<Int>()
   for number in @oldest()..=@newest {
     frame = @frames.get(number) else continue
     if @withheld.has(number) or @usable.has(number) { continue }
-    is_wanted = frame.layer <= @max_layer and not obsolete.has(number)
+    is_wanted = frame.layer <= @max_layer and not unwanted.has(number)
     is_expired = frame.needs.any(n => n < @oldest() or expired.has(n))
     if is_expired and (is_wanted or @sent.has(number)) { expired.add(number) }
 
@@ -189,10 +190,25 @@ fn PlainCall.sort_frames(edit self, edit plan: PlainPlan) -> Set<Int> {
   expired
 }
 
-// The held frames that nothing from the keyframe on may be waiting for.
-fn PlainCall.obsolete(self) -> List<Int> {
+fn PlainCall.is_overdue(self, number: Int) -> Bool { @newest - number > @patience }
+
+fn PlainCall.is_timely_or_base(self, number: Int) -> Bool {
+  not @is_overdue(number) or @frames[number].layer == 0
+}
+
+fn PlainCall.unwanted(self) -> List<Int> {
   window = List.filled_by(64, index => @oldest() + index)
   held = window.filter(n => @frames.has(n) and not @sent.has(n) and not @withheld.has(n))
+  waiting =
+    held.filter(n => @is_timely_or_base(n) and @frames[n].layer <= @max_layer and n >= @keyframe)
+  waited_for = @with_unmet_needs(waiting)
+  missing = waited_for.keys().filter(n => not @frames.has(n))
+  kept = held.filter(n => @is_timely_or_base(n) or waited_for.has(n) or missing.any(m => m > n))
+  held.filter(n => not kept.has(n)) + @obsolete(kept)
+}
+
+// Those of `held` that nothing from the keyframe on may be waiting for.
+fn PlainCall.obsolete(self, held: [Int]) -> List<Int> {
   needed = @with_unmet_needs(held.filter(n => n >= @keyframe and @frames[n].layer <= @max_layer))
   missing = needed.keys().filter(n => n < @keyframe and not @frames.has(n))
   held.filter(n => not needed.has(n) and not missing.any(later => later > n))

@@ -11,6 +11,8 @@ import ./plain { PlainCall, PlainPlan }
 data Trial {
   rng: Rng,
   trouble: F64,
+  // Whether the viewer's patience is changed. If so, most frames are in the usual three layers.
+  is_impatient: Bool,
   call: Call,
   plain: PlainCall,
   // What the package's plans have told the present viewer, for the tests that keep track of that.
@@ -20,10 +22,17 @@ data Trial {
   lost: Set<Int> = Set(),
 }
 
-fn Trial.new(seed: u64, trouble: F64) -> Trial {
+fn Trial.new(seed: u64, trouble: F64, is_impatient: Bool = false) -> Trial {
   var rng = random.new(seed)
   first = (rng.choice([0, 32_768, 65_536]) else 0) - rng.below(200)
-  var trial = Trial { rng, trouble, call: Call.new(2), plain: PlainCall.new(2, first) }
+  var trial = Trial {
+    rng,
+    trouble,
+    is_impatient,
+    call: Call.new(2),
+    plain: PlainCall.new(2, first),
+  }
+
   trial.add_frame(first)
   trial
 }
@@ -33,6 +42,11 @@ fn Trial.is_troubled(edit self, factor: F64 = 1.0) -> Bool { @rng.chance(@troubl
 fn Trial.add_frame(edit self, number: Int) {
   var layer = if @is_troubled(2.0) { @rng.below(4) } else { 0 }
   var distances: List<Int> = [1 + @rng.below(3)]
+  if @is_impatient and not @is_troubled(2.0) {
+    layer = [0, 2, 1, 2][number.floor_mod(4)]
+    distances = [[4, 1, 2, 1][number.floor_mod(4)]]
+  }
+
   if @is_troubled() { distances.push(1 + @rng.below(8)) }
   if @is_troubled(0.3) { distances.push(1 + @rng.below(64)) }
   if @rng.chance(if @plain.needs_keyframe or @plain.sent.is_empty() { 0.2 } else { 0.005 }) {
@@ -111,6 +125,9 @@ fn Trial.step(edit self) -> Plan {
     max_layer = @rng.below(4)
     @plain.set_max_layer(max_layer)
     @call.switch_to(u8(max_layer))
+  } else if @is_impatient and @rng.chance(if @plain.patience >= 63 { 0.3 } else { 0.03 }) {
+    @plain.patience = @rng.choice([0, 1, 2, 4, 8, 16, 62, 63, 64, @rng.below(256)]) else 0
+    @call.set_patience(u8(@plain.patience))
   } else {
     @call.viewer.update(@call.stream)
   }
@@ -132,8 +149,9 @@ fn Trial.read(self, plan: Plan) -> PlainPlan {
 }
 
 test "every decision matches the plain version's, whose numbers never wrap" (seed: u64) {
+  is_impatient = each(false, true)
   for trouble in [0.01, 0.05, 0.25] {
-    var trial = Trial.new(seed, trouble)
+    var trial = Trial.new(seed, trouble, is_impatient)
     for _ in 0..300 {
       plan = trial.step()
       expected = trial.plain.decide()
@@ -144,7 +162,7 @@ test "every decision matches the plain version's, whose numbers never wrap" (see
 
 // This goes only by the frames and the package's plans, in case both versions share a mistake.
 test "no frame is decided twice, or sent without all that it needs" (seed: u64) {
-  var trial = Trial.new(seed, trouble: 0.1)
+  var trial = Trial.new(seed, trouble: 0.1, is_impatient: each(false, true))
   for _ in 0..300 {
     step = trial.step()
     _ = trial.plain.decide()
@@ -178,7 +196,7 @@ fn Trial.showable(self) -> Set<Int> {
 }
 
 test "a decoder could show every usable frame, however late a loss is reported" (seed: u64) {
-  var trial = Trial.new(seed, trouble: 0.05)
+  var trial = Trial.new(seed, trouble: 0.05, is_impatient: each(false, true))
   for _ in 0..300 {
     step = trial.step()
     _ = trial.plain.decide()

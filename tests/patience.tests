@@ -1,0 +1,204 @@
+import framewindow { Frame, Frames, Patience, Plan, Stream, Viewer }
+import ./call { Call }
+
+// A call in the usual three layers, with a viewer that takes them all. Each test that makes one is
+// run again with `shift` added to every number, so that they wrap.
+data Layered { call: Call, shift: u16 }
+
+// What a plan says, without the shift.
+data Answer {
+  resend: List<Int> = [],
+  forward: List<Int> = [],
+  drop: List<Int> = [],
+  repair: List<Int> = [],
+  needs_keyframe: Bool = false,
+}
+
+fn Layered.new(patience: Patience? = 8) -> Layered {
+  var call = Call.new(2)
+  if patience is some(frames) { _ = call.set_patience(frames) }
+  Layered { call, shift: u16(each(0, 65_530)) }
+}
+
+fn Layered.arrive_as(edit self, number: Int, needs: [Int], layer: u8) -> Answer {
+  @read(@call.arrive(number + @shift, needs.map(needed => needed + @shift), layer))
+}
+
+fn Layered.arrive(edit self, number: Int) -> Answer {
+  if number == 0 { return @arrive_as(0, needs: [], layer: 0) }
+  @arrive_as(number, [number - [4, 1, 2, 1][number % 4]], u8([0, 2, 1, 2][number % 4]))
+}
+
+// The frames from 0 to `last` arrive. Returns the plan at each, and an empty one for those left
+// out.
+fn Layered.run_to(edit self, last: Int, without: [Int] = []) -> List<Answer> {
+  var answers = List<Answer>()
+  for number in 0..=last {
+    answers.push(if without.has(number) { Answer {} } else { @arrive(number) })
+  }
+
+  answers
+}
+
+fn Layered.set_patience(edit self, patience: Patience) -> Answer {
+  @read(@call.set_patience(patience))
+}
+
+fn Layered.read(self, plan: Plan) -> Answer {
+  Answer {
+    resend: @unshift(plan.resend()),
+    forward: @unshift(plan.forward()),
+    drop: @unshift(plan.drop()),
+    repair: @unshift(plan.repair()),
+    needs_keyframe: plan.needs_keyframe(),
+  }
+}
+
+fn Layered.unshift(self, frames: Frames) -> List<Int> {
+  (copy frames).map(number => Int(number -% @shift))
+}
+
+fn numbers(first: Int, last: Int, step: Int = 1) -> List<Int> {
+  List.filled_by((last - first) / step + 1, index => first + index * step)
+}
+
+test "a loss is given up once all that it holds up is overdue, and costs no keyframe" {
+  var call = Layered.new()
+  for number, answer in call.run_to(100, without: [2]) {
+    expect answer.repair == if 3 <= number <= 11 { [2] } else { [] }
+    expect answer.drop == if number == 12 { [3] } else { [] }
+    expect not answer.needs_keyframe
+  }
+}
+
+test "with the default patience or more, that loss is waited for until it leaves the window" {
+  var call = Layered.new(each(none, 63, 64, 255))
+  for number, answer in call.run_to(66, without: [2]) {
+    expect answer.repair == if 3 <= number <= 65 { [2] } else { [] }
+    expect answer.needs_keyframe == (number == 66)
+  }
+}
+
+test "an overdue repair is forwarded while a timely frame needs it" {
+  var call = Layered.new()
+  _ = call.run_to(11, without: [2])
+  expect call.arrive(2) == Answer { forward: [2, 3] }
+}
+
+test "otherwise it's dropped, even if it could be shown" {
+  var call = Layered.new()
+  _ = call.run_to(12, without: [2])
+  expect call.arrive(2) == Answer { drop: [2] }
+}
+
+test "an overdue frame that reaches outside the window costs no keyframe" {
+  var call = Layered.new()
+  _ = call.run_to(64, without: [1])
+  expect call.arrive(1) == Answer { drop: [1] }
+}
+
+test "a chain of overdue frames is kept for the timely one at its end" {
+  var call = Layered.new()
+  _ = call.run_to(0)
+  for number in 1..=30 {
+    if number == 3 { continue }
+    answer = call.arrive_as(number, needs: [max(number - 2, 0)], layer: u8(number % 2))
+    expect answer.repair == if number >= 5 { [3] } else { [] }
+    expect answer.drop == [] and not answer.needs_keyframe
+  }
+
+  expect call.arrive_as(3, needs: [1], layer: 1) == Answer { forward: numbers(3, 29, step: 2) }
+}
+
+test "an overdue frame is kept for as long as a missing one may need it" {
+  var call = Layered.new()
+  answers = call.run_to(12, without: [2, 10])
+  expect answers.all(answer => answer.drop == []) and answers[12].repair == [2, 10]
+  expect call.arrive(10) == Answer { forward: [10, 11], drop: [3] }
+}
+
+test "meanwhile it's forwarded once it can be" {
+  var call = Layered.new()
+  _ = call.run_to(12, without: [2, 10])
+  expect call.arrive(2) == Answer { forward: [2, 3], repair: [10] }
+}
+
+test "it's dropped by the plan that drops the frame it was kept for" {
+  var call = Layered.new()
+  _ = call.run_to(12, without: [2, 10])
+  expect call.arrive_as(10, needs: [3], layer: 3) == Answer { drop: [3, 10, 11] }
+}
+
+test "a keyframe replaces it, even while a frame after the keyframe is missing" {
+  var call = Layered.new()
+  _ = call.run_to(12, without: [2, 10])
+  _ = call.arrive_as(15, needs: [14], layer: 2)
+  plan = call.arrive_as(13, needs: [], layer: 0)
+  expect plan == Answer { forward: [13], drop: [3, 11], repair: [14] }
+}
+
+test "a base frame from before a keyframe goes with the overdue frame that it was kept for" {
+  var call = Call.started(1)
+  _ = call.arrive(2, needs: [1])
+  _ = call.arrive(4, needs: [2], layer: 1)
+  expect call.arrive(3, needs: []).repair().list() == [1]
+  _ = call.arrive(5, needs: [3])
+
+  plan = call.set_patience(0)
+  expect plan.drop().list() == [2, 4] and plan.repair().is_empty() and not plan.needs_keyframe()
+}
+
+test "an overdue frame is kept for an overdue base frame" {
+  var call = Call.started(1)
+  _ = call.set_patience(2)
+  _ = call.arrive(2, needs: [1], layer: 1)
+  _ = call.arrive(3, needs: [2])
+  _ = call.arrive(4, needs: [0])
+  expect call.chain(5, 20).repair().list() == [1]
+  expect call.arrive(1, needs: [0], layer: 1).forward().list() == [1, 2, 3]
+}
+
+test "a viewer that joins gets the base layer, and only the recent frames above it" {
+  var call = Layered.new()
+  _ = call.run_to(41)
+  var joiner = Viewer.new(2)
+  forward = numbers(0, 32, step: 4) + numbers(34, 41)
+  drop = numbers(0, 41).filter(number => not forward.has(number))
+  expect call.read(joiner.set_patience(call.call.stream, 6)) == Answer { forward, drop }
+}
+
+test "a patience applies at once, and what it drops stays dropped" {
+  var call = Layered.new(patience: none)
+  _ = call.run_to(20, without: [2])
+  expect call.set_patience(8) == Answer { drop: [3] }
+  expect call.set_patience(63) == Answer {}
+  expect call.arrive_as(21, needs: [3], layer: 0) == Answer { drop: [21], needs_keyframe: true }
+}
+
+test "with no patience, only the newest frame is timely" {
+  var call = Layered.new(patience: 0)
+  answers = call.run_to(4, without: [2])
+  expect answers[3] == Answer { repair: [2] }
+  expect answers[4] == Answer { forward: [4], drop: [3] }
+}
+
+test "a frame that was needed at the last call costs a keyframe if it has left by the next" {
+  var call = Layered.new()
+  last = each(11, 12)
+  _ = call.run_to(last, without: [2])
+  expect call.arrive_as(66, needs: [8], layer: 0).needs_keyframe == (last == 11)
+}
+
+test "patience outlasts a restart, and affects no other viewer" {
+  var call = Call.new(2), other = Viewer.new(2)
+  _ = call.set_patience(0)
+  _ = call.arrive(1000, needs: [])
+  call.go_stale_before(100)
+  _ = call.arrive(100, needs: [])
+  _ = call.arrive(102, needs: [101], layer: 1)
+  expect call.arrive(103, needs: [100]).drop().list() == [102]
+
+  plan = other.update(call.stream)
+  expect plan.drop().is_empty() and plan.repair().list() == [101]
+  expect call.viewer.patience == 0 and other.patience == 63
+}
