@@ -418,14 +418,15 @@ fn Viewer.find_needed(edit self, history: History, expired: u64) {
 }
 
 // The sent frames that are still worth making usable: those that the viewer has but can't show, and
-// lost ones that are newer than anything it can show.
+// lost ones that are newer than anything it can show, unless they're too late.
 fn Viewer.unshown(self, history: History) -> u64 {
   claim every age in 0..64 {
     includes(@held(history) | result, age) == is_awaited(age, self, history)
   }
 
   frames = (@received & ~@usable) | (@lost() & ~before_newest(@usable))
-  history.up_to_layer(frames & ~history.replaced(), @max_layer)
+  wanted = history.up_to_layer(frames & ~history.replaced(), @max_layer)
+  wanted & ~@too_late(history, wanted)
 }
 
 // These frames, and all the unusable ones that they need, directly or not.

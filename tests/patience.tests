@@ -44,6 +44,8 @@ fn Layered.set_patience(edit self, patience: Patience) -> Answer {
   @read(@call.set_patience(patience))
 }
 
+fn Layered.lose(edit self, number: u16) -> Answer { @read(@call.lose(number +% @shift)) }
+
 fn Layered.read(self, plan: Plan) -> Answer {
   Answer {
     resend: @unshift(plan.resend()),
@@ -201,4 +203,32 @@ test "patience outlasts a restart, and affects no other viewer" {
   plan = other.update(call.stream)
   expect plan.drop().is_empty() and plan.repair().list() == [101]
   expect call.viewer.patience == 0 and other.patience == 63
+}
+
+test "an overdue loss is resent while a timely frame needs it" {
+  var call = Layered.new()
+  _ = call.run_to(11)
+  expect call.lose(2) == Answer { resend: [2] }
+}
+
+test "otherwise it isn't resent, and costs no keyframe" {
+  var call = Layered.new()
+  _ = call.run_to(12)
+  expect call.lose(2) == Answer {}
+  for number in 13..=100 { expect call.arrive(number) == Answer { forward: [number] } }
+}
+
+test "a resend that's never received costs no keyframe once it's overdue" {
+  var call = Layered.new()
+  _ = call.run_to(11)
+  _ = call.lose(2)
+  for number in 12..=100 { expect call.arrive(number) == Answer { forward: [number] } }
+}
+
+test "a loss that was passed over is resent when a new frame needs it, or with more patience" {
+  var call = Layered.new()
+  _ = call.run_to(12)
+  _ = call.lose(2)
+  plan = if each(true, false) { call.arrive_as(13, [3], layer: 2) } else { call.set_patience(9) }
+  expect plan.resend == [2]
 }
