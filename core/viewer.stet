@@ -412,7 +412,10 @@ fn Viewer.find_needed(edit self, history: History, expired: u64) {
   claim if old @needs_keyframe { @needs_keyframe }
 
   unshown = @unshown(history)
-  if (unshown & expired) != 0 { @needs_keyframe = true }
+  if (unshown & expired) != 0 or @is_frozen(history, @held(history) | unshown) {
+    @needs_keyframe = true
+  }
+
   @needed = @with_unmet_needs(history, @held(history) | (unshown & ~expired))
   @need_bursts(history)
 }
@@ -427,6 +430,11 @@ fn Viewer.unshown(self, history: History) -> u64 {
   frames = (@received & ~@usable) | (@lost() & ~before_newest(@usable))
   wanted = history.up_to_layer(frames & ~history.replaced(), @max_layer)
   wanted & ~@too_late(history, wanted)
+}
+
+// Whether one of the awaited frames is an overdue base frame, with no usable frame after it.
+fn Viewer.is_frozen(self, history: History, awaited: u64) -> Bool {
+  history.up_to_layer(awaited & @overdue() & ~before_newest(@usable), 0) != 0
 }
 
 // These frames, and all the unusable ones that they need, directly or not.

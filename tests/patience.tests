@@ -232,3 +232,54 @@ test "a loss that was passed over is resent when a new frame needs it, or with m
   plan = if each(true, false) { call.arrive_as(13, [3], layer: 2) } else { call.set_patience(9) }
   expect plan.resend == [2]
 }
+
+test "a frozen picture asks for a keyframe early, and a repair doesn't end the request" {
+  var call = Layered.new()
+  answers = call.run_to(17, without: [4])
+  for number, answer in answers {
+    expect answer.drop == if number == 14 { [5] } else if number == 16 { [6, 7] } else { [] }
+    expect answer.needs_keyframe == (number == 17)
+  }
+
+  expect answers[17].repair == [4]
+  expect call.arrive(4) == Answer { forward: [4] + numbers(8, 17), needs_keyframe: true }
+  expect call.arrive_as(18, needs: [], layer: 0) == Answer { forward: [18] }
+}
+
+test "nor does more patience" {
+  var call = Layered.new()
+  _ = call.run_to(17, without: [4])
+  expect call.set_patience(255) == Answer { repair: [4], needs_keyframe: true }
+}
+
+test "a lost base frame is resent, and costs a keyframe once it's overdue" {
+  var call = Layered.new()
+  _ = call.run_to(12)
+  expect call.lose(4) == Answer { resend: [4] }
+  expect call.arrive(13) == Answer { forward: [13], needs_keyframe: true }
+}
+
+test "an overdue base frame costs no keyframe while the viewer can show a newer one" {
+  var call = Call.started(0)
+  _ = call.set_patience(2)
+  _ = call.arrive(2, needs: [1])
+  _ = call.arrive(3, needs: [0])
+  plan = call.chain(4, 64)
+  expect plan.repair().list() == [1] and plan.drop().is_empty() and not plan.needs_keyframe()
+}
+
+test "a frozen viewer stops guessing at a burst, as any does that needs a keyframe" {
+  var call = Call.started(0)
+  _ = call.set_patience(2)
+  expect call.chain(4, 6).repair().list() == [1, 2, 3]
+  plan = call.chain(7, 7)
+  expect plan.needs_keyframe() and plan.repair().list() == [3]
+}
+
+test "a late keyframe doesn't end the request while the picture after it is frozen" {
+  var call = Call.started(0)
+  _ = call.set_patience(2)
+  expect call.chain(3, 6).needs_keyframe()
+  plan = call.arrive(1, needs: [])
+  expect plan.forward().list() == [1] and plan.needs_keyframe()
+}

@@ -219,6 +219,9 @@ fn PlainCall.find_needed(edit self, expired: Set<Int>, newest_usable: Int) {
   for number in reverse @oldest()..@newest + 1 {
     if @is_awaited(number, newest_usable) {
       if expired.has(number) { @needs_keyframe = true } else { @needed.add(number) }
+      if @frames[number].layer == 0 and @is_overdue(number) and number > newest_usable {
+        @needs_keyframe = true
+      }
     }
 
     if not @needed.has(number) { continue }
