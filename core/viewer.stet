@@ -2,6 +2,8 @@
 
 part viewer_lemmas, viewer_rules
 
+import hint
+
 import ./frames { FrameNumber, Layer }
 import ./history { History }
 import ./plan { Decision, Plan }
@@ -225,6 +227,8 @@ fn Viewer.decide(edit self, history: History) -> Decision {
   claim @lost() == (old self).lost()
   claim if old @needs_keyframe { @needs_keyframe or has_new_keyframe(history, old @sent) }
 
+  // Inlined, this would crowd the shortcut's values out of the registers.
+  hint.no_inline()
   before = self
   if (history.latest_keyframe() & ~@sent) != 0 { @start_afresh(history) }
   expired = @settle(history)
@@ -377,11 +381,14 @@ fn Viewer.drop_abandoned(edit self, history: History) {
 }
 
 // The held frames that the viewer wants neither for their own sake nor for another's.
-fn Viewer.unwanted(self, history: History) -> u64 {
+inline fn Viewer.unwanted(self, history: History) -> u64 {
   claim are_dispensable(result, self, history)
 
+  held = @held(history)
+  if (held & (@overdue() | history.replaced())) == 0 { return 0 }
+
   given_up = @given_up(history)
-  given_up | @obsolete(history, @held(history) & ~given_up)
+  given_up | @obsolete(history, held & ~given_up)
 }
 
 // The held frames that are too late, and that no timely or base frame is waiting for. A missing
