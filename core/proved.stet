@@ -6,9 +6,14 @@ import ./frames { Frame, FrameNumber, Frames, Layer }
 import ./plan { Plan }
 import ./requester { Requester }
 import ./stream { Stream }
-import ./viewer { Viewer }
+import ./viewer { Patience, Viewer }
 
-pub type Event = update | set_max_layer(Layer) | lost(FrameNumber) | received(FrameNumber)
+pub type Event =
+  | update
+  | set_max_layer(Layer)
+  | set_patience(Patience)
+  | lost(FrameNumber)
+  | received(FrameNumber)
 
 // The newest number of an empty stream or an empty run means nothing.
 spec fn are_alike(stream: Stream, moved: Stream, shift: u16) -> Bool {
@@ -110,6 +115,7 @@ internal fn apply(edit viewer: Viewer, stream: Stream, event: Event, shift: u16)
   match event {
     :update => viewer.update(stream)
     :set_max_layer(layer) => viewer.set_max_layer(stream, layer)
+    :set_patience(patience) => viewer.set_patience(stream, patience)
     :lost(number) => viewer.report_lost(stream, number +% shift)
     :received(number) => viewer.report_received(stream, number +% shift)
   }

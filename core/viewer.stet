@@ -294,13 +294,25 @@ fn Viewer.settle(edit self, history: History) -> u64 {
     }
   }
 
+  prove every age in 0..64 {
+    if includes(history.arrived, age) and includes(old @usable, age) {
+      is_settled(age, self, history)
+    }
+  }
+
+  prove every age in 0..64 {
+    if includes((old self).unsettled(history), age) { is_settled(age, self, history) }
+  }
+
   expired
 }
 
 fn Viewer.settle_frame(edit self, history: History, age: Age, unwanted: u64, edit expired: u64) {
   proved require includes(history.arrived, age), not includes(@withheld | @usable | expired, age)
   proved require @has_given_up_on(expired)
-  proved require (unwanted & ~history.replaced()) == 0
+  proved require if includes(unwanted, age) {
+    includes(history.replaced(), age) or is_too_late(age, @patience, history)
+  }
 
   claim is_settled(age, self, history)
   claim changes_only(age, old self, self)
@@ -387,30 +399,63 @@ inline fn Viewer.unwanted(self, history: History) -> u64 {
   held = @held(history)
   if (held & (@overdue() | history.replaced())) == 0 { return 0 }
 
-  given_up = @given_up(history)
-  given_up | @obsolete(history, held & ~given_up)
+  late = @too_late(history, held)
+  given_up = if late == 0 { 0 } else { late & ~@waited_for(history) }
+  spec waited_for = @waited_for(history)
+  prove every age in 0..64 {
+    includes(given_up, age)
+      == (includes(held, age)
+        and is_too_late(age, @patience, history)
+        and not includes(waited_for, age))
+  }
+
+  obsolete = @obsolete(history, held & ~given_up)
+  proof both_are_dispensable(given_up, obsolete, waited_for, self, history)
+  given_up | obsolete
 }
 
-// The held frames that are too late, and that no timely or base frame is waiting for. A missing
-// frame may need any that's older.
-fn Viewer.given_up(self, history: History) -> u64 {
-  held = @held(history)
-  late = @too_late(history, held)
-  if late == 0 { return 0 }
+// The held frames that are wanted for their own sake, and all that they may be waiting for. A
+// missing frame may need any that's older.
+fn Viewer.waited_for(self, history: History) -> u64 {
+  claim has_possible_needs(result, @usable, history)
+  claim every age in 0..64 {
+    if includes(@held(history), age) and is_wanted(age, @max_layer, @patience, history) {
+      includes(result, age)
+    }
+  }
 
-  wanted = history.up_to_layer(held & ~late & ~history.replaced(), @max_layer)
-  needed = @with_unmet_needs(history, wanted)
-  late & ~needed & ~before_newest(needed & ~history.arrived)
+  needed = @with_unmet_needs(history, @wanted(history, @held(history)))
+  needed | before_newest(needed & ~history.arrived)
 }
 
 // Those of `held` from before the latest keyframe that none after it may need. A missing frame from
 // before the keyframe may need any that's older.
 fn Viewer.obsolete(self, history: History, held: u64) -> u64 {
+  spec waited_for = @waited_for(history)
+  proved require (held & ~@held(history)) == 0
+  proved require every age in 0..64 {
+    if includes(held & ~history.replaced(), age) and history.layer(age) <= @max_layer {
+      includes(waited_for, age)
+    }
+  }
+
+  claim (result & ~(held & history.replaced())) == 0
+  claim are_unneeded(result, held, @max_layer, history)
+  claim every age in 0..64 {
+    if includes(held & ~result, age) and history.layer(age) <= @max_layer {
+      includes(waited_for, age)
+    }
+  }
+
   replaced = history.replaced()
   if (held & replaced) == 0 { return 0 }
 
   needed = @with_unmet_needs(history, history.up_to_layer(held & ~replaced, @max_layer))
-  held & replaced & ~needed & ~before_newest(needed & replaced & ~history.arrived)
+  missing = needed & replaced & ~history.arrived
+  obsolete = held & replaced & ~needed & ~before_newest(missing)
+  proof stays_within(needed, waited_for, @usable, history, 64)
+  proof spares_needs(obsolete, held, needed, missing, waited_for, self, history)
+  obsolete
 }
 
 fn Viewer.find_needed(edit self, history: History, expired: u64) {
@@ -435,8 +480,7 @@ fn Viewer.unshown(self, history: History) -> u64 {
   }
 
   frames = (@received & ~@usable) | (@lost() & ~before_newest(@usable))
-  wanted = history.up_to_layer(frames & ~history.replaced(), @max_layer)
-  wanted & ~@too_late(history, wanted)
+  @wanted(history, frames)
 }
 
 // Whether one of the awaited frames is an overdue base frame, with no usable frame after it.
@@ -492,13 +536,30 @@ fn Viewer.need_bursts(edit self, history: History) {
   if not @needs_keyframe { @needed |= guessed }
 }
 
-// Those of `frames` that are overdue and above layer 0, and so aren't wanted for their own sake.
+// Those of `frames` that the viewer wants for their own sake.
+fn Viewer.wanted(self, history: History, frames: u64) -> u64 {
+  claim every age in 0..64 {
+    includes(result, age)
+      == (includes(frames, age) and is_wanted(age, @max_layer, @patience, history))
+  }
+
+  in_layers = history.up_to_layer(frames & ~history.replaced(), @max_layer)
+  in_layers & ~@too_late(history, in_layers)
+}
+
+// Those of `frames` that are overdue and above layer 0.
 fn Viewer.too_late(self, history: History, frames: u64) -> u64 {
+  claim every age in 0..64 {
+    includes(result, age) == (includes(frames, age) and is_too_late(age, @patience, history))
+  }
+
   overdue = frames & @overdue()
   overdue & ~history.up_to_layer(overdue, 0)
 }
 
 fn Viewer.overdue(self) -> u64 {
+  claim every age in 0..64 { includes(result, age) == (age > @patience) }
+
   if @patience < max_age { older_than(@patience) } else { 0 }
 }
 

@@ -16,6 +16,23 @@ spec fn may_send(frames: u64, history: History, sent: u64, max_layer: Layer) -> 
   }
 }
 
+// The frame is overdue and above layer 0.
+spec fn is_too_late(age: Age, patience: Patience, history: History) -> Bool {
+  age > patience and history.layer(age) > 0
+}
+
+// The frame is in the viewer's layers, is timely or of layer 0, and has no keyframe after it.
+spec fn is_wanted(age: Age, max_layer: Layer, patience: Patience, history: History) -> Bool {
+  history.layer(age) <= max_layer
+    and not is_too_late(age, patience, history)
+    and not history.has_keyframe_after(age)
+}
+
+// A missing frame may need any that's older.
+spec fn may_need(newer: Age, age: Age, history: History) -> Bool {
+  newer < age and (includes(history.needs(newer), age) or not includes(history.arrived, newer))
+}
+
 // There's a reason for each frame that was just dropped, is still held, or can't be shown yet.
 spec fn holds_nothing_back(dropped: u64, viewer: Viewer, history: History) -> Bool {
   every age in 0..64 {
@@ -33,6 +50,7 @@ spec fn is_settled(age: Age, viewer: Viewer, history: History) -> Bool {
     is_beyond_repair = history.reaches_outside(age) or (needs & viewer.sent & ~viewer.usable) != 0
     not is_in_layers
       or includes(history.replaced(), age)
+      or is_too_late(age, viewer.patience, history)
       or ((needs & viewer.withheld) != 0 and (history.layer(age) > 0 or viewer.needs_keyframe))
       or (is_beyond_repair and viewer.needs_keyframe)
   } else if includes(viewer.sent, age) {
@@ -45,13 +63,35 @@ spec fn is_settled(age: Age, viewer: Viewer, history: History) -> Bool {
   }
 }
 
-// These are held frames with a keyframe after them, which no other that's held and wanted needs.
+// These are held frames that are too late or have a keyframe after them, which no other that's held
+// and in the viewer's layers needs.
 spec fn are_dispensable(frames: u64, viewer: Viewer, history: History) -> Bool {
   held = viewer.held(history)
-  (frames & ~(held & history.replaced())) == 0 and every age in 0..64 {
-    if includes(held & ~frames, age) and history.layer(age) <= viewer.max_layer {
+  (frames & ~held) == 0
+    and are_unneeded(frames, held, viewer.max_layer, history)
+    and every age in 0..64 {
+      if includes(frames, age) {
+        includes(history.replaced(), age) or is_too_late(age, viewer.patience, history)
+      }
+    }
+}
+
+spec fn are_unneeded(frames: u64, held: u64, max_layer: Layer, history: History) -> Bool {
+  every age in 0..64 {
+    if includes(held & ~frames, age) and history.layer(age) <= max_layer {
       every other in 0..64 {
         not (includes(history.needs(age), other) and includes(frames, other))
+      }
+    }
+  }
+}
+
+// Every frame that one of these may need is usable, or among them.
+spec fn has_possible_needs(frames: u64, usable: u64, history: History) -> Bool {
+  every age in 0..64 {
+    every newer in 0..64 {
+      if includes(frames, newer) and may_need(newer, age, history) {
+        includes(frames, age) or includes(usable, age)
       }
     }
   }
@@ -67,6 +107,7 @@ spec fn changes_only(age: Age, before: Viewer, after: Viewer) -> Bool {
     and gains_at_most(age, before.usable, after.usable)
     and gains_at_most(age, before.withheld, after.withheld)
     and after.max_layer == before.max_layer
+    and after.patience == before.patience
     and (after.needs_keyframe or not before.needs_keyframe)
 }
 
@@ -134,8 +175,7 @@ spec fn is_awaited(age: Age, viewer: Viewer, history: History) -> Bool {
   }
 
   not includes(viewer.usable, age)
-    and history.layer(age) <= viewer.max_layer
-    and not includes(history.replaced(), age)
+    and is_wanted(age, viewer.max_layer, viewer.patience, history)
     and (includes(viewer.received, age) or not includes(before_newest(viewer.usable), age))
 }
 
@@ -221,10 +261,11 @@ pub proof fn showable_frame_is_forwarded(
   spec is_new = includes(history.arrived, age)
     and not before.has_sent(stream, age)
     and not before.has_withheld(stream, age)
-  spec is_wanted = history.layer(age) <= after.max_layer and not history.has_keyframe_after(age)
   spec could_show =
     not history.reaches_outside(age) and (history.needs(age) & ~decision.usable) == 0
-  claim if is_new and is_wanted and could_show { includes(decision.forward, age) }
+  claim if is_new and is_wanted(age, after.max_layer, after.patience, history) and could_show {
+    includes(decision.forward, age)
+  }
 
   usable_needs_are_met(history.needs(age), after)
 }

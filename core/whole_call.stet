@@ -99,6 +99,8 @@ fn carry_out(
   claim viewer.lag(stream) == 0
   claim viewer.max_layer
     == if event is :set_max_layer(layer) { layer } else { old viewer.max_layer }
+  claim viewer.patience
+    == if event is :set_patience(patience) { patience } else { old viewer.patience }
 
   // Rule 3: the request stands until a plan forwards a frame of layer 0 that needs nothing.
   claim if (old viewer).is_owed_keyframe(stream) {
