@@ -57,6 +57,7 @@ pub fn Viewer.update(edit self, stream: Stream) -> Plan {
   claim holds_nothing_back(result.decision.drop, self, stream.history)
   claim repairs_just_what_matters(result.decision, self, stream.history)
   claim misses_no_keyframe(old self, self, stream.history, result.decision)
+  claim asks_if_frozen(self, stream.history)
   claim takes_reports(old self, self, lost: 0, received: 0)
 
   @catch_up(stream.history)
@@ -74,6 +75,7 @@ pub fn Viewer.set_max_layer(edit self, stream: Stream, max_layer: Layer) -> Plan
   claim holds_nothing_back(result.decision.drop, self, stream.history)
   claim repairs_just_what_matters(result.decision, self, stream.history)
   claim misses_no_keyframe(old self, self, stream.history, result.decision)
+  claim asks_if_frozen(self, stream.history)
   claim takes_reports(old self, self, lost: 0, received: 0) and @max_layer == max_layer
 
   @catch_up(stream.history)
@@ -92,6 +94,7 @@ pub fn Viewer.set_patience(edit self, stream: Stream, patience: Patience) -> Pla
   claim holds_nothing_back(result.decision.drop, self, stream.history)
   claim repairs_just_what_matters(result.decision, self, stream.history)
   claim misses_no_keyframe(old self, self, stream.history, result.decision)
+  claim asks_if_frozen(self, stream.history)
   claim takes_reports(old self, self, lost: 0, received: 0) and @patience == patience
 
   @catch_up(stream.history)
@@ -109,6 +112,7 @@ pub fn Viewer.report_lost(edit self, stream: Stream, number: FrameNumber) -> Pla
   claim holds_nothing_back(result.decision.drop, self, stream.history)
   claim repairs_just_what_matters(result.decision, self, stream.history)
   claim misses_no_keyframe(old self, self, stream.history, result.decision)
+  claim asks_if_frozen(self, stream.history)
   claim takes_reports(old self, self, lost: stream.bit_for(number), received: 0)
 
   @catch_up(stream.history)
@@ -126,6 +130,7 @@ pub fn Viewer.report_received(edit self, stream: Stream, number: FrameNumber) ->
   claim holds_nothing_back(result.decision.drop, self, stream.history)
   claim repairs_just_what_matters(result.decision, self, stream.history)
   claim misses_no_keyframe(old self, self, stream.history, result.decision)
+  claim asks_if_frozen(self, stream.history)
   claim takes_reports(old self, self, lost: 0, received: stream.bit_for(number))
 
   @catch_up(stream.history)
@@ -198,6 +203,7 @@ inline fn Viewer.decide_quickly(edit self, history: History) -> Decision? {
   claim if result is some(decision) { holds_nothing_back(decision.drop, self, history) }
   claim if result is some(decision) { repairs_just_what_matters(decision, self, history) }
   claim if result is some(decision) { tracks_needs(decision, self, history) }
+  claim if result is not none { asks_if_frozen(self, history) }
   claim @lost() == (old self).lost()
 
   newest = only(0)
@@ -224,6 +230,7 @@ fn Viewer.decide(edit self, history: History) -> Decision {
   claim holds_nothing_back(result.drop, self, history)
   claim repairs_just_what_matters(result, self, history)
   claim tracks_needs(result, self, history)
+  claim asks_if_frozen(self, history)
   claim @lost() == (old self).lost()
   claim if old @needs_keyframe { @needs_keyframe or has_new_keyframe(history, old @sent) }
 
@@ -461,15 +468,16 @@ fn Viewer.obsolete(self, history: History, held: u64) -> u64 {
 fn Viewer.find_needed(edit self, history: History, expired: u64) {
   claim (@held(history) & ~@needed) == 0
   claim needs_only_what_matters(self, history) and needs_all_that_matters(self, history)
+  claim asks_if_frozen(self, history)
   claim if old @needs_keyframe { @needs_keyframe }
 
   unshown = @unshown(history)
-  if (unshown & expired) != 0 or @is_frozen(history, @held(history) | unshown) {
-    @needs_keyframe = true
-  }
-
+  if (unshown & expired) != 0 { @needs_keyframe = true }
+  @ask_if_frozen(history, @held(history) | unshown)
   @needed = @with_unmet_needs(history, @held(history) | (unshown & ~expired))
+  spec known = @needed
   @need_bursts(history)
+  proof bursts_need_nothing(known, @needed, @usable, history)
 }
 
 // The sent frames that are still worth making usable: those that the viewer has but can't show, and
@@ -483,9 +491,15 @@ fn Viewer.unshown(self, history: History) -> u64 {
   @wanted(history, frames)
 }
 
-// Whether one of the awaited frames is an overdue base frame, with no usable frame after it.
-fn Viewer.is_frozen(self, history: History, awaited: u64) -> Bool {
-  history.up_to_layer(awaited & @overdue() & ~before_newest(@usable), 0) != 0
+// The picture is frozen if an overdue base frame is awaited, with no usable frame after it.
+fn Viewer.ask_if_frozen(edit self, history: History, awaited: u64) {
+  proved require every age in 0..64 { includes(awaited, age) == is_awaited(age, self, history) }
+
+  claim asks_if_frozen(self, history)
+  claim if old @needs_keyframe { @needs_keyframe }
+
+  frozen = history.up_to_layer(awaited & @overdue() & ~before_newest(@usable), 0)
+  if frozen != 0 { @needs_keyframe = true }
 }
 
 // These frames, and all the unusable ones that they need, directly or not.

@@ -270,3 +270,21 @@ proof fn spares_needs(
     }
   }
 }
+
+// The frames of a burst are missing, so they add no known needs.
+proof fn bursts_need_nothing(known: u64, needed: u64, usable: u64, history: History) {
+  require has_unmet_needs_of(known, known, usable, history)
+  require every age in 0..64 {
+    if includes(known, age) {
+      includes(needed, age)
+    } else {
+      not includes(needed, age) or is_in_burst(age, needed, history)
+    }
+  }
+
+  claim has_unmet_needs_of(needed, needed, usable, history)
+
+  prove every age in 0..64 {
+    if includes(needed, age) and includes(history.arrived, age) { includes(known, age) }
+  }
+}

@@ -223,6 +223,19 @@ spec fn tracks_needs(decision: Decision, after: Viewer, history: History) -> Boo
     and decision.needs_keyframe == after.needs_keyframe
 }
 
+// Rule 12: the picture isn't left stuck at an overdue base frame with no keyframe on its way.
+// `tracks_needs` carries the viewer's request over to its plan.
+spec fn asks_if_frozen(viewer: Viewer, history: History) -> Bool {
+  every age in 0..64 {
+    is_waiting = includes(history.arrived & ~viewer.withheld, age)
+      and not (includes(viewer.sent, age) and history.has_keyframe_after(age))
+    can_move_on = any newer in 0..64 { newer <= age and includes(viewer.usable, newer) }
+    if is_waiting and history.layer(age) == 0 and age > viewer.patience and not can_move_on {
+      viewer.needs_keyframe
+    }
+  }
+}
+
 spec fn has_new_keyframe(history: History, sent: u64) -> Bool {
   any age in 0..64 {
     history.has_latest_keyframe_at(age) and not includes(sent, age)
