@@ -38,7 +38,7 @@ pub type Viewer {
   // The frames that the viewer is waiting to show, and all that those are waiting for.
   needed: u64 = 0,
 }
-  claim (@sent & @withheld) == 0
+  claim (@sent & @withheld) == 0 and (@stranded & ~@withheld) == 0
   claim (@received & ~@sent) == 0 and (@usable & ~@received) == 0
 
 // Makes a viewer that takes the layers from 0 to `max_layer`. It may join a stream at any time.
@@ -58,6 +58,7 @@ pub fn Viewer.update(edit self, stream: Stream) -> Plan {
   claim repairs_just_what_matters(result.decision, self, stream.history)
   claim misses_no_keyframe(old self, self, stream.history, result.decision)
   claim asks_if_frozen(self, stream.history)
+  claim gives_up_nothing_wanted((old self).withheld_from(stream), self, stream.history)
   claim takes_reports(old self, self, lost: 0, received: 0)
 
   @catch_up(stream.history)
@@ -76,6 +77,7 @@ pub fn Viewer.set_max_layer(edit self, stream: Stream, max_layer: Layer) -> Plan
   claim repairs_just_what_matters(result.decision, self, stream.history)
   claim misses_no_keyframe(old self, self, stream.history, result.decision)
   claim asks_if_frozen(self, stream.history)
+  claim gives_up_nothing_wanted((old self).withheld_from(stream), self, stream.history)
   claim takes_reports(old self, self, lost: 0, received: 0) and @max_layer == max_layer
 
   @catch_up(stream.history)
@@ -95,6 +97,7 @@ pub fn Viewer.set_patience(edit self, stream: Stream, patience: Patience) -> Pla
   claim repairs_just_what_matters(result.decision, self, stream.history)
   claim misses_no_keyframe(old self, self, stream.history, result.decision)
   claim asks_if_frozen(self, stream.history)
+  claim gives_up_nothing_wanted((old self).withheld_from(stream), self, stream.history)
   claim takes_reports(old self, self, lost: 0, received: 0) and @patience == patience
 
   @catch_up(stream.history)
@@ -113,6 +116,7 @@ pub fn Viewer.report_lost(edit self, stream: Stream, number: FrameNumber) -> Pla
   claim repairs_just_what_matters(result.decision, self, stream.history)
   claim misses_no_keyframe(old self, self, stream.history, result.decision)
   claim asks_if_frozen(self, stream.history)
+  claim gives_up_nothing_wanted((old self).withheld_from(stream), self, stream.history)
   claim takes_reports(old self, self, lost: stream.bit_for(number), received: 0)
 
   @catch_up(stream.history)
@@ -131,6 +135,7 @@ pub fn Viewer.report_received(edit self, stream: Stream, number: FrameNumber) ->
   claim repairs_just_what_matters(result.decision, self, stream.history)
   claim misses_no_keyframe(old self, self, stream.history, result.decision)
   claim asks_if_frozen(self, stream.history)
+  claim gives_up_nothing_wanted((old self).withheld_from(stream), self, stream.history)
   claim takes_reports(old self, self, lost: 0, received: stream.bit_for(number))
 
   @catch_up(stream.history)
@@ -204,6 +209,7 @@ inline fn Viewer.decide_quickly(edit self, history: History) -> Decision? {
   claim if result is some(decision) { repairs_just_what_matters(decision, self, history) }
   claim if result is some(decision) { tracks_needs(decision, self, history) }
   claim if result is not none { asks_if_frozen(self, history) }
+  claim if result is not none { gives_up_nothing_wanted(old @withheld, self, history) }
   claim @lost() == (old self).lost()
 
   newest = only(0)
@@ -231,6 +237,7 @@ fn Viewer.decide(edit self, history: History) -> Decision {
   claim repairs_just_what_matters(result, self, history)
   claim tracks_needs(result, self, history)
   claim asks_if_frozen(self, history)
+  claim gives_up_nothing_wanted(old @withheld, self, history)
   claim @lost() == (old self).lost()
   claim if old @needs_keyframe { @needs_keyframe or has_new_keyframe(history, old @sent) }
 
@@ -239,7 +246,16 @@ fn Viewer.decide(edit self, history: History) -> Decision {
   before = self
   if (history.latest_keyframe() & ~@sent) != 0 { @start_afresh(history) }
   expired = @settle(history)
+  spec settled = self
   @drop_abandoned(history)
+  proof abandons_nothing_wanted(
+    before.withheld,
+    settled.unwanted(history),
+    settled.waited_for(history),
+    settled,
+    self,
+    history,
+  )
 
   @find_needed(history, expired)
   @resent |= @lost() & @needed
@@ -268,11 +284,13 @@ fn Viewer.settle(edit self, history: History) -> u64 {
   claim (old @sent & ~@sent) == 0 and (old @withheld & ~@withheld) == 0
   claim may_send(@sent & ~(old @sent), history, @sent, @max_layer)
   claim holds_nothing_back(@withheld & ~(old @withheld), self, history)
+  claim gives_up_nothing_wanted(old @withheld, self, history)
   claim @lost() == (old self).lost()
   claim if old @needs_keyframe { @needs_keyframe }
 
   unwanted = @unwanted(history)
   var expired: u64 = 0, rest = @unsettled(history)
+  proof explains_none(self, unwanted, history)
   while rest != 0 {
     decreases rest
     invariant (rest & ~history.arrived) == 0 and (rest & @withheld) == 0
@@ -284,33 +302,38 @@ fn Viewer.settle(edit self, history: History) -> u64 {
     invariant (old @usable & ~@usable) == 0 and (rest & @usable) == 0
     invariant (rest & ~(old self).unsettled(history)) == 0
     invariant (@withheld & ~(old @withheld) & ~(old self).unsettled(history)) == 0
-    invariant every done in 0..64 {
-      if includes((old self).unsettled(history), done) and not includes(rest, done) {
-        rest < only(done) and is_settled(done, self, history)
-      }
-    }
+    invariant has_settled((old self).unsettled(history), rest, self, history)
+    invariant explains_drops(old self, self, rest, unwanted, expired, history)
 
+    spec queued = rest
     age = pop_oldest(edit rest)
     proof may_send_one_more(old @sent, @sent, age, history, @max_layer)
     spec before = self
+    spec expired_before = expired
     @settle_frame(history, age, unwanted, edit expired)
-    prove every done in 0..64 {
-      if done > age and is_settled(done, before, history) { is_settled(done, self, history) }
-    } by {
-      stays_settled(done, age, before, self, history)
-    }
+    proof explains_one_more(
+      old self,
+      before,
+      self,
+      age,
+      queued,
+      unwanted,
+      expired_before,
+      expired,
+      history,
+    )
+    proof settles_one_more((old self).unsettled(history), queued, age, before, self, history)
   }
 
-  prove every age in 0..64 {
-    if includes(history.arrived, age) and includes(old @usable, age) {
-      is_settled(age, self, history)
-    }
-  }
-
-  prove every age in 0..64 {
-    if includes((old self).unsettled(history), age) { is_settled(age, self, history) }
-  }
-
+  proof has_settled_all(old self, self, history)
+  proof settles_nothing_wanted(
+    unwanted,
+    (old self).waited_for(history),
+    expired,
+    old self,
+    self,
+    history,
+  )
   expired
 }
 
@@ -322,6 +345,8 @@ fn Viewer.settle_frame(edit self, history: History, age: Age, unwanted: u64, edi
   }
 
   claim is_settled(age, self, history)
+  claim if includes(@withheld, age) { is_explained(age, unwanted, old expired, self, history) }
+  claim if includes(unwanted, age) and not includes(old @sent, age) { includes(@withheld, age) }
   claim changes_only(age, old self, self)
   claim @has_given_up_on(expired)
   claim @lost() == (old self).lost()
@@ -357,6 +382,7 @@ fn Viewer.try_to_send(edit self, history: History, age: Age, needs: u64) {
   spec is_stranded = not is_sent and (needs & old @withheld) != 0
   claim changes_only(age, old self, self)
   claim includes(@sent, age) == is_sent and includes(@withheld, age) == is_stranded
+  claim includes(@stranded, age) == is_stranded
   claim @lost() == (old self).lost()
 
   if (needs & ~@sent) == 0 {
@@ -388,6 +414,7 @@ fn Viewer.strand(edit self, age: Age) {
 fn Viewer.drop_abandoned(edit self, history: History) {
   claim (old @withheld & ~@withheld) == 0
   claim (@withheld & ~(old @withheld) & ~history.arrived) == 0
+  claim @withheld == (old @withheld | (old self).unwanted(history))
   claim every age in 0..64 {
     if includes(history.arrived, age) and is_settled(age, old self, history) {
       is_settled(age, self, history)
@@ -402,6 +429,7 @@ fn Viewer.drop_abandoned(edit self, history: History) {
 // The held frames that the viewer wants neither for their own sake nor for another's.
 inline fn Viewer.unwanted(self, history: History) -> u64 {
   claim are_dispensable(result, self, history)
+  claim leaves_just(@waited_for(history), result, self, history)
 
   held = @held(history)
   if (held & (@overdue() | history.replaced())) == 0 { return 0 }

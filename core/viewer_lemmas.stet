@@ -107,6 +107,54 @@ proof fn fewer_unvisited(queued: u64, rest: u64, needed: u64, found: u64) {
   claim ((rest | found) | ~(needed | found)) < (queued | ~needed)
 }
 
+proof fn settles_one_more(
+  frames: u64,
+  queued: u64,
+  age: Age,
+  before: Viewer,
+  after: Viewer,
+  history: History,
+) {
+  spec rest = queued & ~only(age)
+
+  require has_settled(frames, queued, before, history), includes(queued, age), rest < only(age)
+  require changes_only(age, before, after), is_settled(age, after, history)
+
+  claim has_settled(frames, rest, after, history)
+
+  prove every done in 0..64 {
+    if includes(frames, done) and not includes(rest, done) {
+      rest < only(done) and is_settled(done, after, history)
+    }
+  } by {
+    if done != age {
+      pops_in_order(queued, age, done)
+      stays_settled(done, age, before, after, history)
+    }
+  }
+}
+
+proof fn pops_in_order(queued: u64, age: Age, done: Age) {
+  spec rest = queued & ~only(age)
+
+  require includes(queued, age), done != age
+
+  claim includes(rest, done) == includes(queued, done)
+  claim if queued < only(done) { done > age and rest < only(done) }
+}
+
+proof fn has_settled_all(before: Viewer, after: Viewer, history: History) {
+  require has_settled(before.unsettled(history), 0, after, history)
+  require (before.usable & ~after.usable) == 0, (before.withheld & ~after.withheld) == 0
+  require (after.withheld & ~before.withheld & ~before.unsettled(history)) == 0
+
+  claim holds_nothing_back(after.withheld & ~before.withheld, after, history)
+
+  prove every age in 0..64 {
+    if includes(before.usable, age) { is_settled(age, after, history) }
+  }
+}
+
 // A frame only needs older ones, so what's decided of a newer one can't unsettle it.
 proof fn stays_settled(older: Age, age: Age, before: Viewer, after: Viewer, history: History) {
   require older > age, changes_only(age, before, after), is_settled(older, before, history)
@@ -196,6 +244,7 @@ proof fn both_are_dispensable(
   }
 
   claim are_dispensable(given_up | obsolete, viewer, history)
+  claim leaves_just(waited_for, given_up | obsolete, viewer, history)
 
   share_no_frame(given_up, ~held)
   prove every age in 0..64 {
@@ -286,5 +335,180 @@ proof fn bursts_need_nothing(known: u64, needed: u64, usable: u64, history: Hist
 
   prove every age in 0..64 {
     if includes(needed, age) and includes(history.arrived, age) { includes(known, age) }
+  }
+}
+
+proof fn explains_none(viewer: Viewer, unwanted: u64, history: History) {
+  require (unwanted & ~viewer.held(history)) == 0
+
+  claim explains_drops(viewer, viewer, viewer.unsettled(history), unwanted, 0, history)
+}
+
+proof fn explains_one_more(
+  start: Viewer,
+  before: Viewer,
+  after: Viewer,
+  age: Age,
+  queued: u64,
+  unwanted: u64,
+  expired_before: u64,
+  expired: u64,
+  history: History,
+) {
+  require explains_drops(start, before, queued, unwanted, expired_before, history)
+  require changes_only(age, before, after), (expired_before & ~expired) == 0
+  require not includes(before.withheld, age), includes(queued, age)
+  require if includes(unwanted, age) and not includes(before.sent, age) {
+    includes(after.withheld, age)
+  }
+
+  require if includes(after.withheld, age) {
+    is_explained(age, unwanted, expired_before, after, history)
+  }
+
+  claim explains_drops(start, after, queued & ~only(age), unwanted, expired, history)
+
+  prove (unwanted & before.sent) == 0
+  prove (unwanted & after.sent) == 0
+  prove ((start.withheld | unwanted) & ~(queued & ~only(age)) & ~after.withheld) == 0
+  prove every done in 0..64 {
+    if includes(after.withheld & ~start.withheld, done) {
+      is_explained(done, unwanted, expired, after, history)
+    }
+  } by {
+    meets_more(history.needs(done), before.withheld | expired_before, after.withheld | expired)
+    meets_more(history.needs(done), after.withheld | expired_before, after.withheld | expired)
+  }
+}
+
+proof fn meets_more(frames: u64, fewer: u64, more: u64) {
+  require (fewer & ~more) == 0
+
+  claim if (frames & fewer) != 0 { (frames & more) != 0 }
+}
+
+proof fn settles_nothing_wanted(
+  unwanted: u64,
+  waited_for: u64,
+  expired: u64,
+  before: Viewer,
+  after: Viewer,
+  history: History,
+) {
+  require has_possible_needs(waited_for, before.usable, history)
+  require are_dispensable(unwanted, before, history),
+    leaves_just(waited_for, unwanted, before, history)
+  require after.max_layer == before.max_layer, after.patience == before.patience
+  require (after.withheld & ~before.withheld & ~before.unsettled(history)) == 0
+  require after.has_given_up_on(expired)
+  require explains_drops(before, after, 0, unwanted, expired, history)
+
+  claim gives_up_nothing_wanted(before.withheld, after, history)
+
+  prove every age in 0..64 {
+    if includes(unwanted, age) {
+      history.has_keyframe_after(age) or not is_behind_gap(age, after, history)
+    }
+  } by {
+    spares_what_may_be_needed(age, unwanted, waited_for, before, after, history)
+  }
+
+  prove every age in 0..64 {
+    if includes(after.withheld & ~before.withheld & after.stranded, age) {
+      is_doomed(age, before.withheld, after, history)
+    }
+  } by {
+    prove is_explained(age, unwanted, expired, after, history)
+    if not history.reaches_outside(age) {
+      spec blocking = history.needs(age) & (after.withheld | expired)
+      spec other = one_of(blocking)
+      prove includes(history.needs(age), other)
+      prove includes(before.held(history) & ~unwanted, age)
+      prove not includes(unwanted, other)
+      prove if includes(after.withheld & ~before.withheld, other) {
+        is_explained(other, unwanted, expired, after, history)
+      }
+
+      prove includes(before.withheld | (after.sent & ~after.usable) | after.stranded, other)
+        or (includes(after.withheld, other) and history.layer(other) > after.max_layer)
+    }
+  }
+}
+
+spec fn one_of(frames: u64) -> Age {
+  claim if frames != 0 { includes(frames, result) }
+
+  if frames == 0 { 0 } else { max_age - frames.leading_zeros() }
+}
+
+proof fn spares_what_may_be_needed(
+  age: Age,
+  unwanted: u64,
+  waited_for: u64,
+  before: Viewer,
+  after: Viewer,
+  history: History,
+) {
+  require has_possible_needs(waited_for, before.usable, history)
+  require leaves_just(waited_for, unwanted, before, history),
+    (unwanted & ~before.held(history)) == 0
+  require after.max_layer == before.max_layer
+  require (before.sent & ~after.sent) == 0, ((before.withheld | unwanted) & ~after.withheld) == 0
+  require includes(unwanted, age)
+
+  claim history.has_keyframe_after(age) or not is_behind_gap(age, after, history)
+
+  prove not includes(before.usable, age)
+  prove every held in 0..64 {
+    if includes(after.held(history), held) and history.layer(held) <= after.max_layer {
+      includes(waited_for, held)
+    }
+  }
+
+  prove every missing in 0..64 {
+    if not includes(after.sent, missing) { not includes(before.usable, missing) }
+  }
+
+  prove every missing in 0..64 {
+    if missing < age and not includes(history.arrived, missing) and includes(waited_for, missing) {
+      includes(waited_for, age)
+    }
+  }
+}
+
+proof fn abandons_nothing_wanted(
+  earlier: u64,
+  unwanted: u64,
+  waited_for: u64,
+  before: Viewer,
+  after: Viewer,
+  history: History,
+) {
+  require has_possible_needs(waited_for, before.usable, history)
+  require are_dispensable(unwanted, before, history),
+    leaves_just(waited_for, unwanted, before, history)
+  require after == Viewer { ..before, withheld: before.withheld | unwanted }
+  require gives_up_nothing_wanted(earlier, before, history)
+
+  claim gives_up_nothing_wanted(earlier, after, history)
+
+  prove every age in 0..64 {
+    if includes(unwanted, age) {
+      history.has_keyframe_after(age) or not is_behind_gap(age, after, history)
+    }
+  } by {
+    spares_what_may_be_needed(age, unwanted, waited_for, before, after, history)
+  }
+
+  prove every age in 0..64 {
+    if includes(unwanted, age) { not includes(after.stranded, age) }
+  }
+
+  prove every age in 0..64 {
+    if is_behind_gap(age, after, history) { is_behind_gap(age, before, history) }
+  }
+
+  prove every age in 0..64 {
+    if is_doomed(age, earlier, before, history) { is_doomed(age, earlier, after, history) }
   }
 }

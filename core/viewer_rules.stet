@@ -63,6 +63,111 @@ spec fn is_settled(age: Age, viewer: Viewer, history: History) -> Bool {
   }
 }
 
+// Rule 11, of the frames that have been dropped since the `earlier` ones. If one is wanted, or a
+// held frame may be waiting for it, then it's lost for a reason that has nothing to do with
+// patience. `holds_nothing_back` adds that no held frame is known to need a dropped one.
+spec fn gives_up_nothing_wanted(earlier: u64, viewer: Viewer, history: History) -> Bool {
+  opaque
+
+  every age in 0..64 {
+    if includes(viewer.withheld & ~earlier, age) {
+      if includes(viewer.stranded, age) {
+        is_doomed(age, earlier, viewer, history)
+      } else {
+        history.layer(age) > viewer.max_layer
+          or history.has_keyframe_after(age)
+          or (is_too_late(age, viewer.patience, history)
+            and not is_behind_gap(age, viewer, history))
+      }
+    }
+  }
+}
+
+// The frame needs one that has left the window, was dropped earlier, was sent and isn't usable, is
+// above the viewer's layers, or is stranded and so doomed in its turn.
+spec fn is_doomed(age: Age, earlier: u64, viewer: Viewer, history: History) -> Bool {
+  history.reaches_outside(age) or any other in 0..64 {
+    includes(history.needs(age), other)
+      and (includes(earlier | (viewer.sent & ~viewer.usable) | viewer.stranded, other)
+        or (includes(viewer.withheld, other) and history.layer(other) > viewer.max_layer))
+  }
+}
+
+// A held frame is waiting for a missing one that's newer than this, and so may need it.
+spec fn is_behind_gap(age: Age, viewer: Viewer, history: History) -> Bool {
+  any missing in 0..64 {
+    missing < age and not includes(history.arrived, missing) and any held in 0..64 {
+      includes(viewer.held(history), held)
+        and history.layer(held) <= viewer.max_layer
+        and includes(history.needs(held) & ~viewer.sent, missing)
+    }
+  }
+}
+
+// Those of `frames` that aren't left in `rest` are older than all that are, and are settled.
+spec fn has_settled(frames: u64, rest: u64, viewer: Viewer, history: History) -> Bool {
+  opaque
+
+  every done in 0..64 {
+    if includes(frames, done) and not includes(rest, done) {
+      rest < only(done) and is_settled(done, viewer, history)
+    }
+  }
+}
+
+// This is what `settle` knows, as it goes, of the frames that it has dropped.
+spec fn explains_drops(
+  start: Viewer,
+  viewer: Viewer,
+  rest: u64,
+  unwanted: u64,
+  expired: u64,
+  history: History,
+) -> Bool {
+  opaque
+
+  (start.sent & ~viewer.sent) == 0
+    and ((start.withheld | unwanted) & ~rest & ~viewer.withheld) == 0
+    and (start.withheld & rest) == 0
+    and (unwanted & viewer.sent) == 0
+    and every age in 0..64 {
+      if includes(viewer.withheld & ~start.withheld, age) {
+        is_explained(age, unwanted, expired, viewer, history)
+      }
+    }
+}
+
+spec fn is_explained(
+  age: Age,
+  unwanted: u64,
+  expired: u64,
+  viewer: Viewer,
+  history: History,
+) -> Bool {
+  if includes(unwanted, age) or history.layer(age) > viewer.max_layer {
+    return not includes(viewer.stranded, age)
+  }
+
+  includes(viewer.stranded, age)
+    and (history.reaches_outside(age) or (history.needs(age) & (viewer.withheld | expired)) != 0)
+}
+
+// Of the held frames in the viewer's layers, these leave only frames that are waited for. They take
+// none of those, unless a keyframe replaces it.
+spec fn leaves_just(waited_for: u64, frames: u64, viewer: Viewer, history: History) -> Bool {
+  opaque
+
+  every age in 0..64 {
+    if includes(frames, age) {
+      includes(history.replaced(), age) or not includes(waited_for, age)
+    } else if includes(viewer.held(history), age) and history.layer(age) <= viewer.max_layer {
+      includes(waited_for, age)
+    } else {
+      true
+    }
+  }
+}
+
 // These are held frames that are too late or have a keyframe after them, which no other that's held
 // and in the viewer's layers needs.
 spec fn are_dispensable(frames: u64, viewer: Viewer, history: History) -> Bool {
@@ -106,6 +211,7 @@ spec fn changes_only(age: Age, before: Viewer, after: Viewer) -> Bool {
     and gains_at_most(age, before.received, after.received)
     and gains_at_most(age, before.usable, after.usable)
     and gains_at_most(age, before.withheld, after.withheld)
+    and gains_at_most(age, before.stranded, after.stranded)
     and after.max_layer == before.max_layer
     and after.patience == before.patience
     and (after.needs_keyframe or not before.needs_keyframe)
@@ -248,6 +354,8 @@ internal spec fn Viewer.lag(self, stream: Stream) -> u32 { stream.history.positi
 internal spec fn Viewer.has_sent(self, stream: Stream, age: Age) -> Bool {
   includes(slide(@sent, @lag(stream)), age)
 }
+
+spec fn Viewer.withheld_from(self, stream: Stream) -> u64 { slide(@withheld, @lag(stream)) }
 
 internal spec fn Viewer.has_withheld(self, stream: Stream, age: Age) -> Bool {
   includes(slide(@withheld, @lag(stream)), age)
