@@ -59,6 +59,7 @@ pub fn Viewer.update(edit self, stream: Stream) -> Plan {
   claim misses_no_keyframe(old self, self, stream.history, result.decision)
   claim asks_if_frozen(self, stream.history)
   claim gives_up_nothing_wanted((old self).withheld_from(stream), self, stream.history)
+  claim serves_wanted_frames((old self).undecided(stream), result.decision, self, stream.history)
   claim takes_reports(old self, self, lost: 0, received: 0)
 
   @catch_up(stream.history)
@@ -78,6 +79,7 @@ pub fn Viewer.set_max_layer(edit self, stream: Stream, max_layer: Layer) -> Plan
   claim misses_no_keyframe(old self, self, stream.history, result.decision)
   claim asks_if_frozen(self, stream.history)
   claim gives_up_nothing_wanted((old self).withheld_from(stream), self, stream.history)
+  claim serves_wanted_frames((old self).undecided(stream), result.decision, self, stream.history)
   claim takes_reports(old self, self, lost: 0, received: 0) and @max_layer == max_layer
 
   @catch_up(stream.history)
@@ -98,6 +100,7 @@ pub fn Viewer.set_patience(edit self, stream: Stream, patience: Patience) -> Pla
   claim misses_no_keyframe(old self, self, stream.history, result.decision)
   claim asks_if_frozen(self, stream.history)
   claim gives_up_nothing_wanted((old self).withheld_from(stream), self, stream.history)
+  claim serves_wanted_frames((old self).undecided(stream), result.decision, self, stream.history)
   claim takes_reports(old self, self, lost: 0, received: 0) and @patience == patience
 
   @catch_up(stream.history)
@@ -117,6 +120,7 @@ pub fn Viewer.report_lost(edit self, stream: Stream, number: FrameNumber) -> Pla
   claim misses_no_keyframe(old self, self, stream.history, result.decision)
   claim asks_if_frozen(self, stream.history)
   claim gives_up_nothing_wanted((old self).withheld_from(stream), self, stream.history)
+  claim serves_wanted_frames((old self).undecided(stream), result.decision, self, stream.history)
   claim takes_reports(old self, self, lost: stream.bit_for(number), received: 0)
 
   @catch_up(stream.history)
@@ -136,6 +140,7 @@ pub fn Viewer.report_received(edit self, stream: Stream, number: FrameNumber) ->
   claim misses_no_keyframe(old self, self, stream.history, result.decision)
   claim asks_if_frozen(self, stream.history)
   claim gives_up_nothing_wanted((old self).withheld_from(stream), self, stream.history)
+  claim serves_wanted_frames((old self).undecided(stream), result.decision, self, stream.history)
   claim takes_reports(old self, self, lost: 0, received: stream.bit_for(number))
 
   @catch_up(stream.history)
@@ -210,6 +215,10 @@ inline fn Viewer.decide_quickly(edit self, history: History) -> Decision? {
   claim if result is some(decision) { tracks_needs(decision, self, history) }
   claim if result is not none { asks_if_frozen(self, history) }
   claim if result is not none { gives_up_nothing_wanted(old @withheld, self, history) }
+  claim if result is some(decision) {
+    serves_wanted_frames((old self).held(history), decision, self, history)
+  }
+
   claim @lost() == (old self).lost()
 
   newest = only(0)
@@ -238,6 +247,7 @@ fn Viewer.decide(edit self, history: History) -> Decision {
   claim tracks_needs(result, self, history)
   claim asks_if_frozen(self, history)
   claim gives_up_nothing_wanted(old @withheld, self, history)
+  claim serves_wanted_frames((old self).held(history), result, self, history)
   claim @lost() == (old self).lost()
   claim if old @needs_keyframe { @needs_keyframe or has_new_keyframe(history, old @sent) }
 
@@ -259,6 +269,13 @@ fn Viewer.decide(edit self, history: History) -> Decision {
 
   @find_needed(history, expired)
   @resent |= @lost() & @needed
+  proof keeps_only_what_helps(
+    settled.unwanted(history),
+    settled.waited_for(history),
+    settled,
+    self,
+    history,
+  )
 
   Decision {
     resend: @resent & ~before.resent,
@@ -284,6 +301,7 @@ fn Viewer.settle(edit self, history: History) -> u64 {
   claim (old @sent & ~@sent) == 0 and (old @withheld & ~@withheld) == 0
   claim may_send(@sent & ~(old @sent), history, @sent, @max_layer)
   claim holds_nothing_back(@withheld & ~(old @withheld), self, history)
+  claim all_may_help(@sent & ~(old @sent), (old self).held(history), @max_layer, @patience, history)
   claim gives_up_nothing_wanted(old @withheld, self, history)
   claim @lost() == (old self).lost()
   claim if old @needs_keyframe { @needs_keyframe }
@@ -326,6 +344,14 @@ fn Viewer.settle(edit self, history: History) -> u64 {
   }
 
   proof has_settled_all(old self, self, history)
+  proof sends_only_what_helps(
+    unwanted,
+    (old self).waited_for(history),
+    expired,
+    old self,
+    self,
+    history,
+  )
   proof settles_nothing_wanted(
     unwanted,
     (old self).waited_for(history),
@@ -453,6 +479,7 @@ inline fn Viewer.unwanted(self, history: History) -> u64 {
 // missing frame may need any that's older.
 fn Viewer.waited_for(self, history: History) -> u64 {
   claim has_possible_needs(result, @usable, history)
+  claim is_chain(result, @held(history), @max_layer, @patience, history)
   claim every age in 0..64 {
     if includes(@held(history), age) and is_wanted(age, @max_layer, @patience, history) {
       includes(result, age)

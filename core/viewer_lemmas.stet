@@ -512,3 +512,115 @@ proof fn abandons_nothing_wanted(
     if is_doomed(age, earlier, before, history) { is_doomed(age, earlier, after, history) }
   }
 }
+
+// Each link of a chain is newer than the last, so it ends at a wanted frame.
+proof fn chain_may_help(
+  chain: u64,
+  waiting: u64,
+  max_layer: Layer,
+  patience: Patience,
+  history: History,
+  count: Int,
+) {
+  require 0 <= count <= 64, is_chain(chain, waiting, max_layer, patience, history)
+
+  decreases count
+  claim every age in 0..count {
+    if includes(chain, age) { may_help(age, waiting, max_layer, patience, history) }
+  }
+
+  if count > 0 {
+    chain_may_help(chain, waiting, max_layer, patience, history, count - 1)
+    prove if includes(chain, count - 1) {
+      may_help(count - 1, waiting, max_layer, patience, history)
+    }
+  }
+}
+
+proof fn sends_only_what_helps(
+  unwanted: u64,
+  waited_for: u64,
+  expired: u64,
+  before: Viewer,
+  after: Viewer,
+  history: History,
+) {
+  spec forward = after.sent & ~before.sent
+  spec held = before.held(history)
+
+  require is_chain(waited_for, held, before.max_layer, before.patience, history)
+  require leaves_just(waited_for, unwanted, before, history)
+  require explains_drops(before, after, 0, unwanted, expired, history)
+  require may_send(forward, history, after.sent, before.max_layer)
+
+  claim all_may_help(forward, held, before.max_layer, before.patience, history)
+
+  prove (forward & (unwanted | before.withheld)) == 0
+  prove every age in 0..64 {
+    if includes(forward, age) { includes(held, age) and not includes(unwanted, age) }
+  }
+
+  prove every age in 0..64 {
+    if includes(forward, age) { includes(waited_for, age) }
+  }
+
+  chain_may_help(waited_for, held, before.max_layer, before.patience, history, 64)
+}
+
+proof fn keeps_only_what_helps(
+  unwanted: u64,
+  waited_for: u64,
+  before: Viewer,
+  after: Viewer,
+  history: History,
+) {
+  spec held = after.held(history)
+  spec unusable = held | (after.sent & ~after.usable)
+
+  require is_chain(waited_for, before.held(history), before.max_layer, before.patience, history)
+  require are_dispensable(unwanted, before, history),
+    leaves_just(waited_for, unwanted, before, history)
+  require after.max_layer == before.max_layer, after.patience == before.patience
+  require after.sent == before.sent, after.withheld == (before.withheld | unwanted)
+  require every age in 0..64 {
+    if includes(before.held(history), age) { history.layer(age) <= before.max_layer }
+  }
+
+  require needs_only_what_matters(after, history)
+
+  claim all_may_help(held, held, after.max_layer, after.patience, history)
+  claim all_may_help(after.needed, unusable, after.max_layer, after.patience, history)
+
+  prove every age in 0..64 {
+    includes(held, age) == (includes(before.held(history), age) and not includes(unwanted, age))
+  }
+
+  prove every age in 0..64 {
+    if includes(held, age) { includes(waited_for, age) }
+  }
+
+  prove is_chain(waited_for, held, after.max_layer, after.patience, history)
+  chain_may_help(waited_for, held, after.max_layer, after.patience, history, 64)
+  needed_frames_join_chain(waited_for, after, history)
+  chain_may_help(waited_for | after.needed, unusable, after.max_layer, after.patience, history, 64)
+}
+
+proof fn needed_frames_join_chain(chain: u64, viewer: Viewer, history: History) {
+  spec held = viewer.held(history)
+  spec unusable = held | (viewer.sent & ~viewer.usable)
+
+  require is_chain(chain, held, viewer.max_layer, viewer.patience, history)
+  require every age in 0..64 {
+    if includes(held, age) { includes(chain, age) }
+  }
+
+  require needs_only_what_matters(viewer, history)
+
+  claim is_chain(chain | viewer.needed, unusable, viewer.max_layer, viewer.patience, history)
+
+  prove every age in 0..64 {
+    if age > 0 and is_in_burst(age, viewer.needed, history) {
+      includes(chain | viewer.needed, age - 1) and may_need(age - 1, age, history)
+    }
+  }
+}

@@ -63,6 +63,65 @@ spec fn is_settled(age: Age, viewer: Viewer, history: History) -> Bool {
   }
 }
 
+// Rule 10. Each frame that's forwarded may help a wanted one that was `undecided` before this plan.
+// Each that's left held may help a wanted one that's held too. Each that's needed, and so repaired
+// or resent, may help a wanted one that's held, or was sent and isn't usable.
+spec fn serves_wanted_frames(
+  undecided: u64,
+  decision: Decision,
+  viewer: Viewer,
+  history: History,
+) -> Bool {
+  held = viewer.held(history)
+  unusable = held | (viewer.sent & ~viewer.usable)
+  all_may_help(decision.forward, undecided, viewer.max_layer, viewer.patience, history)
+    and all_may_help(held, held, viewer.max_layer, viewer.patience, history)
+    and all_may_help(viewer.needed, unusable, viewer.max_layer, viewer.patience, history)
+}
+
+spec fn all_may_help(
+  frames: u64,
+  waiting: u64,
+  max_layer: Layer,
+  patience: Patience,
+  history: History,
+) -> Bool {
+  every age in 0..64 {
+    if includes(frames, age) { may_help(age, waiting, max_layer, patience, history) }
+  }
+}
+
+// The frame is a wanted one of `waiting`, or one of those may need it, directly or through others.
+spec fn may_help(
+  age: Age,
+  waiting: u64,
+  max_layer: Layer,
+  patience: Patience,
+  history: History,
+) -> Bool {
+  decreases age
+
+  (includes(waiting, age) and is_wanted(age, max_layer, patience, history)) or any newer in 0..age {
+    may_need(newer, age, history) and may_help(newer, waiting, max_layer, patience, history)
+  }
+}
+
+// Each of these frames is a wanted one of `waiting`, or another of them may need it.
+spec fn is_chain(
+  frames: u64,
+  waiting: u64,
+  max_layer: Layer,
+  patience: Patience,
+  history: History,
+) -> Bool {
+  every age in 0..64 {
+    if includes(frames, age) {
+      (includes(waiting, age) and is_wanted(age, max_layer, patience, history))
+        or any newer in 0..64 { includes(frames, newer) and may_need(newer, age, history) }
+    }
+  }
+}
+
 // Rule 11, of the frames that have been dropped since the `earlier` ones. If one is wanted, or a
 // held frame may be waiting for it, then it's lost for a reason that has nothing to do with
 // patience. `holds_nothing_back` adds that no held frame is known to need a dropped one.
@@ -356,6 +415,10 @@ internal spec fn Viewer.has_sent(self, stream: Stream, age: Age) -> Bool {
 }
 
 spec fn Viewer.withheld_from(self, stream: Stream) -> u64 { slide(@withheld, @lag(stream)) }
+
+spec fn Viewer.undecided(self, stream: Stream) -> u64 {
+  stream.history.arrived & ~slide(@sent, @lag(stream)) & ~@withheld_from(stream)
+}
 
 internal spec fn Viewer.has_withheld(self, stream: Stream, age: Age) -> Bool {
   includes(slide(@withheld, @lag(stream)), age)
