@@ -3,7 +3,7 @@
 
 import random { Rng }
 
-import framewindow { Frame, Plan, Requester, Stream, Viewer }
+import framewindow { Frame, Patience, Plan, Requester, Stream, Viewer }
 
 // Time is counted in frames, and messages name a frame by its place in the call.
 const first_number = 65_300
@@ -25,6 +25,7 @@ data Network {
   rng: Rng,
   loss: F64,
   start: MonotonicTime,
+  repairs_only_base: Bool = false,
   tick: Int = 0,
   in_flight: Map<Int, List<Message>> = Map(),
   encoded: List<Frame> = [],
@@ -74,7 +75,9 @@ fn Network.deliver(edit self, message: Message) {
     :to_server(index) => if @stream.add(@encoded[index]) == :accepted {
       for who in 0..@screens.size { @carry_out(who, @screens[who].viewer.update(@stream)) }
     }
-    :repair_request(index) => @post(:to_server(index))
+    :repair_request(index) => if @encoded[index].layer == 0 or not @repairs_only_base {
+      @post(:to_server(index))
+    }
     :keyframe_request => @since_keyframe = 0
     :to_viewer(who, index) => {
       expect not @screens[who].got.has(index)
@@ -87,6 +90,12 @@ fn Network.deliver(edit self, message: Message) {
     :receipt(who, index) => {
       @carry_out(who, @screens[who].viewer.report_received(@stream, @encoded[index].number))
     }
+  }
+}
+
+fn Network.set_patience(edit self, patience: Patience) {
+  for who in 0..@screens.size {
+    @carry_out(who, @screens[who].viewer.set_patience(@stream, patience))
   }
 }
 
@@ -114,8 +123,9 @@ fn Network.unshown(self, screen: Screen) -> List<Int> {
   unshown
 }
 
-fn lossy_then_calm(seed: u64, loss: F64) -> Network {
+fn lossy_then_calm(seed: u64, loss: F64, patience: Patience? = none) -> Network {
   var network = Network { rng: random.new(seed), loss, start: Clock.monotonic() }
+  if patience is some(frames) { network.set_patience(frames) }
   network.run(lossy_frames)
   network.loss = 0.0
   network.run(calm_frames)
@@ -123,8 +133,9 @@ fn lossy_then_calm(seed: u64, loss: F64) -> Network {
 }
 
 test "however bad the losses were, every picture comes back once they stop" (seed: u64) {
+  patience: Patience? = each(none, 16)
   for loss in [0.2, 0.6, 1.0] {
-    network = lossy_then_calm(seed, loss)
+    network = lossy_then_calm(seed, loss, patience)
     recovered_by = lossy_frames + 100
     for screen in network.screens {
       expect network.unshown(screen).all(index => index < recovered_by)
@@ -140,4 +151,26 @@ test "light losses are repaired without a keyframe, and cost no base frame" {
   for screen in network.screens {
     expect network.unshown(screen).all(index => network.encoded[index].layer > 0)
   }
+}
+
+// Five minutes with 2% lost, and a sender that repairs only the base layer.
+fn keyframes_requested(seed: u64, patience: Patience) -> Int {
+  var network = Network {
+    rng: random.new(seed),
+    loss: 0.02,
+    start: Clock.monotonic(),
+    repairs_only_base: true,
+  }
+
+  network.set_patience(patience)
+  network.run(9000)
+  network.encoded.count(frame => frame.is_keyframe()) - 1
+}
+
+// A round trip here takes about four frames.
+test "four round trips of patience cost no keyframe, where the default or too little costs many" {
+  seed = u64(each(0..5))
+  expect keyframes_requested(seed, patience: 16) == 0
+  expect keyframes_requested(seed, patience: 63) >= 25
+  expect keyframes_requested(seed, patience: 4) >= 85
 }

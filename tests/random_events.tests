@@ -133,6 +133,12 @@ fn Trial.step(edit self) -> Plan {
   }
 }
 
+fn Trial.is_overdue(self, number: Int) -> Bool { number < @plain.newest - @plain.patience }
+
+fn Trial.is_too_late(self, number: Int) -> Bool {
+  @is_overdue(number) and @plain.frames[number].layer > 0
+}
+
 fn Trial.unwrap(self, frames: Frames) -> List<Int> {
   (copy frames).map(number => @plain.newest - (@plain.newest - Int(number)).floor_mod(65_536))
 }
@@ -208,7 +214,8 @@ test "a decoder could show every usable frame, however late a loss is reported" 
 }
 
 test "a request ends only at a keyframe that's newer than all the viewer has missed" (seed: u64) {
-  var trial = Trial.new(seed, trouble: 0.25), was_asking = false, missed = List<Int>()
+  var trial = Trial.new(seed, trouble: 0.25, is_impatient: each(false, true))
+  var was_asking = false, missed = List<Int>()
   for _ in 0..300 {
     step = trial.step()
     _ = trial.plain.decide()
@@ -221,7 +228,9 @@ test "a request ends only at a keyframe that's newer than all the viewer has mis
       expect missed.filter(number => number > trial.plain.keyframe) == []
     }
 
-    missed.extend(plan.drop.filter(number => frames[number].layer <= trial.plain.max_layer))
+    missed.extend(
+      plan.drop.filter(n => frames[n].layer <= trial.plain.max_layer and not trial.is_too_late(n))
+    )
     trial.dropped.extend(plan.drop)
     was_asking = plan.needs_keyframe
   }
@@ -235,7 +244,8 @@ fn Trial.may_matter(self, usable: [Int]) -> Set<Int> {
     if usable.has(number) or @dropped.has(number) { continue }
     if is_any_missing { found.add(number) }
     if @plain.frames.get(number) is some(frame) {
-      if number >= @plain.keyframe and frame.layer <= @plain.max_layer { found.add(number) }
+      is_wanted = frame.layer <= @plain.max_layer and not @is_too_late(number)
+      if number >= @plain.keyframe and is_wanted { found.add(number) }
       if found.has(number) { found.extend(frame.needs) }
     } else if found.has(number) {
       is_any_missing = true
@@ -246,7 +256,7 @@ fn Trial.may_matter(self, usable: [Int]) -> Set<Int> {
 }
 
 test "nothing is repaired or resent that couldn't help the viewer's picture" (seed: u64) {
-  var trial = Trial.new(seed, trouble: 0.25)
+  var trial = Trial.new(seed, trouble: 0.25, is_impatient: each(false, true))
   for _ in 0..300 {
     step = trial.step()
     _ = trial.plain.decide()
@@ -270,15 +280,47 @@ fn Trial.doomed(self, usable: [Int]) -> Set<Int> {
   found
 }
 
-test "no plan drops a frame from the keyframe on that could still be shown" (seed: u64) {
-  var trial = Trial.new(seed, trouble: 0.25)
+test "no plan drops a timely or base frame from the keyframe on that could still be shown" (
+  seed: u64,
+) {
+  var trial = Trial.new(seed, trouble: 0.25, is_impatient: each(false, true))
   for _ in 0..300 {
     step = trial.step()
     _ = trial.plain.decide()
     plan = trial.read(step)
     doomed = trial.doomed(plan.usable)
-    expect plan.drop.filter(n => n >= trial.plain.keyframe and not doomed.has(n)) == []
+    wanted = plan.drop.filter(n => n >= trial.plain.keyframe and not trial.is_too_late(n))
+    expect wanted.filter(number => not doomed.has(number)) == []
     trial.dropped.extend(plan.drop)
+  }
+}
+
+test "no frame is forwarded that couldn't help a timely or base frame" (seed: u64) {
+  var trial = Trial.new(seed, trouble: 0.1, is_impatient: true)
+  for _ in 0..300 {
+    step = trial.step()
+    _ = trial.plain.decide()
+    plan = trial.read(step)
+
+    // What a frame waits for can include one that was dropped before it arrived.
+    may_matter = trial.may_matter(trial.sent.keys())
+    expect plan.forward.filter(number => not may_matter.has(number)) == []
+    trial.sent.extend(plan.forward)
+  }
+}
+
+test "a picture is never left frozen past the viewer's patience with no request" (seed: u64) {
+  var trial = Trial.new(seed, trouble: 0.05, is_impatient: true)
+  for _ in 0..300 {
+    step = trial.step()
+    _ = trial.plain.decide()
+    plan = trial.read(step)
+    first_unshown =
+      max(trial.plain.keyframe, (plan.usable.last() else trial.plain.oldest() - 1) + 1)
+    for number in first_unshown..=trial.plain.newest {
+      frame = trial.plain.frames.get(number) else continue
+      if frame.layer == 0 and trial.is_overdue(number) { expect plan.needs_keyframe }
+    }
   }
 }
 
