@@ -1,7 +1,7 @@
 // A tiny call server. Ann takes the base layer, and Bob takes the next one too. It prints what a
 // real server would send.
 
-import framewindow { Frame, FrameNumber, Frames, Plan, Requester, Stream, Viewer }
+import framewindow { Frame, FrameNumber, Frames, Patience, Plan, Requester, Stream, Viewer }
 
 data Guest { name: Text, viewer: Viewer }
 data Server { stream: Stream, requester: Requester, guests: List<Guest> }
@@ -26,6 +26,13 @@ fn Server.on_receipt(edit self, who: Int, number: FrameNumber) {
   edit guest = @guests[who]
   plan = guest.viewer.report_received(@stream, number)
   Console.print("{guest.name} got {number}, and can show {plan.usable().list()}")
+  carry_out(plan, guest.name, edit @requester)
+}
+
+fn Server.set_patience(edit self, who: Int, patience: Patience) {
+  edit guest = @guests[who]
+  Console.print("{guest.name} now has a patience of {patience}")
+  plan = guest.viewer.set_patience(@stream, patience)
   carry_out(plan, guest.name, edit @requester)
 }
 
@@ -67,4 +74,11 @@ fn main() {
   server.on_frame(Frame { number: 3, layer: 0, needs: 0b1 })
   server.on_frame(Frame { number: 90, layer: 0, needs: 0b1 })
   server.on_frame(Frame { number: 91, layer: 0, needs: 0 })
+
+  Console.print("-- Frame 92 is too late for Bob, so he goes on without it or a keyframe.")
+  server.set_patience(who: 1, patience: 1)  // A real one would cover about four round trips.
+  server.on_frame(Frame { number: 93, layer: 1, needs: 0b1 })
+  server.on_frame(Frame { number: 94, layer: 0, needs: 0b100 })
+  server.on_frame(Frame { number: 95, layer: 0, needs: 0b1 })
+  server.on_frame(Frame { number: 92, layer: 1, needs: 0b1 })
 }

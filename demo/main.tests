@@ -1,6 +1,6 @@
 import system { FakeStdout }
 
-test "the demo repairs, resends, and falls back on a keyframe" {
+test "the demo repairs, resends, falls back on a keyframe, and gives up on a late frame" {
   var stdout = FakeStdout.new()
   with Console = edit stdout { main() }
   expect stdout.out.utf8_lossy().trim() == """
@@ -33,5 +33,20 @@ test "the demo repairs, resends, and falls back on a keyframe" {
       drop for Ann: 90
       forward to Bob: 91
       drop for Bob: 90
+    -- Frame 92 is too late for Bob, so he goes on without it or a keyframe.
+    Bob now has a patience of 1
+    frame 93 arrives (layer 1)
+      drop for Ann: 93
+      ask the sender for: 92
+    frame 94 arrives (layer 0)
+      forward to Ann: 94
+      forward to Bob: 94
+    frame 95 arrives (layer 0)
+      forward to Ann: 95
+      forward to Bob: 95
+      drop for Bob: 93
+    frame 92 arrives (layer 1)
+      drop for Ann: 92
+      drop for Bob: 92
     """
 }
