@@ -45,6 +45,9 @@ pub fn viewers_agree(
   var first = viewer, second = viewer
   plan = apply(edit first, stream, event, 0)
   moved_plan = apply(edit second, moved, event, shift)
+
+  // Taking the events one at a time keeps the search short.
+  prove first == second and plan.decision == moved_plan.decision by { cases event }
   first == second
     and plan.decision == moved_plan.decision
     and plan.newest == stream.newest
@@ -112,6 +115,8 @@ pub fn requesters_agree(
 }
 
 internal fn apply(edit viewer: Viewer, stream: Stream, event: Event, shift: u16) -> Plan {
+  claim result.newest == stream.newest
+
   match event {
     :update => viewer.update(stream)
     :set_max_layer(layer) => viewer.set_max_layer(stream, layer)

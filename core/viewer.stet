@@ -195,6 +195,8 @@ fn Viewer.catch_up(edit self, history: History) {
 }
 
 fn Viewer.plan(edit self, stream: Stream) -> Plan {
+  claim @lost() == (old self).lost()
+
   decision = @decide_quickly(stream.history) else @decide(stream.history)
   Plan { newest: stream.newest, decision }
 }
