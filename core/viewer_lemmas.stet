@@ -369,7 +369,6 @@ proof fn explains_one_more(
   claim explains_drops(start, after, queued & ~only(age), unwanted, expired, history)
 
   prove (unwanted & before.sent) == 0
-  prove (unwanted & after.sent) == 0
   prove ((start.withheld | unwanted) & ~(queued & ~only(age)) & ~after.withheld) == 0
   prove every done in 0..64 {
     if includes(after.withheld & ~start.withheld, done) {
@@ -531,9 +530,6 @@ proof fn chain_may_help(
 
   if count > 0 {
     chain_may_help(chain, waiting, max_layer, patience, history, count - 1)
-    prove if includes(chain, count - 1) {
-      may_help(count - 1, waiting, max_layer, patience, history)
-    }
   }
 }
 
@@ -554,11 +550,6 @@ proof fn sends_only_what_helps(
   require may_send(forward, history, after.sent, before.max_layer)
 
   claim all_may_help(forward, held, before.max_layer, before.patience, history)
-
-  prove (forward & (unwanted | before.withheld)) == 0
-  prove every age in 0..64 {
-    if includes(forward, age) { includes(held, age) and not includes(unwanted, age) }
-  }
 
   prove every age in 0..64 {
     if includes(forward, age) { includes(waited_for, age) }
@@ -595,11 +586,6 @@ proof fn keeps_only_what_helps(
     includes(held, age) == (includes(before.held(history), age) and not includes(unwanted, age))
   }
 
-  prove every age in 0..64 {
-    if includes(held, age) { includes(waited_for, age) }
-  }
-
-  prove is_chain(waited_for, held, after.max_layer, after.patience, history)
   chain_may_help(waited_for, held, after.max_layer, after.patience, history, 64)
   needed_frames_join_chain(waited_for, after, history)
   chain_may_help(waited_for | after.needed, unusable, after.max_layer, after.patience, history, 64)
