@@ -460,8 +460,9 @@ inline fn Viewer.unwanted(self, history: History) -> u64 {
   claim leaves_just(@waited_for(history), result, self, history)
 
   held = @held(history)
-  if (held & (@overdue() | history.replaced())) == 0 { return 0 }
+  if @patience >= max_age and (held & history.replaced()) == 0 { return 0 }
 
+  hint.cold_path()
   late = @too_late(history, held)
   given_up = if late == 0 { 0 } else { late & ~@waited_for(history) }
   spec waited_for = @waited_for(history)
@@ -555,6 +556,7 @@ fn Viewer.ask_if_frozen(edit self, history: History, awaited: u64) {
   claim asks_if_frozen(self, history)
   claim if old @needs_keyframe { @needs_keyframe }
 
+  if @patience >= max_age { return }
   frozen = history.up_to_layer(awaited & @overdue() & ~before_newest(@usable), 0)
   if frozen != 0 { @needs_keyframe = true }
 }
@@ -614,6 +616,7 @@ fn Viewer.wanted(self, history: History, frames: u64) -> u64 {
       == (includes(frames, age) and is_wanted(age, @max_layer, @patience, history))
   }
 
+  if frames == 0 { return 0 }
   in_layers = history.up_to_layer(frames & ~history.replaced(), @max_layer)
   in_layers & ~@too_late(history, in_layers)
 }
