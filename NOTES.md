@@ -43,4 +43,5 @@ A frame is *overdue* if it's more than the viewer's patience behind the stream's
 - A viewer doesn't wait to show an overdue frame above layer 0 that was sent and isn't usable. It waits again if more patience makes that frame timely.
 - What only such frames needed isn't repaired or resent, and leaves the window without a keyframe. But a frame that was needed at the viewer's last call costs one if it has left by the next, whatever the patience.
 - Rule 12 goes by frames that have arrived, since a missing one's layer is unknown. Repairs and resends go on, and the request ends as any other does, so neither a repair nor more patience ends it.
+- A loss that's reported after its frame has left the window is treated the same at any patience, since its layer is forgotten.
 - A Requester goes by a frame's number alone. So if a restart reuses a number that was just requested, the new request waits for that one's retry.

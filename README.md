@@ -32,7 +32,7 @@ fn main() {
 }
 ```
 
-That prints `forward 65534`, `ask for 65535`, `forward 65535` and `forward 0`. demo/main.stet adds a second viewer and a viewer's own losses. Build it with `stet build demo/main.stet -o tmp/demo`.
+That prints `forward 65534`, `ask for 65535`, `forward 65535` and `forward 0`. demo/main.stet adds a second viewer, a viewer's own losses and a patience. Build it with `stet build demo/main.stet -o tmp/demo`.
 
 A **Frame** has three fields:
 - `number` is 16 bits, counts every frame of the stream, and wraps.
@@ -48,6 +48,7 @@ Keep a **Stream** and a **Requester** for each sender, and a **Viewer** for each
 | `viewer.report_lost(stream, number)` | The viewer says that a frame didn't reach it. |
 | `viewer.report_received(stream, number)` | That frame has now reached it. If viewers don't say so, call this as you resend, or the loss will end in a keyframe. |
 | `viewer.set_max_layer(stream, layer)` | The viewer's bandwidth has changed. |
+| `viewer.set_patience(stream, frames)` | You know how late a frame can be and still be worth showing. For a viewer that joins, make this its first call. |
 
 Each of the viewer's calls returns a **Plan**, which you have to carry out.
 
@@ -62,9 +63,25 @@ Each set of frames can be looped over, oldest first, and has `has(number)`, `siz
 
 A frame can only be sent or repaired while all that it needs is among the last 64 frames. So one that reaches 4 back may be 59 late, and one that reaches 64 back always costs a keyframe. NOTES.md has the finer rules.
 
+## Choosing a patience
+
+A viewer's *patience* is 0 to 255 frames. A frame is *overdue* if it's more than that behind the stream's newest, and otherwise it's *timely*. A new viewer has 63, and at that or more it waits for everything until it leaves the window. With less:
+- Overdue frames above layer 0 are given up, at no cost in keyframes. They aren't sent, repaired or resent unless a timely or base frame needs them, or may. So a viewer that joins gets the base layer, and of the rest only the recent frames and what those need.
+- The base layer is never given up. If the picture is frozen at an overdue base frame, the viewer asks for a keyframe without waiting for the window to pass.
+
+**A patience should cover about four round trips, and the furthest that a higher layer reaches back.** At 30 frames a second, with a round trip of 130 ms, that's 16.
+
+Too little costs keyframes. The viewer asks for one before a repair has had time to come, or drops a frame that a later one turns out to need. Too much costs some too, since a missing frame may need any that's older, so each new loss can keep an old one waiting.
+
+These are the keyframes requested in ten simulated calls of five minutes each, with three viewers, 2% lost on every link, a round trip of about four frames, and a sender that repairs only the base layer (tests/lossy_network.tests):
+
+| Patience | 4 | 8 | 12 | 16 | 24 | 32 | 48 | 63 |
+|-|-|-|-|-|-|-|-|-|
+| Keyframes in a call | 85 to 112 | 4 to 15 | 0 to 3 | 0 | 0 to 1 | 0 to 4 | 3 to 13 | 25 to 38 |
+
 ## Speed
 
-An update takes about 5 to 8 ns for each viewer with 10 to 1,000 viewers, and about 5 to 20 ns with a million, depending on the machine and its load. That's with up to 5% of frames lost (bench/main.stet). With a whole window of frames held, it takes about 400 ns.
+An update takes about 5 to 8 ns for each viewer with 10 to 1,000 viewers, and about 5 to 20 ns with a million, depending on the machine and its load. That's with up to 5% of frames lost (bench/main.stet). With a whole window of frames held, it takes about 400 ns, or 1,400 ns if they're overdue.
 
 ## What's proved
 
@@ -73,24 +90,30 @@ The proofs assume that a viewer is always given the same stream, that it's calle
 - **Dependencies.** A frame is forwarded only if it was accepted, is in the viewer's layers, and all that it needs was forwarded to that viewer before it. No frame is forwarded twice, or both forwarded and dropped. That's proved of the numbers that you give and get, over a call of any length, with wraps, restarts and a viewer that joins late (core/whole_call.stet). After a restart every frame counts as new, even if its number was used before.
 - **Numbers.** A stream accepts, refuses and restarts just as NOTES.md says, and keeps each frame under its own number until it leaves the window. A report changes whether that one frame counts as lost, and no other. A loop over a set gives just the numbers that it `has`, oldest first.
 - **Wrapping.** Adding any amount to every frame number, so that they wrap somewhere else, changes no answer of a stream, a viewer, a requester or `has` (core/proved.stet).
-- **Forwarding at once.** A frame that's in the viewer's layers, has no keyframe after it and needs only `usable()` frames is forwarded by the next call, unless it was forwarded or dropped before. A frame is held only while it needs one that hasn't been sent, and none that was dropped.
-- **Dropping.** A frame is dropped only if it's above the viewer's layer, has a keyframe after it, needs a dropped frame or is beyond repair. The last means that it needs a frame that has left the window, or a sent one that isn't usable, and then the plan asks for a keyframe.
+- **Forwarding at once.** A frame that's in the viewer's layers, is timely or of layer 0, has no keyframe after it and needs only `usable()` frames is forwarded by the next call, unless it was forwarded or dropped before. A frame is held only while it needs one that hasn't been sent, and none that was dropped.
+- **Dropping.** A frame is dropped only if it's above the viewer's layer, has a keyframe after it, is overdue and above layer 0, needs a dropped frame or is beyond repair. The last means that it needs a frame that has left the window, or a sent one that isn't usable, and then the plan asks for a keyframe.
 - **Repairs.** A frame is listed for repair or resent only if it's *needed*, and every needed frame that hasn't arrived is listed.
-  - A viewer is *waiting to show* its held frames. It's also waiting to show the sent frames in its layers that aren't usable and have no keyframe after them, apart from lost ones with a usable frame after them. All of those are needed, though a sent one may be left out if the plan asks for a keyframe.
+  - A viewer is *waiting to show* its held frames. It's also waiting to show the sent frames in its layers that aren't usable and have no keyframe after them, apart from overdue ones above layer 0, and lost ones with a usable frame after them. All of those are needed, though a sent one may be left out if the plan asks for a keyframe.
   - So is each frame in the window that a needed one depends on, if it isn't usable.
   - Nothing else is, except that a missing frame may be needed because the next one is missing and needed.
 - **Keyframes.** When a frame that was needed at the viewer's last call leaves the window, every plan asks for a keyframe until one forwards a frame of layer 0 that needs nothing. The same holds from any plan that drops a frame of layer 0 with no keyframe after it.
+- **Patience.** Only `set_patience` changes it. Here a *wanted* frame is one that's timely or of layer 0, is in the viewer's layers and has no keyframe after it.
+  - A frame is forwarded, held, resent or listed for repair only if it's wanted, or a wanted one may need it, directly or through others. A missing frame may need any that's older. The wanted one was still to be sent when the call began, or for a repair or a resend, may have been sent without being usable.
+  - A wanted frame is dropped only if it rests on one that's above the viewer's layers, was dropped by an earlier plan, has left the window, or was sent and isn't usable. So it's never dropped because the same plan gave up on what it needs.
+  - No plan gives up on a frame that a held one needs, or on one that's older than a missing frame that a held one needs. A keyframe can still replace the second kind.
+  - A plan asks for a keyframe if it leaves the viewer waiting to show an overdue frame of layer 0, with no usable frame after it.
 - **Restarts.** From a restart that the stream notices until it accepts a keyframe, every plan asks for one, even for a viewer that joins meanwhile. Fewer than 65 different numbers never restart a stream, however often they're repeated (core/repeats.stet).
 - **Requests.** A requester asks for just what a plan wants, less what it asked for within `retry_after`. It forgets a request only when it makes another for a frame that's a multiple of 64 away.
 - No call panics. Every call that changes a stream, a viewer or a requester ends, and none of them allocates.
 
 ## What's only tested
 
-Long random runs, with restarts and late viewers, compare every decision with a plain version that has no bits and no wrapping. Others judge the plans by what a viewer could show. Only they and the examples check these:
-- That `usable()` leaves out a frame whose dependency was lost, however late that's reported. It's proved to hold only sent frames that aren't lost, and all of those whose dependencies it holds. The proofs of forwarding at once, dropping, repairs and keyframes take its word for what a viewer can show.
+Long random runs, with restarts, late viewers and a patience that changes, compare every decision with a plain version that has no bits and no wrapping. Others judge the plans by what a viewer could show. Only they and the examples check these:
+- That `usable()` leaves out a frame whose dependency was lost, however late that's reported. It's proved to hold only sent frames that aren't lost, and all of those whose dependencies it holds. The proofs of forwarding at once, dropping, repairs, keyframes and patience take its word for what a viewer can show.
 - That a needed loss is resent once for each report, and that a whole burst of missing frames is repaired at once.
 - Which frames before a keyframe are kept for a later frame's sake, and for how long.
+- That giving up on an overdue frame costs no keyframe, then or later.
 - That a keyframe which arrives too late to help doesn't end a request.
 - When else a keyframe is requested, as for a higher layer that's stuck, and that none is requested for no reason.
 
-Other tests check that pictures recover in simulated calls that lose and reorder frames on both links, a set's `size()` and `is_empty()`, and a viewer's size.
+Other tests check that pictures recover in simulated calls that lose and reorder frames on both links, what a patience saves in such a call, a set's `size()` and `is_empty()`, and a viewer's size.
