@@ -2,8 +2,6 @@
 
 part viewer_lemmas, viewer_rules
 
-import hint
-
 import ./frames { FrameNumber, Layer }
 import ./history { History }
 import ./plan { Decision, Plan }
@@ -253,8 +251,6 @@ fn Viewer.decide(edit self, history: History) -> Decision {
   claim @lost() == (old self).lost()
   claim if old @needs_keyframe { @needs_keyframe or has_new_keyframe(history, old @sent) }
 
-  // Inlined, this would crowd the shortcut's values out of the registers.
-  hint.no_inline()
   before = self
   if (history.latest_keyframe() & ~@sent) != 0 { @start_afresh(history) }
   expired = @settle(history)
@@ -455,14 +451,13 @@ fn Viewer.drop_abandoned(edit self, history: History) {
 }
 
 // The held frames that the viewer wants neither for their own sake nor for another's.
-inline fn Viewer.unwanted(self, history: History) -> u64 {
+fn Viewer.unwanted(self, history: History) -> u64 {
   claim are_dispensable(result, self, history)
   claim leaves_just(@waited_for(history), result, self, history)
 
   held = @held(history)
   if @patience >= max_age and (held & history.replaced()) == 0 { return 0 }
 
-  hint.cold_path()
   late = @too_late(history, held)
   given_up = if late == 0 { 0 } else { late & ~@waited_for(history) }
   spec waited_for = @waited_for(history)
