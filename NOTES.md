@@ -1,7 +1,7 @@
 # Notes
 
 ## Open questions
-None.
+- Should a number get new tries when it comes to mean another frame? The ticket on tries gives each *number* a count. Taken strictly, a loss would never be requested if its number had run out 65,536 frames earlier, which breaks rule 2. So each *frame* has a count, and a number starts again after a lap or a noticed restart.
 
 ## Rules that must always hold
 1. A viewer is never sent a frame unless it was first sent every frame that this one needs.
@@ -16,6 +16,8 @@ None.
 10. An overdue frame above layer 0 is sent or resent only if a timely or base frame needs it, or may.
 11. Patience never gives up on a timely frame or a base frame, nor on anything that such a frame is waiting for.
 12. A viewer that's left waiting to show an overdue base frame, and can show nothing newer, asks for a keyframe.
+13. A missing frame is never requested more times than its requester's limit on tries, however many viewers are waiting for it.
+14. A limit on tries never holds back a request for a keyframe.
 
 A frame is *overdue* if it's more than the viewer's patience behind the stream's newest, and otherwise it's *timely*. An overdue frame above layer 0 isn't wanted for its own sake, so in these notes a viewer "wants" or "needs" one only for the sake of another.
 
@@ -44,4 +46,8 @@ A frame is *overdue* if it's more than the viewer's patience behind the stream's
 - What only such frames needed isn't repaired or resent, and leaves the window without a keyframe. But a frame that was needed at the viewer's last call costs one if it has left by the next, whatever the patience.
 - Rule 12 goes by frames that have arrived, since a missing one's layer is unknown. Repairs and resends go on, and the request ends as any other does, so neither a repair nor more patience ends it.
 - A loss that's reported after its frame has left the window is treated the same at any patience, since its layer is forgotten.
-- A Requester goes by a frame's number alone. So if a restart reuses a number that was just requested, the new request waits for that one's retry.
+- A Requester's retry time goes by a frame's number alone. So if a restart reuses a number that was just requested, the new request waits for that one's retry.
+- A Requester has a limit of 1 to 255 tries, or none, from when it's made. Each request for a frame is a try. One that the retry time holds back isn't, and nor is a request for a keyframe.
+- All of a stream's viewers share a frame's count, and nothing brings its tries back. Plans go on listing a frame that has run out, and it's handled as usual if it comes.
+- A frame that reuses a number, a lap later or after a noticed restart, has its own tries.
+- A Requester may be given plans in any order. With a limit, an old plan's frame isn't requested once a later frame has been whose number is a multiple of 64 away. Its count is forgotten by then, and it has left the window.
