@@ -24,3 +24,4 @@ pub type Patience = viewer.Patience
 pub type Plan = plan.Plan
 
 pub type Requester = requester.Requester
+pub type MaxTries = requester.MaxTries

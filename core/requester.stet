@@ -5,22 +5,32 @@ import ./frames { FrameNumber, Frames }
 import ./plan { Plan }
 import ./window { includes, only, pop_oldest, window_size }
 
+// How many times a frame may be requested, counting the first.
+pub type MaxTries = Int where 1 <= it <= 255
+
 type Asked { number: FrameNumber, at: MonotonicTime }
+
+// How many times one frame has been requested.
+type Tally { number: FrameNumber = 0, tries: u8 = 0 }
 
 // Keep one for each stream.
 pub type Requester {
   internal readonly retry_after: Duration,
+  internal readonly max_tries: MaxTries?,
   // The latest request for each frame in the window, in a ring.
   repairs: [Asked?; window_size] = [none; window_size],
+  // The tries of the same frames, which are only counted if there's a limit.
+  tallies: [Tally; window_size] = [Tally {}; window_size],
   internal readonly keyframe_asked_at: MonotonicTime? = none,
 }
 
-// `retry_after` should be a little more than the round trip to the sender.
-pub fn Requester.new(retry_after: Duration) -> Requester {
+// `retry_after` should be a little more than the round trip to the sender. With `max_tries`, no
+// frame is requested more often than that. Requests for a keyframe have no limit.
+pub fn Requester.new(retry_after: Duration, max_tries: MaxTries? = none) -> Requester {
   claim result.retry_after == retry_after and result.keyframe_asked_at is none
   claim every number: FrameNumber { result.asked_at(number) is none }
 
-  Requester { retry_after }
+  Requester { retry_after, max_tries }
 }
 
 // Returns those of the plan's repairs that should be requested now, and notes that they have been.
@@ -47,6 +57,9 @@ pub fn Requester.take_repairs(edit self, plan: Plan, now: MonotonicTime) -> Fram
       continue
     }
 
+    edit tally = @tallies[number % window_size]
+    if @max_tries is some(limit) and not tally.take_try(number, limit) { continue }
+
     latest = Asked { number, at: now }
     due |= only(age)
   }
@@ -64,6 +77,14 @@ pub fn Requester.take_keyframe(edit self, plan: Plan, now: MonotonicTime) -> Boo
   if not plan.needs_keyframe() { return false }
   if @keyframe_asked_at is some(at) and now - at < @retry_after { return false }
   @keyframe_asked_at = now
+  true
+}
+
+// Returns whether this frame has a try left, and uses it if so.
+fn Tally.take_try(edit self, number: FrameNumber, limit: MaxTries) -> Bool {
+  if number != @number { self = Tally { number } }
+  if @tries >= limit { return false }
+  @tries += 1
   true
 }
 
