@@ -5,6 +5,10 @@ import ./window { Age, includes, pop_oldest }
 // Counts up by one for each frame of a stream, whatever its layer, and wraps from 65535 to 0.
 pub type FrameNumber = u16
 
+// Counts a stream's frames as their numbers do, but goes on rising through wraps and restarts, so
+// that no two frames share one.
+internal type Serial = u64
+
 // Layer 0 is the base that every viewer gets, and each higher layer adds quality.
 pub type Layer = u8
 

@@ -1,7 +1,7 @@
 // What's known of a sender's last 64 frames. It goes by their ages and holds no frame numbers, so a
 // decision that's made from it can't depend on where they wrap.
 
-import ./frames { Frame, Layer }
+import ./frames { Frame, Layer, Serial }
 import ./window {
   Age, before_newest, includes, max_age, older_than, only, pop_oldest, slide, window_size,
 }
@@ -10,6 +10,8 @@ internal type History {
   // How far the window has slid in all. Only differences matter, so it may wrap, as long as each
   // viewer looks at least once in 2^32 frames.
   pub readonly position: u32 = 0,
+  // The same count in full, which a viewer has no room for.
+  pub readonly newest_serial: Serial = 0,
   pub readonly arrived: u64 = 0,
   // The missing frames, apart from those before the earliest that has ever arrived.
   pub readonly gaps: u64 = 0,
@@ -68,6 +70,7 @@ internal fn History.advance(edit self, distance: u32) {
   }
 
   @position +%= distance
+  @newest_serial +%= u64(distance)
   @arrived = slide(@arrived, distance)
   @gaps = ~slide(~@gaps, distance)
   @keyframes = slide(@keyframes, distance)

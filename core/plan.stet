@@ -1,6 +1,6 @@
 // The answer that a viewer gives to each event.
 
-import ./frames { FrameNumber, Frames }
+import ./frames { FrameNumber, Frames, Serial }
 import ./window { includes }
 
 // A plan's contents, by age.
@@ -14,7 +14,11 @@ internal data Decision {
 }
 
 // What the server should do for one viewer. The viewer assumes that it's carried out.
-pub type Plan { internal newest: FrameNumber, internal decision: Decision }
+pub type Plan {
+  internal newest: FrameNumber,
+  internal newest_serial: Serial,
+  internal decision: Decision,
+}
 
 // The viewer lost these and needs them. Send them again, ahead of those in `forward`.
 pub fn Plan.resend(self) -> Frames { @frames(@decision.resend) }
@@ -35,6 +39,10 @@ pub fn Plan.needs_keyframe(self) -> Bool { @decision.needs_keyframe }
 
 // The frames in the window that the viewer is known to be able to show, going by its reports.
 pub fn Plan.usable(self) -> Frames { @frames(@decision.usable) }
+
+internal fn Plan.serial_of(self, number: FrameNumber) -> Serial {
+  @newest_serial -% u64(@newest -% number)
+}
 
 fn Plan.frames(self, window: u64) -> Frames { Frames { newest: @newest, window } }
 

@@ -1,7 +1,7 @@
 // Merges what a stream's viewers need from its sender, so that a thousand viewers who lack one
 // frame cause one request, which is repeated only if it goes unanswered.
 
-import ./frames { FrameNumber, Frames }
+import ./frames { FrameNumber, Frames, Serial }
 import ./plan { Plan }
 import ./window { includes, only, pop_oldest, window_size }
 
@@ -11,7 +11,7 @@ pub type MaxTries = Int where 1 <= it <= 255
 type Asked { number: FrameNumber, at: MonotonicTime }
 
 // How many times one frame has been requested.
-type Tally { number: FrameNumber = 0, tries: u8 = 0 }
+type Tally { serial: Serial = 0, tries: u8 = 0 }
 
 // Keep one for each stream.
 pub type Requester {
@@ -58,7 +58,7 @@ pub fn Requester.take_repairs(edit self, plan: Plan, now: MonotonicTime) -> Fram
     }
 
     edit tally = @tallies[number % window_size]
-    if @max_tries is some(limit) and not tally.take_try(number, limit) { continue }
+    if @max_tries is some(limit) and not tally.take_try(plan.serial_of(number), limit) { continue }
 
     latest = Asked { number, at: now }
     due |= only(age)
@@ -80,10 +80,11 @@ pub fn Requester.take_keyframe(edit self, plan: Plan, now: MonotonicTime) -> Boo
   true
 }
 
-// Returns whether this frame has a try left, and uses it if so.
-fn Tally.take_try(edit self, number: FrameNumber, limit: MaxTries) -> Bool {
-  if number != @number { self = Tally { number } }
-  if @tries >= limit { return false }
+// Returns whether this frame has a try left, and uses it if so. A later frame takes the tally over.
+// An earlier one has left the window and its count is forgotten, so it gets no more tries.
+fn Tally.take_try(edit self, serial: Serial, limit: MaxTries) -> Bool {
+  if serial > @serial { self = Tally { serial } }
+  if serial < @serial or @tries >= limit { return false }
   @tries += 1
   true
 }

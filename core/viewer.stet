@@ -196,7 +196,7 @@ fn Viewer.plan(edit self, stream: Stream) -> Plan {
   claim @lost() == (old self).lost()
 
   decision = @decide_quickly(stream.history) else @decide(stream.history)
-  Plan { newest: stream.newest, decision }
+  Plan { newest: stream.newest, newest_serial: stream.history.newest_serial, decision }
 }
 
 // A shortcut for the usual case, in which only the newest frame is unsettled, and it isn't a

@@ -148,3 +148,49 @@ test "tries run out with no retry time, and time doesn't bring them back" {
   expect server.update(at: 0ms).requested == []
   expect server.update(at: 1h).requested == []
 }
+
+// After 65,536 laps, the 32-bit position that viewers go by has wrapped too.
+test "a frame that reuses a number some laps later has its own tries" {
+  laps = each(1, 2, 32_768, 65_536)
+  var server = Server.new(max_tries: 1)
+  expect server.arrive(2, at: 0ms).requested == [1]
+
+  // These plans list nothing, so a server might not show them to its requester.
+  later = laps * 65_536
+  for number in 32_768..=later by 32_768 {
+    _ = server.call.arrive(server.first + number, needs: [])
+  }
+
+  expect server.arrive(later + 2, at: 1h).requested == [1]
+  expect server.update(at: 2h).requested == []
+}
+
+test "a frame that reuses a number after a restart has its own tries, once the retry is due" {
+  var server = Server.new(max_tries: 1)
+  expect server.arrive(2, at: 0ms).requested == [1]
+  _ = server.arrive_keyframe(1000, at: 10ms)
+
+  server.call.go_stale_before(server.first + 2)
+  expect server.arrive(2, at: 99ms).requested == []
+  expect server.update(at: 100ms).requested == [1]
+  expect server.update(at: 200ms).requested == []
+}
+
+test "a frame keeps its count to the end of the window" {
+  var server = Server.new(max_tries: 2)
+  expect server.arrive(2, at: 0ms).requested == [1]
+  _ = server.call.chain(server.first + 3, server.first + 64)
+  expect server.update(at: 100ms).requested == [1]
+  expect server.update(at: 200ms).requested == []
+}
+
+test "an old plan brings back no tries, for its own frame or the one a window later" {
+  var server = Server.new(max_tries: 1)
+  early = server.arrive(2, at: 0ms)
+  expect early.requested == [1]
+  _ = server.arrive_keyframe(64, at: 100ms)
+  expect server.arrive(66, at: 200ms).requested == [65]
+
+  expect server.carry_out(early.plan, at: 300ms).requested == []
+  expect server.update(at: 400ms).requested == []
+}
