@@ -3,11 +3,12 @@
 
 import random { Rng }
 
-import framewindow { Frame, Patience, Plan, Requester, Stream, Viewer }
+import framewindow { Frame, MaxTries, Patience, Plan, Requester, Stream, Viewer }
 
 // Time is counted in frames, and messages name a frame by its place in the call.
 const first_number = 65_300
 const frame_time = 33ms
+const retry_after = frame_time * 7
 const lossy_frames = 500
 const calm_frames = 200
 
@@ -31,7 +32,8 @@ data Network {
   encoded: List<Frame> = [],
   since_keyframe: Int = 0,
   stream: Stream = Stream.new(),
-  requester: Requester = Requester.new(frame_time * 7),
+  requester: Requester = Requester.new(retry_after),
+  tries: Map<Int, Int> = Map(),
   screens: List<Screen> = List.filled_by(3, layer => Screen { viewer: Viewer.new(u8(layer)) }),
 }
 
@@ -66,7 +68,11 @@ fn Network.carry_out(edit self, who: Int, plan: Plan) {
   now = @start + frame_time * @tick
   for number in plan.resend() { @post(:to_viewer(who, index_of(number))) }
   for number in plan.forward() { @post(:to_viewer(who, index_of(number))) }
-  for number in @requester.take_repairs(plan, now) { @post(:repair_request(index_of(number))) }
+  for number in @requester.take_repairs(plan, now) {
+    @tries.increment(index_of(number))
+    @post(:repair_request(index_of(number)))
+  }
+
   if @requester.take_keyframe(plan, now) { @post(:keyframe_request) }
 }
 
@@ -154,23 +160,44 @@ test "light losses are repaired without a keyframe, and cost no base frame" {
 }
 
 // Five minutes with 2% lost, and a sender that repairs only the base layer.
-fn keyframes_requested(seed: u64, patience: Patience) -> Int {
+fn long_call(seed: u64, patience: Patience, max_tries: MaxTries? = none) -> Network {
   var network = Network {
     rng: random.new(seed),
     loss: 0.02,
     start: Clock.monotonic(),
     repairs_only_base: true,
+    requester: Requester.new(retry_after, max_tries),
   }
 
   network.set_patience(patience)
   network.run(9000)
-  network.encoded.count(frame => frame.is_keyframe()) - 1
+  network
 }
+
+fn Network.keyframes_requested(self) -> Int { @encoded.count(frame => frame.is_keyframe()) - 1 }
 
 // A round trip here takes about four frames.
 test "four round trips of patience cost no keyframe, where the default or too little costs many" {
   seed = u64(each(0..5))
-  expect keyframes_requested(seed, patience: 16) == 0
-  expect keyframes_requested(seed, patience: 63) >= 25
-  expect keyframes_requested(seed, patience: 4) >= 85
+  expect long_call(seed, patience: 16).keyframes_requested() == 0
+  expect long_call(seed, patience: 63).keyframes_requested() >= 25
+  expect long_call(seed, patience: 4).keyframes_requested() >= 85
+}
+
+test "five tries cost no keyframe, where one costs some" {
+  var with_one = 0
+  for seed in u64(0)..5 {
+    expect long_call(seed, patience: 16, max_tries: 5).keyframes_requested() == 0
+    with_one += long_call(seed, patience: 16, max_tries: 1).keyframes_requested()
+  }
+
+  expect with_one >= 5
+}
+
+test "a limit saves requests for the frames that a sender won't repair" {
+  seed = u64(each(0..5))
+  unlimited = long_call(seed, patience: 63).tries.values()
+  limited = long_call(seed, patience: 63, max_tries: 5).tries.values()
+  expect unlimited.any(tries => tries > 5) and limited.max() == 5
+  expect limited.sum() < unlimited.sum()
 }

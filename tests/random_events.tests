@@ -2,7 +2,7 @@
 
 import random { Rng }
 
-import framewindow { Frame, Frames, Plan, Requester, Viewer }
+import framewindow { Frame, Frames, MaxTries, Plan, Requester, Viewer }
 import ./call { Call }
 import ./plain { PlainCall, PlainPlan }
 
@@ -325,20 +325,32 @@ test "a picture is never left frozen past the viewer's patience with no request"
 }
 
 test "each request is made at once, and again only when its time is up" (seed: u64) {
-  retry_after = 100ms
-  var trial = Trial.new(seed, trouble: 0.25), requester = Requester.new(retry_after)
+  check_requests(seed, retry_after: 100ms, max_tries: none)
+}
+
+test "a limit stops just the requests for frames that have had their tries" (seed: u64) {
+  check_requests(seed, retry_after: each(0ms, 100ms), max_tries: each(1, 3))
+}
+
+fn check_requests(seed: u64, retry_after: Duration, max_tries: MaxTries?) {
+  var trial = Trial.new(seed, trouble: 0.25), requester = Requester.new(retry_after, max_tries)
   var now = Clock.monotonic(), repair_due = Map<Int, MonotonicTime>(), keyframe_due = now
+  var tries = Map<Int, Int>()
   for _ in 0..300 {
     newest = trial.plain.newest
     plan = trial.step()
     wanted = trial.plain.decide()
 
-    // A Requester can't tell two laps apart, so a long jump takes as long as a retry.
+    // The retry time can't tell two laps apart, so a long jump takes as long as a retry.
     now += if trial.plain.newest - newest > 1000 { retry_after } else { 10ms * trial.rng.below(4) }
 
-    due = wanted.repair.filter(number => now >= (repair_due.get(number) else now))
+    var due = wanted.repair.filter(number => now >= (repair_due.get(number) else now))
+    if max_tries is some(limit) { due.retain(number => (tries.get(number) else 0) < limit) }
     expect trial.unwrap(requester.take_repairs(plan, now)) == due
-    for number in due { repair_due[number] = now + retry_after }
+    for number in due {
+      repair_due[number] = now + retry_after
+      tries.increment(number)
+    }
 
     is_keyframe_due = wanted.needs_keyframe and now >= keyframe_due
     expect requester.take_keyframe(plan, now) == is_keyframe_due
