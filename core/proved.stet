@@ -4,7 +4,7 @@
 
 import ./frames { Frame, FrameNumber, Frames, Layer }
 import ./plan { Plan }
-import ./requester { Requester }
+import ./requester { MaxTries, Requester, in_window }
 import ./stream { Stream }
 import ./viewer { Patience, Viewer }
 
@@ -52,6 +52,7 @@ pub fn viewers_agree(
     and plan.decision == moved_plan.decision
     and plan.newest == stream.newest
     and moved_plan.newest == moved.newest
+    and plan.newest_serial == moved_plan.newest_serial
 }
 
 // The same decision names the same frames, in the same order.
@@ -69,15 +70,21 @@ pub proof fn members_agree(frames: Frames, shift: u16, number: FrameNumber) {
 
 spec fn have_asked_alike(requester: Requester, moved: Requester, shift: u16) -> Bool {
   requester.retry_after == moved.retry_after
+    and requester.max_tries == moved.max_tries
     and requester.keyframe_asked_at == moved.keyframe_asked_at
     and every number: FrameNumber {
       requester.asked_at(number) == moved.asked_at(number +% shift)
     }
+    and every number: FrameNumber { requester.tally(number) == moved.tally(number +% shift) }
 }
 
-pub proof fn new_ones_are_alike(retry_after: Duration, shift: u16) {
+pub proof fn new_ones_are_alike(retry_after: Duration, max_tries: MaxTries?, shift: u16) {
   claim are_alike(Stream.new(), Stream.new(), shift)
-  claim have_asked_alike(Requester.new(retry_after), Requester.new(retry_after), shift)
+  claim have_asked_alike(
+    Requester.new(retry_after, max_tries),
+    Requester.new(retry_after, max_tries),
+    shift,
+  )
 }
 
 pub fn requesters_agree(
@@ -104,10 +111,12 @@ pub fn requesters_agree(
 
   prove every number: FrameNumber {
     requester.asked_at(number) == moved.asked_at(number +% shift)
+      and requester.tally(number) == moved.tally(number +% shift)
   } by {
-    spec in_window = plan.newest -% ((plan.newest -% number) % 64)
-    prove in_window +% shift == moved_plan.newest -% ((moved_plan.newest -% (number +% shift)) % 64)
-    prove due.has(in_window) == moved_due.has(in_window +% shift)
+    spec listed = in_window(number, plan.newest)
+    prove listed +% shift == in_window(number +% shift, moved_plan.newest)
+    prove due.has(listed) == moved_due.has(listed +% shift)
+    prove plan.serial_of(listed) == moved_plan.serial_of(listed +% shift)
   }
 
   keyframes_agree = requester.take_keyframe(plan, now) == moved.take_keyframe(moved_plan, now)
@@ -115,7 +124,7 @@ pub fn requesters_agree(
 }
 
 internal fn apply(edit viewer: Viewer, stream: Stream, event: Event, shift: u16) -> Plan {
-  claim result.newest == stream.newest
+  claim result.newest == stream.newest and result.newest_serial == stream.history.newest_serial
 
   match event {
     :update => viewer.update(stream)

@@ -11,7 +11,7 @@ pub type MaxTries = Int where 1 <= it <= 255
 type Asked { number: FrameNumber, at: MonotonicTime }
 
 // How many times one frame has been requested.
-type Tally { serial: Serial = 0, tries: u8 = 0 }
+internal data Tally { serial: Serial = 0, tries: u8 = 0 }
 
 // Keep one for each stream.
 pub type Requester {
@@ -29,6 +29,8 @@ pub type Requester {
 pub fn Requester.new(retry_after: Duration, max_tries: MaxTries? = none) -> Requester {
   claim result.retry_after == retry_after and result.keyframe_asked_at is none
   claim every number: FrameNumber { result.asked_at(number) is none }
+  claim result.max_tries == max_tries
+  claim every number: FrameNumber { result.tally(number) == Tally {} }
 
   Requester { retry_after, max_tries }
 }
@@ -38,17 +40,24 @@ pub fn Requester.take_repairs(edit self, plan: Plan, now: MonotonicTime) -> Fram
   claim never allocates
   claim terminates
   claim every number: FrameNumber {
-    result.has(number) == (plan.repair().has(number) and @is_due((old self).asked_at(number), now))
+    is_due = plan.repair().has(number) and @is_due((old self).asked_at(number), now)
+    result.has(number) == (is_due and (old self).has_try(number, plan.serial_of(number)))
       and @asked_at(number) == (old self).asked_at_after(result, now, number)
   }
 
-  claim self == Requester { ..old self, repairs: @repairs }
+  claim every number: FrameNumber {
+    listed = in_window(number, plan.newest)
+    is_counted = result.has(listed) and @max_tries is not none
+    @tally(number).follows((old self).tally(number), plan.serial_of(listed), is_counted)
+  }
+
+  claim self == Requester { ..old self, repairs: @repairs, tallies: @tallies }
 
   var due: u64 = 0, rest = plan.decision.repair
   while rest != 0 {
     decreases rest
     invariant (rest & ~plan.decision.repair) == 0
-    invariant has_noted(due, plan.decision.repair & ~rest, plan.newest, old self, self, now)
+    invariant has_noted(due, plan.decision.repair & ~rest, plan, old self, self, now)
 
     age = pop_oldest(edit rest)
     number = plan.newest -% u16(age)
@@ -94,8 +103,27 @@ internal spec fn Requester.asked_at(self, number: FrameNumber) -> MonotonicTime?
   if @repairs[number % 64] is some(asked) and asked.number == number { asked.at } else { none }
 }
 
-spec fn Requester.is_due(self, asked_at: MonotonicTime?, now: MonotonicTime) -> Bool {
+internal spec fn Requester.is_due(self, asked_at: MonotonicTime?, now: MonotonicTime) -> Bool {
   if asked_at is some(at) { now - at >= @retry_after } else { true }
+}
+
+// Frames share a tally if their numbers are a multiple of 64 apart.
+internal spec fn Requester.tally(self, number: FrameNumber) -> Tally { @tallies[number % 64] }
+
+spec fn Requester.has_try(self, number: FrameNumber, serial: Serial) -> Bool {
+  limit = @max_tries else return true
+  tally = @tally(number)
+  serial > tally.serial or (serial == tally.serial and tally.tries < limit)
+}
+
+spec fn Tally.follows(self, before: Tally, serial: Serial, is_counted: Bool) -> Bool {
+  if not is_counted { return self == before }
+  @serial == serial and @tries == 1 + if before.serial == serial { Int(before.tries) } else { 0 }
+}
+
+// The one number in the window that's a multiple of 64 away from this one.
+internal spec fn in_window(number: FrameNumber, newest: FrameNumber) -> FrameNumber {
+  newest -% ((newest -% number) % 64)
 }
 
 // A request is forgotten only when another is made for a frame a whole number of windows away.
@@ -105,23 +133,29 @@ spec fn Requester.asked_at_after(
   now: MonotonicTime,
   number: FrameNumber,
 ) -> MonotonicTime? {
-  in_window = due.newest -% ((due.newest -% number) % 64)
-  if due.has(number) { now } else if due.has(in_window) { none } else { @asked_at(number) }
+  listed = in_window(number, due.newest)
+  if due.has(number) { now } else if due.has(listed) { none } else { @asked_at(number) }
 }
 
 // Where `take_repairs` stands once it has looked at the frames in `done`.
 spec fn has_noted(
   due: u64,
   done: u64,
-  newest: FrameNumber,
+  plan: Plan,
   before: Requester,
   after: Requester,
   now: MonotonicTime,
 ) -> Bool {
   every age in 0..64 {
-    number = newest -% u16(age)
-    is_due = includes(done, age) and before.is_due(before.asked_at(number), now)
+    number = plan.newest -% u16(age)
+    serial = plan.serial_of(number)
+    is_due = includes(done, age)
+      and before.is_due(before.asked_at(number), now)
+      and before.has_try(number, serial)
+    is_counted = is_due and before.max_tries is not none
     latest: Asked? = if is_due { Asked { number, at: now } } else { before.repairs[number % 64] }
-    includes(due, age) == is_due and after.repairs[number % 64] == latest
+    includes(due, age) == is_due
+      and after.repairs[number % 64] == latest
+      and after.tally(number).follows(before.tally(number), serial, is_counted)
   }
 }

@@ -34,9 +34,10 @@ pub fn Stream.add(edit self, frame: Frame) -> Arrival {
     :too_old => (@stale_run, @stale_newest) == (old self).run_after(frame.number)
   }
 
-  // Viewers slide by `position`, so it has to move just as far as the frames do.
+  // Viewers go by `position` and requesters by serials, so both move just as far as the frames do.
   spec distance = (old self).slide_for(frame.number)
   claim @history.position == old @history.position +% distance
+  claim @history.newest_serial == old @history.newest_serial +% u64(distance)
   claim @newest == if distance > 0 { frame.number } else { old @newest }
 
   // An accepted frame is kept under its own number. The rest keep theirs until they slide out.
