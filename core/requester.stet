@@ -123,6 +123,9 @@ spec fn Tally.follows(self, before: Tally, serial: Serial, is_counted: Bool) -> 
 
 // The one number in the window that's a multiple of 64 away from this one.
 internal spec fn in_window(number: FrameNumber, newest: FrameNumber) -> FrameNumber {
+  claim newest -% result < 64 and result % 64 == number % 64
+  claim if newest -% number < 64 { result == number }
+
   newest -% ((newest -% number) % 64)
 }
 

@@ -1,0 +1,115 @@
+// This file is only here for its proofs of rules 13 and 14. They count what a requester has
+// answered, and don't take its own tallies' word for it.
+
+import ./frames { Frame, FrameNumber, Serial }
+import ./plan { Plan }
+import ./proved { Event, apply }
+import ./requester { MaxTries, Requester, in_window }
+import ./stream { Stream }
+import ./viewer { Viewer }
+
+// A call of the requester. The plans may be any viewers', in any order, and the times anything.
+pub type Take = repairs(Plan, MonotonicTime) | keyframe(Plan, MonotonicTime)
+
+// The frame with this number and serial gets all of its tries, and no more. Nothing ties a plan to
+// a stream, so this also counts any that has the same serial and is a multiple of 64 away.
+pub fn request_frame(
+  retry_after: Duration,
+  limit: MaxTries,
+  takes: [Take],
+  number: FrameNumber,
+  serial: Serial,
+) -> ProofOnly<Bool> {
+  claim result
+
+  var requester = Requester.new(retry_after, limit)
+  spec var requests = 0
+
+  // A later frame has been requested, whose number is a multiple of 64 away.
+  spec var is_overtaken = false
+
+  // The frame was listed, due and within its limit, and yet wasn't requested.
+  spec var was_denied = false
+  for call in takes {
+    invariant requester.max_tries == limit and requests <= limit and not was_denied
+    invariant is_overtaken == (requester.tally(number).serial > serial)
+    invariant if requester.tally(number).serial == serial {
+      requests == requester.tally(number).tries
+    }
+
+    invariant if requester.tally(number).serial < serial { requests == 0 }
+
+    match call {
+      :keyframe(plan, now) => _ = requester.take_keyframe(plan, now)
+      :repairs(plan, now) => {
+        spec listed = in_window(number, plan.newest)
+        spec is_owed = plan.repair().has(listed)
+          and requester.is_due(requester.asked_at(listed), now)
+          and requests < limit
+          and not is_overtaken
+
+        requested = requester.take_repairs(plan, now)
+        spec is_same = plan.serial_of(listed) == serial
+        spec is_later = plan.serial_of(listed) > serial
+        spec requests += if is_same and requested.has(listed) { 1 } else { 0 }
+        spec was_denied = was_denied or (is_same and is_owed and not requested.has(listed))
+        spec is_overtaken = is_overtaken or (is_later and requested.has(listed))
+      }
+    }
+  }
+
+  proof_only(requests <= limit and not was_denied)
+}
+
+// A requester with a limit asks for a keyframe at just the calls at which one without would.
+pub fn asks_for_same_keyframes(retry_after: Duration, limit: MaxTries, takes: [Take]) -> Bool {
+  claim result
+
+  var limited = Requester.new(retry_after, limit), unlimited = Requester.new(retry_after)
+  for call in takes {
+    invariant limited.retry_after == unlimited.retry_after
+    invariant limited.keyframe_asked_at == unlimited.keyframe_asked_at
+
+    match call {
+      :keyframe(plan, now) => {
+        if limited.take_keyframe(plan, now) != unlimited.take_keyframe(plan, now) { return false }
+      }
+      :repairs(plan, now) => {
+        _ = limited.take_repairs(plan, now)
+        _ = unlimited.take_repairs(plan, now)
+      }
+    }
+  }
+
+  true
+}
+
+// A serial stands for one frame. Any two viewers' plans agree on it while the frame stays in the
+// window, and a frame that enters the window has a higher one than any before it.
+pub fn serials_follow_frames(
+  edit stream: Stream,
+  frame: Frame,
+  edit viewers: [Viewer; 2],
+  events: [Event; 2],
+  number: FrameNumber,
+) -> ProofOnly<Bool> {
+  proved require stream.history.newest_serial <= u64.max_value() - 32_768
+
+  claim result
+
+  spec distance = stream.slide_for(frame.number)
+  before = apply(edit viewers[0], stream, events[0], 0)
+  _ = stream.add(frame)
+  after = apply(edit viewers[1], stream, events[1], 0)
+
+  spec age = Int(stream.newest -% number)
+  spec serial = after.serial_of(number)
+  proof_only(
+    age >= 64
+      or if age < distance {
+        serial > before.newest_serial
+      } else {
+        serial == before.serial_of(number)
+      }
+  )
+}
