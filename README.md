@@ -12,7 +12,7 @@ Add it with `stet add DIR video/framewindow`, where DIR is this folder.
 import video/framewindow { Frame, Requester, Stream, Viewer }
 
 fn main() {
-  var stream = Stream.new(), requester = Requester.new(retry_after: 200ms)
+  var stream = Stream.new(), requester = Requester.new(retry_after: 200ms, max_tries: 5)
   var viewer = Viewer.new(max_layer: 1)
 
   for frame in [
@@ -79,6 +79,20 @@ These are the keyframes requested in ten simulated calls of five minutes each, w
 |-|-|-|-|-|-|-|-|-|
 | Keyframes in a call | 85 to 112 | 4 to 15 | 0 to 3 | 0 | 0 to 1 | 0 to 4 | 3 to 13 | 25 to 38 |
 
+## Limiting tries
+
+`Requester.new(retry_after: 200ms)` repeats a request for as long as any viewer is waiting. With updates on a timer and a still picture, that can be forever. `Requester.new(retry_after: 200ms, max_tries: 5)` asks for each frame at most five times, counting the first. A limit is from 1 to 255, and `MaxTries.of(n)` checks one that comes from a setting.
+
+- All of a stream's viewers share a frame's count. Neither time nor a new viewer brings tries back, but a later frame that reuses the number has its own.
+- Only the requests stop. Plans go on listing the frame in `repair()`, and if it comes after all, it's handled as usual.
+- Requests for a keyframe have no limit, and use up no tries.
+
+**Too few tries cost keyframes,** since a request or its answer can be lost too. **Five is a good start.** These are the same ten calls as above, with a patience of 16:
+
+| Limit | 1 | 2 | 3 | 4 | 5 | None |
+|-|-|-|-|-|-|-|
+| Keyframes in all ten calls | 17 | 2 | 1 | 1 | 0 | 0 |
+
 ## Speed
 
 An update takes about 5 to 8 ns for each viewer with 10 to 1,000 viewers, and about 5 to 20 ns with a million, depending on the machine and its load. That's with up to 5% of frames lost (bench/main.stet). With a whole window of frames held, it takes about 400 ns, or 1,400 ns if they're overdue.
@@ -103,7 +117,11 @@ The proofs assume that a viewer is always given the same stream, that it's calle
   - No plan gives up on a frame that a held one needs, or on one that's older than a missing frame that a held one needs. A keyframe can still replace the second kind.
   - A plan asks for a keyframe if it leaves the viewer waiting to show an overdue frame of layer 0, with no usable frame after it.
 - **Restarts.** From a restart that the stream notices until it accepts a keyframe, every plan asks for one, even for a viewer that joins meanwhile. Fewer than 65 different numbers never restart a stream, however often they're repeated (core/repeats.stet).
-- **Requests.** A requester asks for just what a plan wants, less what it asked for within `retry_after`. It forgets a request only when it makes another for a frame that's a multiple of 64 away.
+- **Requests.** A requester asks for just what a plan wants, less what it asked for within `retry_after`, and with a limit, less the frames that have no try left. It forgets a request only when it makes another for a frame that's a multiple of 64 away.
+- **Tries.** These hold for any number of viewers' plans, given in any order and at any times, until the stream has moved by 2^64 frames (core/tries.stet). A number that's reused after a lap or a noticed restart is a new frame.
+  - No frame is requested more times than the limit.
+  - The limit holds back no frame that has had fewer, unless a later one has been requested whose number is a multiple of 64 away. By then it has left the window.
+  - A requester with a limit asks for a keyframe just when one without would, given the same plans.
 - No call panics. Every call that changes a stream, a viewer or a requester ends, and none of them allocates.
 
 ## What's only tested
@@ -116,4 +134,4 @@ Long random runs, with restarts, late viewers and a patience that changes, compa
 - That a keyframe which arrives too late to help doesn't end a request.
 - When else a keyframe is requested, as for a higher layer that's stuck, and that none is requested for no reason.
 
-Other tests check that pictures recover in simulated calls that lose and reorder frames on both links, what a patience saves in such a call, a set's `size()` and `is_empty()`, and a viewer's size.
+Other tests check that pictures recover in simulated calls that lose and reorder frames on both links, what a patience or a limit on tries saves and costs in such a call, a set's `size()` and `is_empty()`, and a viewer's size.
