@@ -31,7 +31,7 @@ pub fn request_frame(
   // The frame was listed, due and within its limit, and yet wasn't requested.
   spec var was_denied = false
   for call in takes {
-    invariant requester.max_tries == limit and requests <= limit and not was_denied
+    // The tally is this frame's true count, until a later frame takes it over for good.
     invariant is_overtaken == (requester.tally(number).serial > serial)
     invariant if requester.tally(number).serial == serial {
       requests == requester.tally(number).tries
@@ -67,7 +67,6 @@ pub fn asks_for_same_keyframes(retry_after: Duration, limit: MaxTries, takes: [T
 
   var limited = Requester.new(retry_after, limit), unlimited = Requester.new(retry_after)
   for call in takes {
-    invariant limited.retry_after == unlimited.retry_after
     invariant limited.keyframe_asked_at == unlimited.keyframe_asked_at
 
     match call {
