@@ -34,3 +34,25 @@ Only tests would catch code that:
 - drops any frame before a keyframe, or holds one and repairs its needs for no purpose.
 - ends a request at a keyframe that's too late, or asks for a keyframe in every plan.
 - leaves a lost frame's dependents in `usable()`, or never resends anything.
+
+## 2027-01-08
+
+**I found no bug.** I read the code and the claims, looking hardest at patience and the limit on tries, which are new since the last review. From another project I ran the README's example, and tried the edges of the window, the wrap, the layers and the retry time, old plans, restarts and the gaps below.
+
+I also played 6,680 random calls of 400 frames, with three viewers, six patterns of dependencies, losses, copies, late reports, joins, and changes of layer and patience. A separate checker judged what was forwarded, resent, called usable and requested. A third of the calls only reordered and repeated frames, so each viewer had to get its layers in full with no keyframe. None failed.
+
+### Gaps for the owner to decide
+README.md or NOTES.md allows each, but they could hurt a user. The worst are first. Frame 0 is a keyframe, and a frame needs the one before it unless it says otherwise. In *three layers*, each multiple of 4 is in layer 0 and reaches 4 back, the other even frames are in layer 1 and reach 2 back, and the odd ones are in layer 2. The viewer takes every layer.
+
+| Input | What it does |
+|-|-|
+| The limit is 5, and the retry time 200 ms. 0 and 2 arrive, and then the picture is still, with an update every 100 ms. | It asks for 1 five times in 800 ms. For the rest of an hour it asks for nothing, not even a keyframe, at a patience of 0, 16 or 63. So a second's outage can leave a shared screen out of date until more frames come. |
+| The limit is 5. 0 to 64, 66 and 65 arrive. A minute later the sender restarts, and the server makes a new stream and viewer but keeps its requester. 0 and 2 to 69 arrive. | It never asks for 1, and needs a keyframe at 65. With no limit, or a new requester, it asks at once. After a five-minute call, only 54 of the next one's 200 losses were requested. **NOTES.md's advice leads here,** since it says to "make a new stream and new viewers". README.md rightly says all three. |
+| Three layers, and a patience of 16. 2, 14, 26 and every twelfth frame after them are never repaired. | Each loss keeps the earlier ones waiting, so it needs a keyframe at 66, just as with the default patience. Losses 20 apart cost none. |
+| Three layers, and a patience of 16. 0 to 64 arrive without 1 and 62, and then 1. | It needs a keyframe, although no frame needs 1, since the missing 62 might. With 62 there, it needs none. |
+| Three layers, and a patience of 16. 0 to 65 are sent, and 1 is reported lost. | It needs a keyframe, although no frame needs 1. The same report a frame earlier costs nothing. |
+| Three layers. 0 to 60 arrive without 58, and a viewer joins with a patience of 16. | It's sent 59 frames at once, including every overdue one. With 58 there, it's sent 28. |
+| Each multiple of 32 is in layer 0 and reaches 32 back. The rest are in layer 1, and need the last of those. The patience is 16, and 32 never arrives. | The picture freezes at 31, but it needs no keyframe until 81, when 64 is overdue. The missing 32 doesn't count, since its layer is unknown. |
+| A setting of 0 or 256 is passed straight on, as `Requester.new(200ms, MaxTries.of(n))`. | That compiles and means no limit, since a refused number and no limit are both `none`. |
+
+The gap about an old plan seems harmless, since the frame that it doesn't request has left the window. The benchmark took 9 to 12 ns an update with 10 to 1,000 viewers, where README.md says 5 to 8, but that was one run on one machine.
