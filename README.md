@@ -66,8 +66,8 @@ A frame can only be sent or repaired while all that it needs is among the last 6
 ## Choosing a patience
 
 A viewer's *patience* is 0 to 255 frames. A frame is *overdue* if it's more than that behind the stream's newest, and otherwise it's *timely*. A new viewer has 63, and at that or more it waits for everything until it leaves the window. With less:
-- Overdue frames above layer 0 are given up, at no cost in keyframes. They aren't sent, repaired or resent unless a timely or base frame needs them, or may. So a viewer that joins gets the base layer, and of the rest only the recent frames and what those need.
-- The base layer is never given up. If the picture is frozen at an overdue base frame, the viewer asks for a keyframe without waiting for the window to pass.
+- Overdue frames above layer 0 are given up, which in itself costs no keyframe. They aren't sent, repaired or resent unless a timely or base frame needs them, or may. So a viewer that joins usually gets the base layer, and of the rest only the recent frames and what those need. If one of those is waiting for a missing frame, it also gets the overdue ones before that.
+- The base layer is never given up. If the picture is frozen at an overdue base frame, the viewer asks for a keyframe without waiting for the window to pass. Only a frame that has reached the server counts, since a missing one's layer is unknown.
 
 **A patience should cover about four round trips, and the furthest that a higher layer reaches back.** At 30 frames a second, with a round trip of 130 ms, that's 16.
 
@@ -85,7 +85,7 @@ These are the keyframes requested in ten simulated calls of five minutes each, w
 
 - All of a stream's viewers share a frame's count. Neither time nor a new viewer brings tries back, but a later frame that reuses the number has its own.
 - Only the requests stop. Plans go on listing the frame in `repair()`, and if it comes after all, it's handled as usual.
-- Requests for a keyframe have no limit, and use up no tries.
+- Requests for a keyframe have no limit, and use up no tries. But running out of tries doesn't cause one, so a still picture stays out of date until more frames come.
 
 **Too few tries cost keyframes,** since a request or its answer can be lost too. **Five is a good start.** These are the same ten calls as above, with a patience of 16:
 
@@ -99,28 +99,33 @@ An update takes about 5 to 8 ns for each viewer with 10 to 1,000 viewers, and ab
 
 ## What's proved
 
-The proofs assume that a viewer is always given the same stream, that it's called at least once in every 131,071 frames, and that its plans are carried out. They also take two frames with the same number to be the same frame, until the numbers wrap or the stream notices a restart. That takes 65 rising numbers that are too old. So it doesn't notice one that goes back by less than about 128, or somewhat more if frames are lost, reordered or stale, and then forwards frames that can't be shown.
+The proofs assume these, and nothing checks them:
+- A viewer is always given the same stream, it's called at least once in every 131,071 frames, and its plans are carried out.
+- A requester is only given plans from one stream. If one with a limit is kept for a new stream, it can refuse frames that it has never asked for.
+- Two frames with the same number are the same frame, until the numbers wrap or the stream notices a restart. Noticing takes 65 rising numbers that are too old. So a stream misses a restart that goes back by less than about 128, or somewhat more if frames are lost, reordered or stale. Viewers are then sent frames that they can't show.
+
+Given those, these are proved:
 
 - **Dependencies.** A frame is forwarded only if it was accepted, is in the viewer's layers, and all that it needs was forwarded to that viewer before it. No frame is forwarded twice, or both forwarded and dropped. That's proved of the numbers that you give and get, over a call of any length, with wraps, restarts and a viewer that joins late (core/whole_call.stet). After a restart every frame counts as new, even if its number was used before.
 - **Numbers.** A stream accepts, refuses and restarts just as NOTES.md says, and keeps each frame under its own number until it leaves the window. A report changes whether that one frame counts as lost, and no other. A loop over a set gives just the numbers that it `has`, oldest first.
 - **Wrapping.** Adding any amount to every frame number, so that they wrap somewhere else, changes no answer of a stream, a viewer, a requester or `has` (core/proved.stet).
 - **Forwarding at once.** A frame that's in the viewer's layers, is timely or of layer 0, has no keyframe after it and needs only `usable()` frames is forwarded by the next call, unless it was forwarded or dropped before. A frame is held only while it needs one that hasn't been sent, and none that was dropped.
-- **Dropping.** A frame is dropped only if it's above the viewer's layer, has a keyframe after it, is overdue and above layer 0, needs a dropped frame or is beyond repair. The last means that it needs a frame that has left the window, or a sent one that isn't usable, and then the plan asks for a keyframe.
+- **Dropping.** A frame is dropped only if it's above the viewer's layer, has a keyframe after it, is overdue and above layer 0, or needs a frame that was dropped, has left the window, or was sent and isn't usable. For those last two, the plan asks for a keyframe.
 - **Repairs.** A frame is listed for repair or resent only if it's *needed*, and every needed frame that hasn't arrived is listed.
   - A viewer is *waiting to show* its held frames. It's also waiting to show the sent frames in its layers that aren't usable and have no keyframe after them, apart from overdue ones above layer 0, and lost ones with a usable frame after them. All of those are needed, though a sent one may be left out if the plan asks for a keyframe.
   - So is each frame in the window that a needed one depends on, if it isn't usable.
   - Nothing else is, except that a missing frame may be needed because the next one is missing and needed.
 - **Keyframes.** When a frame that was needed at the viewer's last call leaves the window, every plan asks for a keyframe until one forwards a frame of layer 0 that needs nothing. The same holds from any plan that drops a frame of layer 0 with no keyframe after it.
 - **Patience.** Only `set_patience` changes it. Here a *wanted* frame is one that's timely or of layer 0, is in the viewer's layers and has no keyframe after it.
-  - A frame is forwarded, held, resent or listed for repair only if it's wanted, or a wanted one may need it, directly or through others. A missing frame may need any that's older. The wanted one was still to be sent when the call began, or for a repair or a resend, may have been sent without being usable.
+  - A frame is forwarded, held, resent or listed for repair only if it's wanted, or a wanted one may need it, directly or through others. A missing frame may need any that's older. A wanted frame counts here if no earlier plan has forwarded or dropped it. For a repair or a resend, it also counts if it was sent and isn't usable.
   - A wanted frame is dropped only if it rests on one that's above the viewer's layers, was dropped by an earlier plan, has left the window, or was sent and isn't usable. So it's never dropped because the same plan gave up on what it needs.
-  - No plan gives up on a frame that a held one needs, or on one that's older than a missing frame that a held one needs. A keyframe can still replace the second kind.
-  - A plan asks for a keyframe if it leaves the viewer waiting to show an overdue frame of layer 0, with no usable frame after it.
+  - No plan drops a frame while it still holds one that needs it. While a held frame needs a missing one, no frame before the missing one is dropped just for being overdue.
+  - A plan asks for a keyframe if it leaves the viewer waiting to show an overdue frame of layer 0, with no usable frame after it. A missing frame doesn't count.
 - **Restarts.** From a restart that the stream notices until it accepts a keyframe, every plan asks for one, even for a viewer that joins meanwhile. Fewer than 65 different numbers never restart a stream, however often they're repeated (core/repeats.stet).
-- **Requests.** A requester asks for just what a plan wants, less what it asked for within `retry_after`, and with a limit, less the frames that have no try left. It forgets a request only when it makes another for a frame that's a multiple of 64 away.
+- **Requests.** A requester asks for just what a plan lists, apart from anything that it asked for within `retry_after`, and any frame that has no try left. It forgets a request only when it makes another for a frame that's a multiple of 64 away.
 - **Tries.** These hold for any number of viewers' plans, given in any order and at any times, until the stream has moved by 2^64 frames (core/tries.stet). A number that's reused after a lap or a noticed restart is a new frame.
   - No frame is requested more times than the limit.
-  - The limit holds back no frame that has had fewer, unless a later one has been requested whose number is a multiple of 64 away. By then it has left the window.
+  - The limit holds back no frame that still has tries, with one exception: a frame in an old plan, once a later one a multiple of 64 away has been requested. By then the old one has left the window.
   - A requester with a limit asks for a keyframe just when one without would, given the same plans.
 - No call panics. Every call that changes a stream, a viewer or a requester ends, and none of them allocates.
 
@@ -128,6 +133,7 @@ The proofs assume that a viewer is always given the same stream, that it's calle
 
 Long random runs, with restarts, late viewers and a patience that changes, compare every decision with a plain version that has no bits and no wrapping. Others judge the plans by what a viewer could show. Only they and the examples check these:
 - That `usable()` leaves out a frame whose dependency was lost, however late that's reported. It's proved to hold only sent frames that aren't lost, and all of those whose dependencies it holds. The proofs of forwarding at once, dropping, repairs, keyframes and patience take its word for what a viewer can show.
+- That a frame is forwarded while one that it needs is being resent. The proofs would also allow dropping it and asking for a keyframe.
 - That a needed loss is resent once for each report, and that a whole burst of missing frames is repaired at once.
 - Which frames before a keyframe are kept for a later frame's sake, and for how long.
 - That giving up on an overdue frame costs no keyframe, then or later.
