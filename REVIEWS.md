@@ -56,3 +56,24 @@ README.md or NOTES.md allows each, but they could hurt a user. The worst are fir
 | A setting of 0 or 256 is passed straight on, as `Requester.new(200ms, MaxTries.of(n))`. | That compiles and means no limit, since a refused number and no limit are both `none`. |
 
 The gap about an old plan seems harmless, since the frame that it doesn't request has left the window. The benchmark took 9 to 12 ns an update with 10 to 1,000 viewers, where README.md says 5 to 8, but that was one run on one machine.
+
+## 2027-01-08, second review
+
+**I found no bug.** I read the code and the viewer's claims, and looked where the last review hadn't: recovery from outages, other shapes of stream, and odd reports. From another project I ran these, and none failed:
+- Every stream of five frames in two layers, in every order, for a viewer of each layer with a patience of 0, 1 and 63. That's 23.6 million runs, in which a separate checker judged what was forwarded, held and requested.
+- 8,000 calls with a sender that answers, outages of up to 150 frames, reordering by up to 40, 9,663 jumps in numbering, and changes of layer and patience. The eight shapes included spatial layers, independent layers and references up to 63 back. Within 105 frames of the trouble's end, a decoder could show everything again, and the keyframes had stopped.
+- In the same calls, a twin of each viewer, whose higher layers were renumbered up to 255 and which got a redundant call after every plan. No decision differed. Keeping data at `number % 64` always gave the right number.
+
+### Gaps for the owner to decide
+README.md or NOTES.md allows each, and the worst are first. The frames and *three layers* are as in the last review. The viewer takes every layer and has the default patience unless it says otherwise.
+
+| Input | What it does |
+|-|-|
+| Three layers, and a viewer of layer 0. 0 to 80 arrive, and then it reports 1 lost, which it was never sent. | It needs a keyframe, and drops 84 and every later frame until one comes, although it could show them. A viewer that reports gaps in the numbers late can so freeze its own picture, and cost everyone a keyframe. Reporting 60,000, which the stream never had, does the same to a plain chain. |
+| Three layers, and a viewer of layer 0. 0 to 7 arrive without 4, and then the picture is still. | In 1,000 updates it asks for nothing, although 5 and 6 need 4, so it stays out of date until more frames come. If only 1 to 3 arrive, it has no picture at all and asks for nothing. |
+| 0 to 1,000 arrive, and the sender restarts with keyframe 0 without the server knowing. | It refuses 0 to 63 and asks for nothing, however long they take. It needs another keyframe at 64. **NOTES.md says that "a restart at a keyframe costs no other",** but that's true only if the keyframe is the 65th frame, and not the sender's first. |
+| After a restart the server makes everything anew, as README.md says. 0 to 2 arrive, then a late 5,000 from the old numbering, and then 3 onward, with a keyframe at 7. | It needs a keyframe from 5,000 on, but refuses 3 to 66, including that keyframe. |
+| 0 is in layer 1 and needs nothing, and 1 is the keyframe. Each later frame needs the one 2 back, and is in that one's layer. 1 arrives just before 0. | It drops 0 and all of layer 1, and needs no keyframe until 66. In the other order it forwards everything. |
+| A stream's first frames are 100 onward, and the sender repairs nothing. | It asks only for 99, and has no picture and needs no keyframe until 163. With a patience of 16, that's 117. |
+| 0 to 5 are sent. Two reports cross, so 5 is reported received and then lost. The viewer doesn't acknowledge the second copy. | It resends 5. At 68 it needs a keyframe and starts dropping every frame, although the viewer has missed none. |
+| Each multiple of 32 is in layer 0 and reaches 32 back. The rest are a chain of their own in layer 1. 32 is reported lost at 34. | It never resends 32, since the picture has moved on. When 64 needs it, it's too late, so 64 is dropped and costs a keyframe. |
