@@ -7,12 +7,12 @@ data Server { call: Call, requester: Requester, first: Int, start: MonotonicTime
 // A plan, and what the sender was asked because of it.
 data Outcome { plan: Plan, requested: List<Int>, requested_keyframe: Bool }
 
-// Keyframe 0 has been forwarded. Each test runs twice, once with numbers that wrap at frame 2.
+// Keyframe 0 has been forwarded. Each test is run again with numbers that wrap at frames 2 and 6.
 fn Server.new(max_tries: MaxTries?, max_layer: Layer = 0, retry_after: Duration = 100ms) -> Server {
   var server = Server {
     call: Call.new(max_layer),
     requester: Requester.new(retry_after, max_tries),
-    first: each(0, 65_534),
+    first: each(0, 65_534, 65_530),
     start: Clock.monotonic(),
   }
 
@@ -46,6 +46,8 @@ fn Server.update(edit self, at: Duration) -> Outcome {
 fn Server.update_other(edit self, edit viewer: Viewer, at: Duration) -> Outcome {
   @carry_out(viewer.update(@call.stream), at)
 }
+
+fn Outcome.is_silent(self) -> Bool { @requested == [] and not @requested_keyframe }
 
 test "a limit is from 1 to 255" {
   expect [0, 1, 255, 256].filter(limit => MaxTries.of(limit) is not none) == [1, 255]
@@ -193,4 +195,72 @@ test "an old plan brings back no tries, for its own frame or the one a window la
 
   expect server.carry_out(early.plan, at: 300ms).requested == []
   expect server.update(at: 400ms).requested == []
+}
+
+test "a still picture gets a keyframe once its tries have run out, until it can move on" {
+  max_tries: MaxTries? = each(5, none)
+  var server = Server.new(max_tries, max_layer: 2, retry_after: 200ms)
+  for ms in 0..=1400 by 100 {
+    outcome = if ms == 0 { server.arrive(2, at: 0ms) } else { server.update(at: 1ms * ms) }
+    has_run_out = max_tries is not none and ms >= 1000
+    expect outcome.requested == if ms % 200 == 0 and not has_run_out { [1] } else { [] }
+    expect outcome.requested_keyframe == (ms % 200 == 0 and has_run_out)
+    expect not outcome.plan.needs_keyframe()
+  }
+
+  is_repaired = each(true, false)
+  answer = if is_repaired {
+    server.arrive(1, at: 1600ms)
+  } else {
+    server.arrive_keyframe(3, 1600ms)
+  }
+
+  expect server.numbers(answer.plan.forward()) == if is_repaired { [1, 2] } else { [3] }
+  expect answer.is_silent()
+  for ms in 1700..=5000 by 100 { expect server.update(at: 1ms * ms).is_silent() }
+}
+
+test "that keyframe waits until every listed frame's last try has had its time" {
+  var server = Server.new(max_tries: 1, max_layer: 2, retry_after: 200ms)
+  expect server.arrive(2, at: 0ms).requested == [1]
+  expect server.arrive(4, at: 100ms).requested == [3]
+  expect server.update(at: each(200ms, 299ms)).is_silent()
+  expect server.update(at: 300ms).requested_keyframe
+}
+
+test "a held frame of any layer gets that keyframe, unless the viewer can show a newer one" {
+  var server = Server.new(max_tries: 1, max_layer: 2, retry_after: 200ms)
+  _ = server.arrive(1, at: 0ms, layer: 2)
+  expect server.arrive(3, at: 0ms, layer: 2).requested == [2]
+
+  has_moved_on = each(false, true)
+  if has_moved_on {
+    plan = server.call.arrive(server.first + 4, needs: [server.first])
+    expect server.carry_out(plan, at: 0ms).is_silent()
+  }
+
+  for ms in 100..=5000 by 100 {
+    outcome = server.update(at: 1ms * ms)
+    expect server.numbers(outcome.plan.repair()) == [2] and outcome.requested == []
+    expect outcome.requested_keyframe == (ms % 200 == 0 and not has_moved_on)
+  }
+}
+
+test "that keyframe shares its retry time with one that a plan needs" {
+  var server = Server.new(max_tries: 1)
+  _ = server.arrive(2, at: 0ms)
+  expect server.update(at: 100ms).requested_keyframe
+
+  outcome = server.arrive(70, at: 199ms)
+  expect outcome.plan.needs_keyframe() and not outcome.requested_keyframe
+  expect server.update(at: 200ms).requested_keyframe
+}
+
+test "a frame that reuses a number isn't taken to have run out" {
+  var server = Server.new(max_tries: 1)
+  _ = server.arrive(2, at: 0ms)
+  for number in [32_768, 65_536] { _ = server.arrive_keyframe(number, at: 1s) }
+
+  plan = server.call.arrive(server.first + 2, needs: [server.first + 1])
+  expect not server.requester.take_keyframe(plan, server.start + 1h)
 }
