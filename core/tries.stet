@@ -1,4 +1,4 @@
-// This file is only here for its proofs of rules 13 and 14. They count what a requester has
+// This file is only here for its proofs of rules 13 to 15. They count what a requester has
 // answered, and don't take its own tallies' word for it.
 
 import ./frames { Frame, FrameNumber, Serial }
@@ -81,6 +81,24 @@ pub fn asks_for_same_keyframes(retry_after: Duration, limit: MaxTries, takes: [T
   }
 
   true
+}
+
+// Whatever a requester has been through, a stalled viewer's plan never leaves it silent for longer
+// than its retry time.
+pub fn asks_for_something(
+  edit requester: Requester,
+  edit viewer: Viewer,
+  stream: Stream,
+  event: Event,
+  now: MonotonicTime,
+) -> Bool {
+  proved require requester.is_due(requester.keyframe_asked_at, now)
+  proved require every number: FrameNumber { requester.is_due(requester.asked_at(number), now) }
+
+  claim if viewer.is_stalled(stream.history) { result }
+
+  plan = apply(edit viewer, stream, event, 0)
+  not requester.take_repairs(plan, now).is_empty() or requester.take_keyframe(plan, now)
 }
 
 // A serial stands for one frame. Any two viewers' plans agree on it while the frame stays in the

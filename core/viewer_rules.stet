@@ -401,6 +401,15 @@ spec fn asks_if_frozen(viewer: Viewer, history: History) -> Bool {
   }
 }
 
+// The viewer holds a frame that's newer than any it can show.
+internal spec fn Viewer.is_stalled(self, history: History) -> Bool {
+  any age in 0..64 { includes(@held(history), age) and not @can_show_newer(age) }
+}
+
+spec fn Viewer.can_show_newer(self, age: Age) -> Bool {
+  any newer in 0..64 { newer < age and includes(@usable, newer) }
+}
+
 spec fn has_new_keyframe(history: History, sent: u64) -> Bool {
   any age in 0..64 {
     history.has_latest_keyframe_at(age) and not includes(sent, age)
