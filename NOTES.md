@@ -1,8 +1,5 @@
 # Notes
 
-## Open questions
-- Should a number get new tries when it comes to mean another frame? The ticket on tries gives each *number* a count. Taken strictly, a loss would never be requested if its number had run out 65,536 frames earlier, which breaks rule 2. So each *frame* has a count, and a number starts again after a lap or a noticed restart.
-
 ## Rules that must always hold
 1. A viewer is never sent a frame unless it was first sent every frame that this one needs.
 2. Wrapping frame numbers changes no decision.
@@ -18,6 +15,7 @@
 12. A viewer that's left waiting to show an overdue base frame, and can show nothing newer, asks for a keyframe.
 13. A missing frame is never requested more times than its requester's limit on tries, however many viewers are waiting for it.
 14. A limit on tries never holds back a request for a keyframe.
+15. A requester never stops asking while its viewer holds a frame newer than any it can show.
 
 A frame is *overdue* if it's more than the viewer's patience behind the stream's newest, and otherwise it's *timely*. An overdue frame above layer 0 isn't wanted for its own sake, so in these notes a viewer "wants" or "needs" one only for the sake of another.
 
@@ -49,5 +47,6 @@ A frame is *overdue* if it's more than the viewer's patience behind the stream's
 - A Requester's retry time goes by a frame's number alone. So if a restart reuses a number that was just requested, the new request waits for that one's retry.
 - A Requester has a limit of 1 to 255 tries, or none, from when it's made. Each request for a frame is a try. One that the retry time holds back isn't, and nor is a request for a keyframe.
 - All of a stream's viewers share a frame's count, and nothing brings its tries back. Plans go on listing a frame that has run out, and it's handled as usual if it comes.
+- A Requester also asks for a keyframe if a plan leaves its viewer holding a frame newer than any usable one, and every frame that the plan lists for repair has used all its tries, the last at least the retry time ago. That doesn't make the plan itself need one. All requests for a keyframe share one retry time, so such a request can be the one that a later plan's has to wait for.
 - A frame that reuses a number, a lap later or after a noticed restart, has its own tries.
-- A Requester may be given plans in any order. With a limit, an old plan's frame isn't requested once a later frame has been whose number is a multiple of 64 away. Its count is forgotten by then, and it has left the window.
+- A Requester may be given plans in any order. With a limit, an old plan's frame isn't requested once a later frame has been whose number is a multiple of 64 away. It has left the window by then and its count is forgotten, so it counts as having run out.

@@ -85,7 +85,8 @@ These are the keyframes requested in ten simulated calls of five minutes each, w
 
 - All of a stream's viewers share a frame's count. Neither time nor a new viewer brings tries back, but a later frame that reuses the number has its own.
 - Only the requests stop. Plans go on listing the frame in `repair()`, and if it comes after all, it's handled as usual.
-- Requests for a keyframe have no limit, and use up no tries. But running out of tries doesn't cause one, so a still picture stays out of date until more frames come.
+- If the viewer is left holding a frame newer than any it can show, the requester asks for a keyframe instead. It starts a retry time after the last try for the last of the frames that the plan lists. The plan itself may need none, so give every plan to `take_keyframe`.
+- Requests for a keyframe have no limit, use up no tries, and all share one retry time.
 
 **Too few tries cost keyframes,** since a request or its answer can be lost too. **Five is a good start.** These are the same ten calls as above, with a patience of 16:
 
@@ -122,11 +123,12 @@ Given those, these are proved:
   - No plan drops a frame while it still holds one that needs it. While a held frame needs a missing one, no frame before the missing one is dropped just for being overdue.
   - A plan asks for a keyframe if it leaves the viewer waiting to show an overdue frame of layer 0, with no usable frame after it. A missing frame doesn't count.
 - **Restarts.** From a restart that the stream notices until it accepts a keyframe, every plan asks for one, even for a viewer that joins meanwhile. Fewer than 65 different numbers never restart a stream, however often they're repeated (core/repeats.stet).
-- **Requests.** A requester asks for just what a plan lists, apart from anything that it asked for within `retry_after`, and any frame that has no try left. It forgets a request only when it makes another for a frame that's a multiple of 64 away.
+- **Requests.** A requester asks for just what a plan lists, apart from anything that it asked for within `retry_after`, and any frame that has no try left. It adds a keyframe just as "Limiting tries" says. It forgets a request only when it makes another for a frame that's a multiple of 64 away.
 - **Tries.** These hold for any number of viewers' plans, given in any order and at any times, until the stream has moved by 2^64 frames (core/tries.stet). A number that's reused after a lap or a noticed restart is a new frame.
   - No frame is requested more times than the limit.
   - The limit holds back no frame that still has tries, with one exception: a frame in an old plan, once a later one a multiple of 64 away has been requested. By then the old one has left the window.
-  - A requester with a limit asks for a keyframe just when one without would, given the same plans.
+  - With or without a limit, a keyframe that a plan needs is requested unless one was within the retry time.
+  - A requester never stops asking while its viewer holds a frame newer than any usable one. If it has asked for nothing within the retry time, that viewer's plan gets a request for a frame or a keyframe.
 - No call panics. Every call that changes a stream, a viewer or a requester ends, and none of them allocates.
 
 ## What's only tested

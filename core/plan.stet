@@ -11,6 +11,8 @@ internal data Decision {
   repair: u64,
   usable: u64,
   needs_keyframe: Bool,
+  // The viewer is left holding a frame that's newer than any usable one.
+  is_stalled: Bool,
 }
 
 // What the server should do for one viewer. The viewer assumes that it's carried out.

@@ -61,41 +61,73 @@ pub fn Requester.take_repairs(edit self, plan: Plan, now: MonotonicTime) -> Fram
 
     age = pop_oldest(edit rest)
     number = plan.newest -% u16(age)
-    edit latest = @repairs[number % window_size]
-    if latest is some(asked) and asked.number == number and now - asked.at < @retry_after {
-      continue
-    }
+    if @awaits_answer(number, now) { continue }
 
     edit tally = @tallies[number % window_size]
     if @max_tries is some(limit) and not tally.take_try(plan.serial_of(number), limit) { continue }
 
-    latest = Asked { number, at: now }
+    @repairs[number % window_size] = Asked { number, at: now }
     due |= only(age)
   }
 
   Frames { newest: plan.newest, window: due }
 }
 
-// Returns whether to request a keyframe now for this plan, and notes it if so.
+// Returns whether to request a keyframe now for this plan, and notes it if so. Call it even if the
+// plan needs none, since it also asks for one when the picture is stuck and the tries have run out.
 pub fn Requester.take_keyframe(edit self, plan: Plan, now: MonotonicTime) -> Bool {
   claim never allocates
   claim terminates
-  claim result == (plan.needs_keyframe() and @is_due(old @keyframe_asked_at, now))
+
+  spec is_last_resort =
+    plan.decision.is_stalled and (old self).are_spent(plan.decision.repair, plan, now)
+  claim result
+    == ((plan.needs_keyframe() or is_last_resort) and @is_due(old @keyframe_asked_at, now))
   claim self == if result { Requester { ..old self, keyframe_asked_at: now } } else { old self }
 
-  if not plan.needs_keyframe() { return false }
+  is_wanted = plan.needs_keyframe() or (plan.decision.is_stalled and @has_given_up(plan, now))
+  if not is_wanted { return false }
   if @keyframe_asked_at is some(at) and now - at < @retry_after { return false }
   @keyframe_asked_at = now
   true
 }
 
+// Whether each of the plan's repairs has used all its tries, and the last has gone unanswered.
+fn Requester.has_given_up(self, plan: Plan, now: MonotonicTime) -> Bool {
+  claim result == @are_spent(plan.decision.repair, plan, now)
+
+  limit = @max_tries else return false
+  var rest = plan.decision.repair
+  while rest != 0 {
+    decreases rest
+    invariant (rest & ~plan.decision.repair) == 0
+    invariant @are_spent(plan.decision.repair & ~rest, plan, now)
+
+    age = pop_oldest(edit rest)
+    number = plan.newest -% u16(age)
+    has_try = @tallies[number % window_size].allows(plan.serial_of(number), limit)
+    if has_try or @awaits_answer(number, now) { return false }
+  }
+
+  true
+}
+
+fn Requester.awaits_answer(self, number: FrameNumber, now: MonotonicTime) -> Bool {
+  asked = @repairs[number % window_size] else return false
+  asked.number == number and now - asked.at < @retry_after
+}
+
 // Returns whether this frame has a try left, and uses it if so. A later frame takes the tally over.
-// An earlier one has left the window and its count is forgotten, so it gets no more tries.
 fn Tally.take_try(edit self, serial: Serial, limit: MaxTries) -> Bool {
+  if not @allows(serial, limit) { return false }
   if serial > @serial { self = Tally { serial } }
-  if serial < @serial or @tries >= limit { return false }
   @tries += 1
   true
+}
+
+// An earlier frame has left the window and its count is forgotten, so it gets no more tries.
+fn Tally.allows(self, serial: Serial, limit: MaxTries) -> Bool {
+  serial > @serial or (serial == @serial and @tries < limit)
 }
 
 // When this frame was last requested, if that's still remembered.
@@ -110,10 +142,20 @@ internal spec fn Requester.is_due(self, asked_at: MonotonicTime?, now: Monotonic
 // Frames share a tally if their numbers are a multiple of 64 apart.
 internal spec fn Requester.tally(self, number: FrameNumber) -> Tally { @tallies[number % 64] }
 
-spec fn Requester.has_try(self, number: FrameNumber, serial: Serial) -> Bool {
+internal spec fn Requester.has_try(self, number: FrameNumber, serial: Serial) -> Bool {
   limit = @max_tries else return true
   tally = @tally(number)
   serial > tally.serial or (serial == tally.serial and tally.tries < limit)
+}
+
+// There's a limit, and each of these frames has no try left and no request within the retry time.
+spec fn Requester.are_spent(self, frames: u64, plan: Plan, now: MonotonicTime) -> Bool {
+  @max_tries is not none and every age in 0..64 {
+    number = plan.newest -% u16(age)
+    if includes(frames, age) {
+      not @has_try(number, plan.serial_of(number)) and @is_due(@asked_at(number), now)
+    }
+  }
 }
 
 spec fn Tally.follows(self, before: Tally, serial: Serial, is_counted: Bool) -> Bool {

@@ -7,6 +7,7 @@ import ./proved { Event, apply }
 import ./requester { MaxTries, Requester, in_window }
 import ./stream { Stream }
 import ./viewer { Viewer }
+import ./window { includes }
 
 // A call of the requester. The plans may be any viewers', in any order, and the times anything.
 pub type Take = repairs(Plan, MonotonicTime) | keyframe(Plan, MonotonicTime)
@@ -61,21 +62,26 @@ pub fn request_frame(
   proof_only(requests <= limit and not was_denied)
 }
 
-// A requester with a limit asks for a keyframe at just the calls at which one without would.
-pub fn asks_for_same_keyframes(retry_after: Duration, limit: MaxTries, takes: [Take]) -> Bool {
+// With or without a limit, only another request within the retry time holds back a keyframe that a
+// plan needs. A limit can add requests, but only for a stalled viewer.
+pub fn holds_back_no_keyframe(retry_after: Duration, max_tries: MaxTries?, takes: [Take]) -> Bool {
   claim result
 
-  var limited = Requester.new(retry_after, limit), unlimited = Requester.new(retry_after)
+  var requester = Requester.new(retry_after, max_tries), requested_at: MonotonicTime? = none
   for call in takes {
-    invariant limited.keyframe_asked_at == unlimited.keyframe_asked_at
+    invariant requester.keyframe_asked_at == requested_at
 
     match call {
+      :repairs(plan, now) => _ = requester.take_repairs(plan, now)
       :keyframe(plan, now) => {
-        if limited.take_keyframe(plan, now) != unlimited.take_keyframe(plan, now) { return false }
-      }
-      :repairs(plan, now) => {
-        _ = limited.take_repairs(plan, now)
-        _ = unlimited.take_repairs(plan, now)
+        is_due = if requested_at is some(at) { now - at >= retry_after } else { true }
+        may_ask = plan.needs_keyframe() or (plan.decision.is_stalled and max_tries is not none)
+        if requester.take_keyframe(plan, now) {
+          if not (is_due and may_ask) { return false }
+          requested_at = now
+        } else if is_due and plan.needs_keyframe() {
+          return false
+        }
       }
     }
   }
@@ -92,13 +98,47 @@ pub fn asks_for_something(
   event: Event,
   now: MonotonicTime,
 ) -> Bool {
-  proved require requester.is_due(requester.keyframe_asked_at, now)
-  proved require every number: FrameNumber { requester.is_due(requester.asked_at(number), now) }
+  proved require has_been_silent(requester, now)
 
   claim if viewer.is_stalled(stream.history) { result }
 
   plan = apply(edit viewer, stream, event, 0)
-  not requester.take_repairs(plan, now).is_empty() or requester.take_keyframe(plan, now)
+  proof viewer.lists_a_repair(stream.history, plan.decision)
+  takes_something(edit requester, plan, now)
+}
+
+fn takes_something(edit requester: Requester, plan: Plan, now: MonotonicTime) -> Bool {
+  proved require has_been_silent(requester, now)
+
+  claim if plan.decision.is_stalled and plan.decision.repair != 0 { result }
+
+  spec before = requester
+  requested = requester.take_repairs(plan, now)
+  if not requested.is_empty() { return true }
+
+  prove every age in 0..64 {
+    number = plan.newest -% u16(age)
+    if includes(plan.decision.repair, age) {
+      not requester.has_try(number, plan.serial_of(number))
+        and requester.is_due(requester.asked_at(number), now)
+    }
+  } by {
+    spec listed = plan.newest -% u16(age)
+    prove not requested.has(listed) and in_window(listed, plan.newest) == listed
+    prove plan.repair().has(listed) == includes(plan.decision.repair, age)
+  }
+
+  prove if plan.decision.repair != 0 {
+    includes(plan.decision.repair, plan.decision.repair.trailing_zeros())
+  }
+
+  requester.take_keyframe(plan, now)
+}
+
+// Nothing has been requested within the retry time.
+spec fn has_been_silent(requester: Requester, now: MonotonicTime) -> Bool {
+  requester.is_due(requester.keyframe_asked_at, now)
+    and every number: FrameNumber { requester.is_due(requester.asked_at(number), now) }
 }
 
 // A serial stands for one frame. Any two viewers' plans agree on it while the frame stays in the

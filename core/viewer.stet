@@ -236,7 +236,15 @@ inline fn Viewer.decide_quickly(edit self, history: History) -> Decision? {
   @usable |= forward
   @withheld |= drop
   @needed = 0
-  Decision { resend: 0, forward, drop, repair: 0, usable: @usable, needs_keyframe: @needs_keyframe }
+  Decision {
+    resend: 0,
+    forward,
+    drop,
+    repair: 0,
+    usable: @usable,
+    needs_keyframe: @needs_keyframe,
+    is_stalled: false,
+  }
 }
 
 fn Viewer.decide(edit self, history: History) -> Decision {
@@ -282,6 +290,7 @@ fn Viewer.decide(edit self, history: History) -> Decision {
     repair: @needed & ~history.arrived,
     usable: @usable,
     needs_keyframe: @needs_keyframe,
+    is_stalled: (@held(history) & ~before_newest(@usable)) != 0,
   }
 }
 

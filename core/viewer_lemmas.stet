@@ -69,6 +69,25 @@ internal proof fn Viewer.gets_latest_keyframe(
   }
 }
 
+// The oldest held frame can only be waiting for a missing one.
+internal proof fn Viewer.lists_a_repair(self, history: History, decision: Decision) {
+  require holds_nothing_back(decision.drop, self, history)
+  require repairs_just_what_matters(decision, self, history), tracks_needs(decision, self, history)
+
+  claim if @is_stalled(history) { decision.is_stalled and decision.repair != 0 }
+
+  if @held(history) != 0 {
+    spec oldest = oldest_of(@held(history))
+    prove is_settled(oldest, self, history)
+    spec missing = oldest_of(history.needs(oldest) & ~@sent)
+    prove missing > oldest and not includes(@held(history), missing)
+    prove not includes(history.arrived, missing)
+    prove holds_up(missing, @needed, @usable, history)
+    prove includes(@needed, missing)
+    prove includes(decision.repair, missing)
+  }
+}
+
 proof fn may_send_one_more(before: u64, sent: u64, age: Age, history: History, max_layer: Layer) {
   require may_send(sent & ~before, history, sent, max_layer)
 
@@ -420,7 +439,7 @@ proof fn settles_nothing_wanted(
     prove is_explained(age, unwanted, expired, after, history)
     if not history.reaches_outside(age) {
       spec blocking = history.needs(age) & (after.withheld | expired)
-      spec other = one_of(blocking)
+      spec other = oldest_of(blocking)
       prove includes(history.needs(age), other)
       prove includes(before.held(history) & ~unwanted, age)
       prove not includes(unwanted, other)
@@ -434,8 +453,11 @@ proof fn settles_nothing_wanted(
   }
 }
 
-spec fn one_of(frames: u64) -> Age {
+spec fn oldest_of(frames: u64) -> Age {
   claim if frames != 0 { includes(frames, result) }
+  claim every age in 0..64 {
+    if includes(frames, age) { age <= result }
+  }
 
   if frames == 0 { 0 } else { max_age - frames.leading_zeros() }
 }

@@ -386,6 +386,7 @@ spec fn tracks_needs(decision: Decision, after: Viewer, history: History) -> Boo
     and (decision.resend & ~after.needed) == 0
     and (decision.repair & ~after.needed) == 0
     and decision.needs_keyframe == after.needs_keyframe
+    and decision.is_stalled == after.is_stalled(history)
 }
 
 // Rule 12: the picture isn't left stuck at an overdue base frame with no keyframe on its way.

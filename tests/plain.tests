@@ -196,9 +196,13 @@ fn PlainCall.is_timely_or_base(self, number: Int) -> Bool {
   not @is_overdue(number) or @frames[number].layer == 0
 }
 
-fn PlainCall.unwanted(self) -> List<Int> {
+pub fn PlainCall.held(self) -> List<Int> {
   window = List.filled_by(64, index => @oldest() + index)
-  held = window.filter(n => @frames.has(n) and not @sent.has(n) and not @withheld.has(n))
+  window.filter(n => @frames.has(n) and not @sent.has(n) and not @withheld.has(n))
+}
+
+fn PlainCall.unwanted(self) -> List<Int> {
+  held = @held()
   waiting =
     held.filter(n => @is_timely_or_base(n) and @frames[n].layer <= @max_layer and n >= @keyframe)
   waited_for = @with_unmet_needs(waiting)

@@ -328,7 +328,7 @@ test "each request is made at once, and again only when its time is up" (seed: u
   check_requests(seed, retry_after: 100ms, max_tries: none)
 }
 
-test "a limit stops just the requests for frames that have had their tries" (seed: u64) {
+test "a frame gets just its tries, and then a stalled viewer gets a keyframe" (seed: u64) {
   check_requests(seed, retry_after: each(0ms, 100ms), max_tries: each(1, 3))
 }
 
@@ -352,7 +352,11 @@ fn check_requests(seed: u64, retry_after: Duration, max_tries: MaxTries?) {
       tries.increment(number)
     }
 
-    is_keyframe_due = wanted.needs_keyframe and now >= keyframe_due
+    has_given_up = max_tries is some(limit)
+      and wanted.repair.all(number => tries.get(number) == limit and now >= repair_due[number])
+    is_stalled = trial.plain.held().any(held => wanted.usable.all(usable => usable < held))
+    is_keyframe_due =
+      (wanted.needs_keyframe or (is_stalled and has_given_up)) and now >= keyframe_due
     expect requester.take_keyframe(plan, now) == is_keyframe_due
     if is_keyframe_due { keyframe_due = now + retry_after }
   }

@@ -130,7 +130,8 @@ test "requests for a keyframe have no limit" {
   for number in 2..=70 {
     outcome = server.arrive(number, at: 100ms * (number - 2))
     expect outcome.requested == if number == 2 { [1] } else { [] }
-    expect outcome.requested_keyframe == (number >= 65)
+    expect outcome.requested_keyframe == (number >= 3)
+    expect outcome.plan.needs_keyframe() == (number >= 65)
   }
 }
 
