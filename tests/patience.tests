@@ -1,71 +1,9 @@
-import framewindow { Frame, Frames, Patience, Plan, Stream, Viewer }
+import framewindow { Viewer }
 import ./call { Call }
-
-// A call in the usual three layers, with a viewer that takes them all. Each test that makes one is
-// run again with `shift` added to every number, so that they wrap.
-data Layered { call: Call, shift: u16 }
-
-// What a plan says, without the shift.
-data Answer {
-  resend: List<Int> = [],
-  forward: List<Int> = [],
-  drop: List<Int> = [],
-  repair: List<Int> = [],
-  needs_keyframe: Bool = false,
-}
-
-fn Layered.new(patience: Patience? = 8) -> Layered {
-  var call = Call.new(2)
-  if patience is some(frames) { _ = call.set_patience(frames) }
-  Layered { call, shift: u16(each(0, 65_530)) }
-}
-
-fn Layered.arrive_as(edit self, number: Int, needs: [Int], layer: u8) -> Answer {
-  @read(@call.arrive(number + @shift, needs.map(needed => needed + @shift), layer))
-}
-
-fn Layered.arrive(edit self, number: Int) -> Answer {
-  if number == 0 { return @arrive_as(0, needs: [], layer: 0) }
-  @arrive_as(number, [number - [4, 1, 2, 1][number % 4]], u8([0, 2, 1, 2][number % 4]))
-}
-
-// The frames from 0 to `last` arrive. Returns the plan at each, and an empty one for those left
-// out.
-fn Layered.run_to(edit self, last: Int, without: [Int] = []) -> List<Answer> {
-  var answers = List<Answer>()
-  for number in 0..=last {
-    answers.push(if without.has(number) { Answer {} } else { @arrive(number) })
-  }
-
-  answers
-}
-
-fn Layered.set_patience(edit self, patience: Patience) -> Answer {
-  @read(@call.set_patience(patience))
-}
-
-fn Layered.lose(edit self, number: u16) -> Answer { @read(@call.lose(number +% @shift)) }
-
-fn Layered.read(self, plan: Plan) -> Answer {
-  Answer {
-    resend: @unshift(plan.resend()),
-    forward: @unshift(plan.forward()),
-    drop: @unshift(plan.drop()),
-    repair: @unshift(plan.repair()),
-    needs_keyframe: plan.needs_keyframe(),
-  }
-}
-
-fn Layered.unshift(self, frames: Frames) -> List<Int> {
-  (copy frames).map(number => Int(number -% @shift))
-}
-
-fn numbers(first: Int, last: Int, step: Int = 1) -> List<Int> {
-  List.filled_by((last - first) / step + 1, index => first + index * step)
-}
+import ./layered { Answer, Layered, numbers }
 
 test "a loss is given up once all that it holds up is overdue, and costs no keyframe" {
-  var call = Layered.new()
+  var call = Layered.new(patience: 8)
   for number, answer in call.run_to(100, without: [2]) {
     expect answer.repair == if 3 <= number <= 11 { [2] } else { [] }
     expect answer.drop == if number == 12 { [3] } else { [] }
@@ -82,25 +20,25 @@ test "with the default patience or more, that loss is waited for until it leaves
 }
 
 test "an overdue repair is forwarded while a timely frame needs it" {
-  var call = Layered.new()
+  var call = Layered.new(patience: 8)
   _ = call.run_to(11, without: [2])
   expect call.arrive(2) == Answer { forward: [2, 3] }
 }
 
 test "otherwise it's dropped, even if it could be shown" {
-  var call = Layered.new()
+  var call = Layered.new(patience: 8)
   _ = call.run_to(12, without: [2])
   expect call.arrive(2) == Answer { drop: [2] }
 }
 
 test "an overdue frame that reaches outside the window costs no keyframe" {
-  var call = Layered.new()
+  var call = Layered.new(patience: 8)
   _ = call.run_to(64, without: [1])
   expect call.arrive(1) == Answer { drop: [1] }
 }
 
 test "a chain of overdue frames is kept for the timely one at its end" {
-  var call = Layered.new()
+  var call = Layered.new(patience: 8)
   _ = call.run_to(0)
   for number in 1..=30 {
     if number == 3 { continue }
@@ -113,26 +51,26 @@ test "a chain of overdue frames is kept for the timely one at its end" {
 }
 
 test "an overdue frame is kept for as long as a missing one may need it" {
-  var call = Layered.new()
+  var call = Layered.new(patience: 8)
   answers = call.run_to(12, without: [2, 10])
   expect answers.all(answer => answer.drop == []) and answers[12].repair == [2, 10]
   expect call.arrive(10) == Answer { forward: [10, 11], drop: [3] }
 }
 
 test "meanwhile it's forwarded once it can be" {
-  var call = Layered.new()
+  var call = Layered.new(patience: 8)
   _ = call.run_to(12, without: [2, 10])
   expect call.arrive(2) == Answer { forward: [2, 3], repair: [10] }
 }
 
 test "it's dropped by the plan that drops the frame it was kept for" {
-  var call = Layered.new()
+  var call = Layered.new(patience: 8)
   _ = call.run_to(12, without: [2, 10])
   expect call.arrive_as(10, needs: [3], layer: 3) == Answer { drop: [3, 10, 11] }
 }
 
 test "a keyframe replaces it, even while a frame after the keyframe is missing" {
-  var call = Layered.new()
+  var call = Layered.new(patience: 8)
   _ = call.run_to(12, without: [2, 10])
   _ = call.arrive_as(15, needs: [14], layer: 2)
   plan = call.arrive_as(13, needs: [], layer: 0)
@@ -161,7 +99,7 @@ test "an overdue frame is kept for an overdue base frame" {
 }
 
 test "a viewer that joins gets the base layer, and only the recent frames above it" {
-  var call = Layered.new()
+  var call = Layered.new(patience: 8)
   _ = call.run_to(41)
   var joiner = Viewer.new(2)
   forward = numbers(0, 32, step: 4) + numbers(34, 41)
@@ -185,7 +123,7 @@ test "with no patience, only the newest frame is timely" {
 }
 
 test "a frame that was needed at the last call costs a keyframe if it has left by the next" {
-  var call = Layered.new()
+  var call = Layered.new(patience: 8)
   last = each(11, 12)
   _ = call.run_to(last, without: [2])
   expect call.arrive_as(66, needs: [8], layer: 0).needs_keyframe == (last == 11)
@@ -206,27 +144,27 @@ test "patience outlasts a restart, and affects no other viewer" {
 }
 
 test "an overdue loss is resent while a timely frame needs it" {
-  var call = Layered.new()
+  var call = Layered.new(patience: 8)
   _ = call.run_to(11)
   expect call.lose(2) == Answer { resend: [2] }
 }
 
 test "otherwise it isn't resent, and costs no keyframe" {
-  var call = Layered.new()
+  var call = Layered.new(patience: 8)
   _ = call.run_to(12)
   expect call.lose(2) == Answer {}
   for number in 13..=100 { expect call.arrive(number) == Answer { forward: [number] } }
 }
 
 test "a resend that's never received costs no keyframe once it's overdue" {
-  var call = Layered.new()
+  var call = Layered.new(patience: 8)
   _ = call.run_to(11)
   _ = call.lose(2)
   for number in 12..=100 { expect call.arrive(number) == Answer { forward: [number] } }
 }
 
 test "a loss that was passed over is resent when a new frame needs it, or with more patience" {
-  var call = Layered.new()
+  var call = Layered.new(patience: 8)
   _ = call.run_to(12)
   _ = call.lose(2)
   plan = if each(true, false) { call.arrive_as(13, [3], layer: 2) } else { call.set_patience(9) }
@@ -234,7 +172,7 @@ test "a loss that was passed over is resent when a new frame needs it, or with m
 }
 
 test "a frozen picture asks for a keyframe early, and a repair doesn't end the request" {
-  var call = Layered.new()
+  var call = Layered.new(patience: 8)
   answers = call.run_to(17, without: [4])
   for number, answer in answers {
     expect answer.drop == if number == 14 { [5] } else if number == 16 { [6, 7] } else { [] }
@@ -247,13 +185,13 @@ test "a frozen picture asks for a keyframe early, and a repair doesn't end the r
 }
 
 test "nor does more patience" {
-  var call = Layered.new()
+  var call = Layered.new(patience: 8)
   _ = call.run_to(17, without: [4])
   expect call.set_patience(255) == Answer { repair: [4], needs_keyframe: true }
 }
 
 test "a lost base frame is resent, and costs a keyframe once it's overdue" {
-  var call = Layered.new()
+  var call = Layered.new(patience: 8)
   _ = call.run_to(12)
   expect call.lose(4) == Answer { resend: [4] }
   expect call.arrive(13) == Answer { forward: [13], needs_keyframe: true }
