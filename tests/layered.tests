@@ -40,6 +40,8 @@ pub fn Layered.run_to(edit self, last: Int, without: [Int] = []) -> List<Answer>
   answers
 }
 
+pub fn Layered.update(edit self) -> Answer { @read(@call.viewer.update(@call.stream)) }
+
 pub fn Layered.set_patience(edit self, patience: Patience) -> Answer {
   @read(@call.set_patience(patience))
 }
