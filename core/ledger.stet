@@ -11,7 +11,7 @@ internal spec data Ledger {
   newest: FrameNumber = 0,
   newest_place: Int = 0,
   accepted: List<Entry> = [],
-  // The numbering has restarted, and no keyframe has been accepted from then on.
+  // The numbering has begun or restarted, and no keyframe has been accepted from then on.
   awaits_keyframe: Bool = false,
   // The places of the frames that one viewer's plans have forwarded and dropped.
   sent: List<Int> = [],
@@ -57,7 +57,7 @@ internal spec fn Ledger.with_accepted(self, frame: Frame) -> Ledger {
   }
 
   // Only a restart lets in a frame that's this far behind.
-  if @accepted.size > 0 and 64 <= @newest -% frame.number < 32_768 { next.awaits_keyframe = true }
+  if @accepted.size == 0 or 64 <= @newest -% frame.number < 32_768 { next.awaits_keyframe = true }
   if frame.layer == 0 and frame.needs == 0 { next.awaits_keyframe = false }
 
   entry = Entry { place: next.place_of(frame.number), layer: frame.layer, needs: frame.needs }

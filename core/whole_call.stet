@@ -107,7 +107,7 @@ fn carry_out(
     result.needs_keyframe() or forwards_keyframe(result, ledger)
   }
 
-  // Rule 8: after a restart, it stands at least until the stream has accepted a keyframe.
+  // Rule 8: from the first frame or a restart, it stands until the stream has accepted a keyframe.
   claim if old ledger.awaits_keyframe { result.needs_keyframe() }
 
   spec before = viewer
