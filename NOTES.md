@@ -8,7 +8,7 @@
 5. A loss is repaired only if it may be keeping a viewer from showing something.
 6. A viewer costs a few words, and no frame causes an allocation. Viewers share their stream's masks and layers, which don't count toward those words.
 7. A plan that drops a frame of layer 0 with no keyframe after it asks for a keyframe.
-8. After a noticed restart, every plan asks for a keyframe until the stream has accepted one.
+8. From a stream's first frame, and after a noticed restart, every plan asks for a keyframe until the stream has accepted one.
 9. Fewer than 65 different numbers never restart a stream, however often they're repeated.
 10. An overdue frame above layer 0 is sent or resent only if a timely or base frame needs it, or may.
 11. Patience never gives up on a timely frame or a base frame, nor on anything that such a frame is waiting for.
@@ -25,7 +25,7 @@ A frame is *overdue* if it's more than the viewer's patience behind the stream's
 - Only rising numbers count toward a restart. The first too-old frame since the last accepted one starts a run, and each later one is compared with the run's newest, allowing for the wrap. If it's ahead, it joins the run. If it's the same or up to 63 behind, it changes nothing. If it's 64 or more behind, it starts the run anew.
 - The 65th frame of a run restarts the numbering, and the rest are refused as too old. An accepted frame ends the run, and a duplicate of a frame in the window doesn't.
 - A step back of less than about 128 never makes a run that long, and looks like old frames and duplicates. Nor may a longer one, if its frames are lost or reordered, or follow a stale frame that's up to 63 ahead of them. So a server that knows of a restart should make a new stream and new viewers.
-- A stream's first frame isn't a restart, and a restart at a keyframe costs no other. A viewer's request after a restart ends as any other does, so it can outlast the stream's wait.
+- A plan from before a stream's first frame needs no keyframe. Nor does one if that frame, or the one that restarts the numbering, is a keyframe, but a start that's merely reordered can cost a request. A viewer's request after a start or a restart ends as any other does, so it can outlast the stream's wait.
 - A restart that goes back too little to notice, and a viewer that's given the wrong stream, are the server's to avoid. Either can have frames forwarded without their needs.
 - A lost frame stays needed until a keyframe replaces it or the viewer gives up on all that it holds up, even once the picture has moved on. So with a patience of 63 or more, an unrepaired loss that held up only one frame of a high layer still costs a keyframe.
 - A loss that could be repaired still costs a keyframe if the frame that's waiting for it also needs one that has since left the window.

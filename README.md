@@ -122,7 +122,7 @@ Given those, these are proved:
   - A wanted frame is dropped only if it rests on one that's above the viewer's layers, was dropped by an earlier plan, has left the window, or was sent and isn't usable. So it's never dropped because the same plan gave up on what it needs.
   - No plan drops a frame while it still holds one that needs it. While a held frame needs a missing one, no frame before the missing one is dropped just for being overdue.
   - A plan asks for a keyframe if it leaves the viewer waiting to show an overdue frame of layer 0, with no usable frame after it. A missing frame doesn't count.
-- **Restarts.** From a restart that the stream notices until it accepts a keyframe, every plan asks for one, even for a viewer that joins meanwhile. Fewer than 65 different numbers never restart a stream, however often they're repeated (core/repeats.stet).
+- **Starts and restarts.** From a stream's first frame, or a restart that it notices, until it accepts a keyframe, every plan asks for one, even for a viewer that joins meanwhile. Fewer than 65 different numbers never restart a stream, however often they're repeated (core/repeats.stet).
 - **Requests.** A requester asks for just what a plan lists, apart from anything that it asked for within `retry_after`, and any frame that has no try left. It adds a keyframe just as "Limiting tries" says. It forgets a request only when it makes another for a frame that's a multiple of 64 away.
 - **Tries.** These hold for any number of viewers' plans, given in any order and at any times, until the stream has moved by 2^64 frames (core/tries.stet). A number that's reused after a lap or a noticed restart is a new frame.
   - No frame is requested more times than the limit.

@@ -16,7 +16,7 @@ internal type History {
   // The missing frames, apart from those before the earliest that has ever arrived.
   pub readonly gaps: u64 = 0,
   pub readonly keyframes: u64 = 0,
-  // The sender has restarted, and no keyframe has arrived since.
+  // The numbering has begun or restarted, and no keyframe has arrived since.
   pub readonly awaits_keyframe: Bool = false,
   // These are rings. A slot means something only if its frame has arrived.
   masks: [u64; window_size] = [0; window_size],
@@ -76,13 +76,12 @@ internal fn History.advance(edit self, distance: u32) {
   @keyframes = slide(@keyframes, distance)
 }
 
-// Forgets every frame, in a way that makes the viewers forget them too. If there were any, the
-// viewers need a keyframe.
+// Begins a numbering, which needs a keyframe. Any earlier frames are forgotten, in a way that makes
+// the viewers forget them too.
 internal fn History.restart(edit self) {
-  had_frames = @arrived != 0
   @advance(window_size)
   @gaps = 0
-  if had_frames { @awaits_keyframe = true }
+  @awaits_keyframe = true
 }
 
 internal fn History.record(edit self, age: Age, frame: Frame) {

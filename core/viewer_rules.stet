@@ -364,8 +364,8 @@ spec fn has_unmet_needs_of(needed: u64, frames: u64, usable: u64, history: Histo
   }
 }
 
-// Once a needed frame has left the window or the sender has restarted, every plan asks for a
-// keyframe until a new one comes.
+// Once a needed frame has left the window or a numbering has begun, every plan asks for a keyframe
+// until a new one comes.
 spec fn misses_no_keyframe(
   before: Viewer,
   after: Viewer,

@@ -31,9 +31,12 @@ data Network {
   in_flight: Map<Int, List<Message>> = Map(),
   encoded: List<Frame> = [],
   since_keyframe: Int = 0,
+  first_arrival: Int? = none,
   stream: Stream = Stream.new(),
   requester: Requester = Requester.new(retry_after),
   tries: Map<Int, Int> = Map(),
+  // This includes the requests that were lost on their way.
+  keyframe_tries: Int = 0,
   screens: List<Screen> = List.filled_by(3, layer => Screen { viewer: Viewer.new(u8(layer)) }),
 }
 
@@ -73,12 +76,16 @@ fn Network.carry_out(edit self, who: Int, plan: Plan) {
     @post(:repair_request(index_of(number)))
   }
 
-  if @requester.take_keyframe(plan, now) { @post(:keyframe_request) }
+  if @requester.take_keyframe(plan, now) {
+    @keyframe_tries += 1
+    @post(:keyframe_request)
+  }
 }
 
 fn Network.deliver(edit self, message: Message) {
   match message {
     :to_server(index) => if @stream.add(@encoded[index]) == :accepted {
+      if @first_arrival is none { @first_arrival = index }
       for who in 0..@screens.size { @carry_out(who, @screens[who].viewer.update(@stream)) }
     }
     :repair_request(index) => if @encoded[index].layer == 0 or not @repairs_only_base {
@@ -153,7 +160,9 @@ test "however bad the losses were, every picture comes back once they stop" (see
 
 test "light losses are repaired without a keyframe, and cost no base frame" {
   network = lossy_then_calm(u64(each(0..20)), loss: 0.05)
-  expect network.encoded.count(frame => frame.is_keyframe()) == 1
+
+  // Only a start that's out of order costs a request.
+  expect network.keyframe_tries == if network.first_arrival == 0 { 0 } else { 1 }
   for screen in network.screens {
     expect network.unshown(screen).all(index => network.encoded[index].layer > 0)
   }

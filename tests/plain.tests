@@ -61,6 +61,7 @@ pub fn PlainCall.add(edit self, given: Int, layer: Int, distances: [Int]) -> Pla
   }
 
   if @frames.has(number) { return :duplicate }
+  if @frames.is_empty() { @awaits_keyframe = true }
   @frames[number] = PlainFrame { layer, needs: distances.map(distance => number - distance) }
   @first = min(@first, number)
   @newest = max(@newest, number)

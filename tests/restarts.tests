@@ -56,11 +56,13 @@ test "a restart at a keyframe costs no other" {
   expect not call.chain(65, 200).needs_keyframe()
 }
 
-test "a stream's first frame isn't a restart" {
+test "a stream's first frame needs a keyframe just as a restart does" {
   var call = Call.new(2)
   first = call.arrive(1, needs: [0])
-  expect first.repair().list() == [0] and not first.needs_keyframe()
-  expect call.arrive(0, needs: []).forward().list() == [0, 1]
+  expect first.repair().list() == [0] and first.needs_keyframe()
+
+  plan = call.arrive(0, needs: [])
+  expect plan.forward().list() == [0, 1] and not plan.needs_keyframe()
 }
 
 test "no burst is guessed at after a restart, until a keyframe comes, even a late one" {
