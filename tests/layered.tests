@@ -48,6 +48,8 @@ pub fn Layered.set_patience(edit self, patience: Patience) -> Answer {
 
 pub fn Layered.lose(edit self, number: u16) -> Answer { @read(@call.lose(number +% @shift)) }
 
+pub fn Layered.receive(edit self, number: u16) -> Answer { @read(@call.receive(number +% @shift)) }
+
 pub fn Layered.read(self, plan: Plan) -> Answer {
   Answer {
     resend: @unshift(plan.resend()),

@@ -1,4 +1,5 @@
 import ./call { Call }
+import ./layered { Answer, Layered }
 
 test "a loss makes its dependents unusable until it's received" {
   var call = Call.started(0)
@@ -109,4 +110,53 @@ test "reports about frames that weren't sent change nothing" {
 test "a report from before the first frame is ignored, whatever its number" {
   var call = Call.new(0)
   expect not call.lose(u16(each(0, 100, 65_000))).needs_keyframe()
+}
+
+// Base frames are 32 apart, and the rest are a chain of their own in layer 1.
+fn arrive_sparse(edit call: Layered, number: Int) -> Answer {
+  if number == 0 { return call.arrive(0) }
+  match number % 32 {
+    0 => call.arrive_as(number, needs: [number - 32], layer: 0)
+    1 => call.arrive_as(number, needs: [max(number - 2, 0)], layer: 1)
+    else => call.arrive_as(number, needs: [number - 1], layer: 1)
+  }
+}
+
+fn sparse_call(last: Int) -> Layered {
+  var call = Layered.new()
+  for number in 0..=last { _ = arrive_sparse(edit call, number) }
+  call
+}
+
+test "a lost base frame is resent at once, even if the viewer can show newer ones" {
+  var call = sparse_call(34)
+  expect call.lose(32) == Answer { resend: [32] }
+  expect call.update() == Answer {}
+  expect call.receive(32) == Answer {}
+  for number in 35..=100 {
+    expect arrive_sparse(edit call, number) == Answer { forward: [number] }
+  }
+}
+
+test "it costs a keyframe if it hasn't been received when what it needs leaves the window" {
+  var call = sparse_call(63)
+  if each(true, false) {
+    expect call.lose(32) == Answer { resend: [32] }
+    expect call.arrive_as(64, needs: [63], layer: 1).needs_keyframe
+  } else {
+    expect not call.arrive_as(64, needs: [63], layer: 1).needs_keyframe
+    expect call.lose(32) == Answer { needs_keyframe: true }
+  }
+}
+
+test "it isn't resent if there's a keyframe after it" {
+  var call = sparse_call(34)
+  _ = call.arrive_as(35, needs: [], layer: 0)
+  expect call.lose(32) == Answer {}
+}
+
+test "nor is a frame of a higher layer that the picture has passed" {
+  var call = Layered.new()
+  _ = call.run_to(4)
+  expect call.lose(1) == Answer {}
 }
