@@ -120,6 +120,7 @@ pub fn Viewer.report_lost(edit self, stream: Stream, number: FrameNumber) -> Pla
   claim gives_up_nothing_wanted((old self).withheld_from(stream), self, stream.history)
   claim serves_wanted_frames((old self).undecided(stream), result.decision, self, stream.history)
   claim takes_reports(old self, self, lost: stream.bit_for(number), received: 0)
+  claim answers_base_losses(stream.bit_for(number) & @lost(), result.decision, stream.history)
 
   @catch_up(stream.history)
   @mark_lost(stream.history, stream.age_of(number))

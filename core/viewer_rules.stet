@@ -306,6 +306,15 @@ spec fn takes_reports(before: Viewer, after: Viewer, lost: u64, received: u64) -
   after.lost() == ((slide(before.lost(), distance) | newly_lost) & ~received)
 }
 
+// Rule 16, of these lost frames. It doesn't go by what the viewer is thought to need.
+spec fn answers_base_losses(lost: u64, decision: Decision, history: History) -> Bool {
+  every age in 0..64 {
+    if includes(lost, age) and history.layer(age) == 0 and not history.has_keyframe_after(age) {
+      includes(decision.resend, age) or decision.needs_keyframe
+    }
+  }
+}
+
 // Just the needed frames are repaired, and none but those is resent.
 spec fn repairs_just_what_matters(decision: Decision, viewer: Viewer, history: History) -> Bool {
   decision.repair == (viewer.needed & ~history.arrived)
