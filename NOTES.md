@@ -16,6 +16,7 @@
 13. A missing frame is never requested more times than its requester's limit on tries, however many viewers are waiting for it.
 14. A limit on tries never holds back a request for a keyframe.
 15. A requester never stops asking while its viewer holds a frame newer than any it can show.
+16. A lost base frame in the window, with no keyframe after it, is resent when it's reported, or that plan asks for a keyframe.
 
 A frame is *overdue* if it's more than the viewer's patience behind the stream's newest, and otherwise it's *timely*. An overdue frame above layer 0 isn't wanted for its own sake, so in these notes a viewer "wants" or "needs" one only for the sake of another.
 
@@ -33,7 +34,8 @@ A frame is *overdue* if it's more than the viewer's patience behind the stream's
 - A viewer that joins starts from the latest keyframe in the window, with the same exception. With no keyframe there, it needs a keyframe as soon as a frame that it wants reaches outside the window.
 - A late keyframe doesn't end a request if a frame after it that the viewer wants has already been dropped.
 - When a missing frame is needed, so is the unbroken run of missing frames just before it, unless the viewer needs a keyframe anyway. If that run reaches the end of the window, the viewer needs a keyframe at once.
-- A forwarded frame counts as received until the viewer reports it lost. It's resent if a frame that the viewer is waiting to show needs it, or if it's timely or of layer 0 and the viewer can show nothing newer. Frames that need it are still forwarded meanwhile.
+- A forwarded frame counts as received until the viewer reports it lost. It's resent if a frame that the viewer is waiting to show needs it, or if the viewer is waiting to show it. Frames that need it are still forwarded meanwhile.
+- A viewer waits to show a lost frame with no keyframe after it if it's of layer 0, or if it's timely and the viewer can show nothing newer. If it's still waiting when the frame or one that it needs leaves the window, it needs a keyframe.
 - A loss that's reported after its frame has left the window costs a keyframe, unless the window has one that no later frame reaches behind. Every later frame that has also left the window is taken to need it, so whatever rests on those is no longer usable or forwarded, even if the loss was harmless.
 - A dropped frame stays dropped, even if the viewer then moves up a layer. Apart from rule 7, wanted frames that are dropped because of it cost a keyframe only if one of them leaves the window, and one was among the newest 32 frames at the viewer's call before. After a jump of more than 32, that can be the same frame.
 - A viewer's patience is 0 to 255 frames, and starts at 63. It applies from the plan of the call that sets it, outlasts a restart, and affects no other viewer.

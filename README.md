@@ -113,9 +113,10 @@ Given those, these are proved:
 - **Forwarding at once.** A frame that's in the viewer's layers, is timely or of layer 0, has no keyframe after it and needs only `usable()` frames is forwarded by the next call, unless it was forwarded or dropped before. A frame is held only while it needs one that hasn't been sent, and none that was dropped.
 - **Dropping.** A frame is dropped only if it's above the viewer's layer, has a keyframe after it, is overdue and above layer 0, or needs a frame that was dropped, has left the window, or was sent and isn't usable. For those last two, the plan asks for a keyframe.
 - **Repairs.** A frame is listed for repair or resent only if it's *needed*, and every needed frame that hasn't arrived is listed.
-  - A viewer is *waiting to show* its held frames. It's also waiting to show the sent frames in its layers that aren't usable and have no keyframe after them, apart from overdue ones above layer 0, and lost ones with a usable frame after them. All of those are needed, though a sent one may be left out if the plan asks for a keyframe.
+  - A viewer is *waiting to show* its held frames. It's also waiting to show the sent frames in its layers that aren't usable and have no keyframe after them, apart from those above layer 0 that are overdue, or are lost and have a usable frame after them. All of those are needed, though a sent one may be left out if the plan asks for a keyframe.
   - So is each frame in the window that a needed one depends on, if it isn't usable.
   - Nothing else is, except that a missing frame may be needed because the next one is missing and needed.
+  - When a sent frame of layer 0 is reported lost, and it's in the window with no keyframe after it, that plan resends it or asks for a keyframe.
 - **Keyframes.** When a frame that was needed at the viewer's last call leaves the window, every plan asks for a keyframe until one forwards a frame of layer 0 that needs nothing. The same holds from any plan that drops a frame of layer 0 with no keyframe after it.
 - **Patience.** Only `set_patience` changes it. Here a *wanted* frame is one that's timely or of layer 0, is in the viewer's layers and has no keyframe after it.
   - A frame is forwarded, held, resent or listed for repair only if it's wanted, or a wanted one may need it, directly or through others. A missing frame may need any that's older. A wanted frame counts here if no earlier plan has forwarded or dropped it. For a repair or a resend, it also counts if it was sent and isn't usable.

@@ -150,6 +150,7 @@ pub fn Viewer.report_received(edit self, stream: Stream, number: FrameNumber) ->
 fn Viewer.mark_lost(edit self, history: History, behind: Int) {
   spec reported = if 0 <= behind < 64 { only(behind) } else { 0 }
   claim @lost() == ((old self).lost() | (reported & @sent))
+  claim (reported & @lost() & @resent) == 0
   claim if old @needs_keyframe { @needs_keyframe }
 
   if Age.of(behind) is some(age) {
@@ -194,6 +195,7 @@ fn Viewer.catch_up(edit self, history: History) {
 }
 
 fn Viewer.plan(edit self, stream: Stream) -> Plan {
+  claim answers_base_losses(@lost() & ~(old @resent), result.decision, stream.history)
   claim @lost() == (old self).lost()
 
   decision = @decide_quickly(stream.history) else @decide(stream.history)
@@ -220,7 +222,7 @@ inline fn Viewer.decide_quickly(edit self, history: History) -> Decision? {
     serves_wanted_frames((old self).held(history), decision, self, history)
   }
 
-  claim @lost() == (old self).lost()
+  claim @lost() == (old self).lost() and (result is none or (@lost() & history.arrived) == 0)
 
   newest = only(0)
   if @unsettled(history) != newest or includes(@sent | history.keyframes, 0) { return none }
@@ -254,6 +256,7 @@ fn Viewer.decide(edit self, history: History) -> Decision {
   claim holds_nothing_back(result.drop, self, history)
   claim repairs_just_what_matters(result, self, history)
   claim tracks_needs(result, self, history)
+  claim answers_base_losses(@lost() & ~(old @resent), result, history)
   claim asks_if_frozen(self, history)
   claim gives_up_nothing_wanted(old @withheld, self, history)
   claim serves_wanted_frames((old self).held(history), result, self, history)
@@ -276,6 +279,18 @@ fn Viewer.decide(edit self, history: History) -> Decision {
 
   @find_needed(history, expired)
   @resent |= @lost() & @needed
+  prove every age in 0..64 {
+    if includes(@lost(), age) and history.layer(age) == 0 and not history.has_keyframe_after(age) {
+      is_awaited(age, self, history)
+    }
+  }
+
+  prove every age in 0..64 {
+    if includes(@lost() & ~before.resent, age) and includes(@needed, age) {
+      includes(@resent & ~before.resent, age)
+    }
+  }
+
   proof keeps_only_what_helps(
     settled.unwanted(history),
     settled.waited_for(history),
@@ -544,14 +559,14 @@ fn Viewer.find_needed(edit self, history: History, expired: u64) {
 }
 
 // The sent frames that are still worth making usable: those that the viewer has but can't show, and
-// lost ones that are newer than anything it can show, unless they're too late.
+// lost ones that are of layer 0 or newer than anything it can show, unless they're too late.
 fn Viewer.unshown(self, history: History) -> u64 {
   claim every age in 0..64 {
     includes(@held(history) | result, age) == is_awaited(age, self, history)
   }
 
-  frames = (@received & ~@usable) | (@lost() & ~before_newest(@usable))
-  @wanted(history, frames)
+  lost = history.up_to_layer(@lost(), 0) | (@lost() & ~before_newest(@usable))
+  @wanted(history, (@received & ~@usable) | lost)
 }
 
 // The picture is frozen if an overdue base frame is awaited, with no usable frame after it.

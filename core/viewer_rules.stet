@@ -309,7 +309,8 @@ spec fn takes_reports(before: Viewer, after: Viewer, lost: u64, received: u64) -
 // Rule 16, of these lost frames. It doesn't go by what the viewer is thought to need.
 spec fn answers_base_losses(lost: u64, decision: Decision, history: History) -> Bool {
   every age in 0..64 {
-    if includes(lost, age) and history.layer(age) == 0 and not history.has_keyframe_after(age) {
+    is_base = includes(history.arrived, age) and history.layer(age) == 0
+    if includes(lost, age) and is_base and not history.has_keyframe_after(age) {
       includes(decision.resend, age) or decision.needs_keyframe
     }
   }
@@ -350,7 +351,9 @@ spec fn is_awaited(age: Age, viewer: Viewer, history: History) -> Bool {
 
   not includes(viewer.usable, age)
     and is_wanted(age, viewer.max_layer, viewer.patience, history)
-    and (includes(viewer.received, age) or not includes(before_newest(viewer.usable), age))
+    and (includes(viewer.received, age)
+      or history.layer(age) == 0
+      or not includes(before_newest(viewer.usable), age))
 }
 
 // The frame can't be shown, and one of `frames` is known to need it.

@@ -250,5 +250,9 @@ fn PlainCall.is_awaited(self, number: Int, newest_usable: Int) -> Bool {
   if not @sent.has(number) { return not @withheld.has(number) }
   if frame.layer > @max_layer or number < @keyframe { return false }
   if not @is_timely_or_base(number) { return false }
-  if @lost.has(number) { number > newest_usable } else { not @usable.has(number) }
+  if @lost.has(number) {
+    frame.layer == 0 or number > newest_usable
+  } else {
+    not @usable.has(number)
+  }
 }

@@ -20,9 +20,9 @@ test "each report gets one resend, and new frames go on being forwarded" {
   expect call.lose(0).resend().list() == [0]
 }
 
-test "losses that the picture has passed aren't resent until something needs them" {
-  var call = Call.started(0)
-  _ = call.chain(1, 2)
+test "higher layers' losses that the picture has passed aren't resent until something needs them" {
+  var call = Call.started(1)
+  for number in 1..=2 { _ = call.arrive(number, needs: [number - 1], layer: 1) }
   _ = call.arrive(3, needs: [0])
   expect call.lose(2).resend().is_empty()
   expect call.lose(1).resend().is_empty()
