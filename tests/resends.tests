@@ -1,5 +1,5 @@
 import ./call { Call }
-import ./layered { Answer, Layered }
+import ./layered { Answer, Layered, numbers }
 
 test "a loss makes its dependents unusable until it's received" {
   var call = Call.started(0)
@@ -159,4 +159,42 @@ test "nor is a frame of a higher layer that the picture has passed" {
   var call = Layered.new()
   _ = call.run_to(4)
   expect call.lose(1) == Answer {}
+}
+
+// Keyframe 0 and a chain of base frames after it, of which 1 may have been the first to arrive.
+fn chain_to(last: Int) -> Layered {
+  var call = Layered.new()
+  for number in each([0, 1], [1, 0]) {
+    _ = if number == 0 { call.arrive(0) } else { call.arrive_as(1, needs: [0], layer: 0) }
+  }
+
+  _ = call.call.chain(2 + Int(call.shift), last + call.shift)
+  call
+}
+
+test "a report of a frame from before the stream's earliest changes nothing" {
+  var call = chain_to(80)
+  plan = call.call.lose(u16(each(60_000, 65_535)) +% call.shift)
+  expect call.read(plan) == Answer {} and call.unshift(plan.usable()) == numbers(17, 80)
+  expect call.arrive_as(81, needs: [80], layer: 0) == Answer { forward: [81] }
+}
+
+test "but a report of the earliest itself still counts" {
+  var call = chain_to(80)
+  plan = call.call.lose(call.shift)
+  expect plan.needs_keyframe() and plan.usable().is_empty()
+}
+
+test "after a restart, the earliest frame is that of the new numbering" {
+  var call = chain_to(1000)
+  call.call.go_stale_before(64 + Int(call.shift))
+  _ = call.arrive_as(64, needs: [], layer: 0)
+  _ = call.call.chain(65 + Int(call.shift), 200 + Int(call.shift))
+  expect not call.lose(63).needs_keyframe
+  expect call.lose(64).needs_keyframe
+}
+
+test "a number from before the earliest frame counts once the stream has come round to it" {
+  var call = chain_to(65_536 + 80)
+  expect call.lose(u16(each(32_849, 60_000, 65_535))).needs_keyframe
 }
