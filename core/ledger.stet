@@ -10,6 +10,8 @@ internal spec data Entry { place: Int, layer: Layer, needs: u64 }
 internal spec data Ledger {
   newest: FrameNumber = 0,
   newest_place: Int = 0,
+  // The lowest place that has been accepted since the numbering began or restarted.
+  earliest_place: Int = 0,
   accepted: List<Entry> = [],
   // The numbering has begun or restarted, and no keyframe has been accepted from then on.
   awaits_keyframe: Bool = false,
@@ -57,9 +59,11 @@ internal spec fn Ledger.with_accepted(self, frame: Frame) -> Ledger {
   }
 
   // Only a restart lets in a frame that's this far behind.
-  if @accepted.size == 0 or 64 <= @newest -% frame.number < 32_768 { next.awaits_keyframe = true }
+  is_first = @accepted.size == 0 or 64 <= @newest -% frame.number < 32_768
+  if is_first { next.awaits_keyframe = true }
   if frame.layer == 0 and frame.needs == 0 { next.awaits_keyframe = false }
 
   entry = Entry { place: next.place_of(frame.number), layer: frame.layer, needs: frame.needs }
+  next.earliest_place = if is_first { entry.place } else { min(@earliest_place, entry.place) }
   Ledger { ..next, accepted: @accepted + [entry] }
 }

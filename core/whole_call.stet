@@ -40,6 +40,22 @@ pub fn serve(earlier: [Frame], max_layer: Layer, turns: [Turn]) {
   }
 }
 
+// Reporting a frame from before all of the present numbering's does just what an update would.
+pub fn ignores_report(frames: [Frame], viewer: Viewer, number: FrameNumber) -> ProofOnly<Bool> {
+  claim result
+
+  var stream = Stream.new(), ledger: ProofOnly<Ledger> = proof_only(Ledger {})
+  for frame in frames {
+    invariant matches_stream(ledger, stream)
+
+    add(edit stream, edit ledger, frame)
+  }
+
+  var reporter = viewer, other = viewer
+  is_ignored = reporter.report_lost(stream, number) == other.update(stream) and reporter == other
+  proof_only(is_ignored or ledger.place_of(number) >= ledger.earliest_place)
+}
+
 // The requirements of these two are what this file proves.
 fn forward(edit ledger: ProofOnly<Ledger>, number: FrameNumber, max_layer: Layer) {
   proved require ledger.may_forward(ledger.place_of(number), max_layer)
