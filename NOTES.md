@@ -36,7 +36,8 @@ A frame is *overdue* if it's more than the viewer's patience behind the stream's
 - When a missing frame is needed, so is the unbroken run of missing frames just before it, unless the viewer needs a keyframe anyway. If that run reaches the end of the window, the viewer needs a keyframe at once.
 - A forwarded frame counts as received until the viewer reports it lost. It's resent if a frame that the viewer is waiting to show needs it, or if the viewer is waiting to show it. Frames that need it are still forwarded meanwhile.
 - A viewer waits to show a lost frame with no keyframe after it if it's of layer 0, or if it's timely and the viewer can show nothing newer. If it's still waiting when the frame or one that it needs leaves the window, it needs a keyframe.
-- A loss that's reported after its frame has left the window costs a keyframe, unless the window has one that no later frame reaches behind. Every later frame that has also left the window is taken to need it, so whatever rests on those is no longer usable or forwarded, even if the loss was harmless.
+- A report is ignored if its number, allowing for the wrap, is older than every frame that the stream has accepted since it began or last restarted.
+- Any other loss that's reported after its frame has left the window costs a keyframe, unless the window has one that no later frame reaches behind. Every later frame that has also left the window is taken to need it, so whatever rests on those is no longer usable or forwarded, even if the loss was harmless.
 - A dropped frame stays dropped, even if the viewer then moves up a layer. Apart from rule 7, wanted frames that are dropped because of it cost a keyframe only if one of them leaves the window, and one was among the newest 32 frames at the viewer's call before. After a jump of more than 32, that can be the same frame.
 - A viewer's patience is 0 to 255 frames, and starts at 63. It applies from the plan of the call that sets it, outlasts a restart, and affects no other viewer.
 - An overdue frame above layer 0 that hasn't been sent is dropped, even if it has only just arrived or could be shown. That drop asks for no keyframe, now or later. A later frame that needs it is treated like any that needs a dropped frame.

@@ -108,7 +108,7 @@ The proofs assume these, and nothing checks them:
 Given those, these are proved:
 
 - **Dependencies.** A frame is forwarded only if it was accepted, is in the viewer's layers, and all that it needs was forwarded to that viewer before it. No frame is forwarded twice, or both forwarded and dropped. That's proved of the numbers that you give and get, over a call of any length, with wraps, restarts and a viewer that joins late (core/whole_call.stet). After a restart every frame counts as new, even if its number was used before.
-- **Numbers.** A stream accepts, refuses and restarts just as NOTES.md says, and keeps each frame under its own number until it leaves the window. A report changes whether that one frame counts as lost, and no other. A loop over a set gives just the numbers that it `has`, oldest first.
+- **Numbers.** A stream accepts, refuses and restarts just as NOTES.md says, and keeps each frame under its own number until it leaves the window. A report changes whether that one frame counts as lost, and no other. Reporting the loss of a number that's older than every frame since the stream began or last restarted does just what an update would. A loop over a set gives just the numbers that it `has`, oldest first.
 - **Wrapping.** Adding any amount to every frame number, so that they wrap somewhere else, changes no answer of a stream, a viewer, a requester or `has` (core/proved.stet).
 - **Forwarding at once.** A frame that's in the viewer's layers, is timely or of layer 0, has no keyframe after it and needs only `usable()` frames is forwarded by the next call, unless it was forwarded or dropped before. A frame is held only while it needs one that hasn't been sent, and none that was dropped.
 - **Dropping.** A frame is dropped only if it's above the viewer's layer, has a keyframe after it, is overdue and above layer 0, or needs a frame that was dropped, has left the window, or was sent and isn't usable. For those last two, the plan asks for a keyframe.

@@ -6,12 +6,19 @@ import ./window {
   Age, before_newest, includes, max_age, older_than, only, pop_oldest, slide, window_size,
 }
 
+// A number can't be further behind than this, or it would count as ahead.
+const max_behind = 32_767
+
+type Behind = Int where 0 <= it <= max_behind
+
 internal type History {
   // How far the window has slid in all. Only differences matter, so it may wrap, as long as each
   // viewer looks at least once in 2^32 frames.
   pub readonly position: u32 = 0,
   // The same count in full, which a viewer has no room for.
   pub readonly newest_serial: Serial = 0,
+  // The age of this numbering's earliest frame, until no number is further behind.
+  pub readonly earliest_age: Behind = 0,
   pub readonly arrived: u64 = 0,
   // The missing frames, apart from those before the earliest that has ever arrived.
   pub readonly gaps: u64 = 0,
@@ -26,6 +33,9 @@ internal type History {
   // Every frame after one that has arrived is accounted for.
   claim (@arrived & before_newest(~(@arrived | @gaps))) == 0
   claim every age in 0..64 { includes(@keyframes, age) == @has_keyframe_at(age) }
+  claim every age in 0..64 {
+    if includes(@arrived, age) { age <= @earliest_age }
+  }
   claim if @awaits_keyframe { @keyframes == 0 }
 
 internal spec fn History.has_frame_at(self, age: Age, layer: Layer, mask: u64) -> Bool {
@@ -71,6 +81,7 @@ internal fn History.advance(edit self, distance: u32) {
 
   @position +%= distance
   @newest_serial +%= u64(distance)
+  @earliest_age = min(@earliest_age + Int(distance), max_behind)
   @arrived = slide(@arrived, distance)
   @gaps = ~slide(~@gaps, distance)
   @keyframes = slide(@keyframes, distance)
@@ -80,6 +91,7 @@ internal fn History.advance(edit self, distance: u32) {
 // the viewers forget them too.
 internal fn History.restart(edit self) {
   @advance(window_size)
+  @earliest_age = 0
   @gaps = 0
   @awaits_keyframe = true
 }
@@ -98,6 +110,7 @@ internal fn History.record(edit self, age: Age, frame: Frame) {
   @masks[slot] = frame.needs
   @layers[slot] = frame.layer
 
+  @earliest_age = max(@earliest_age, age)
   @arrived |= only(age)
   @gaps = (@gaps | ~older_than(age)) & ~@arrived
   if frame.is_keyframe() {

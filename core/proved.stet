@@ -46,6 +46,11 @@ pub fn viewers_agree(
   plan = apply(edit first, stream, event, 0)
   moved_plan = apply(edit second, moved, event, shift)
 
+  // This keeps the numbers' arithmetic out of the search below.
+  prove if event is :lost(number) | :received(number) {
+    stream.age_of(number +% 0) == moved.age_of(number +% shift)
+  }
+
   // Taking the events one at a time keeps the search short.
   prove first == second and plan.decision == moved_plan.decision by { cases event }
   first == second

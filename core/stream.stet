@@ -64,6 +64,16 @@ pub fn Stream.add(edit self, frame: Frame) -> Arrival {
     @history == old @history
   }
 
+  spec earliest_age = if (old self).starts_anew_at(frame.number) {
+    0
+  } else {
+    old @history.earliest_age + distance
+  }
+
+  claim if result == :accepted {
+    @history.earliest_age == min(max(earliest_age, added), 32_767)
+  }
+
   behind = distance_behind(@newest, frame.number)
   behind_run = distance_behind(@stale_newest, frame.number)
   is_restart = behind >= window_size and behind_run < 0 and @stale_run == max_stale_run

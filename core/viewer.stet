@@ -107,7 +107,8 @@ pub fn Viewer.set_patience(edit self, stream: Stream, patience: Patience) -> Pla
 }
 
 // Notes that a frame didn't reach the viewer. Each report gets one resend, as soon as the frame is
-// needed. A report is ignored if the frame is known not to have been sent.
+// needed. Report only frames that the viewer was sent. Others are ignored, except that one that has
+// left the window is taken to have been sent unless it's from before the stream's earliest.
 pub fn Viewer.report_lost(edit self, stream: Stream, number: FrameNumber) -> Plan {
   claim never allocates
   claim terminates
@@ -158,7 +159,7 @@ fn Viewer.mark_lost(edit self, history: History, behind: Int) {
     @received &= ~only(age)
     @usable &= ~history.with_dependents(age, @usable)
     @resent &= ~only(age)
-  } else if behind > 0 {
+  } else if 0 < behind <= history.earliest_age {
     @usable &= ~history.with_dependents(behind, @usable)
 
     // It has left the window, so assume that it's needed unless a keyframe made a clean start.

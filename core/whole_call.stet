@@ -41,6 +41,7 @@ pub fn serve(earlier: [Frame], max_layer: Layer, turns: [Turn]) {
 }
 
 // Reporting a frame from before all of the present numbering's does just what an update would.
+// The viewer is any that matches the ledger, as `serve` shows that every real one does.
 pub fn ignores_report(frames: [Frame], viewer: Viewer, number: FrameNumber) -> ProofOnly<Bool> {
   claim result
 
@@ -51,9 +52,15 @@ pub fn ignores_report(frames: [Frame], viewer: Viewer, number: FrameNumber) -> P
     add(edit stream, edit ledger, frame)
   }
 
+  spec must_ignore =
+    matches_viewer(ledger, viewer, stream) and ledger.place_of(number) < ledger.earliest_place
+  spec age = stream.age_of(number)
+  prove if must_ignore { age < 0 or age > stream.history.earliest_age }
+  prove if must_ignore and 0 <= age < 64 { not viewer.has_sent(stream, age) }
+
   var reporter = viewer, other = viewer
   is_ignored = reporter.report_lost(stream, number) == other.update(stream) and reporter == other
-  proof_only(is_ignored or ledger.place_of(number) >= ledger.earliest_place)
+  proof_only(is_ignored or not must_ignore)
 }
 
 // The requirements of these two are what this file proves.
@@ -195,6 +202,7 @@ spec fn matches_stream(ledger: Ledger, stream: Stream) -> Bool {
   ledger.newest == stream.newest
     and (ledger.accepted.size == 0) == (history.arrived == 0)
     and ledger.awaits_keyframe == history.awaits_keyframe
+    and history.earliest_age == min(ledger.newest_place - ledger.earliest_place, 32_767)
     and every entry in ledger.accepted {
       age = ledger.newest_place - entry.place
       age >= 64 or (age >= 0 and history.has_frame_at(age, entry.layer, entry.needs))

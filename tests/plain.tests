@@ -104,6 +104,7 @@ pub fn PlainCall.set_max_layer(edit self, max_layer: Int) {
 }
 
 pub fn PlainCall.report_lost(edit self, number: Int) {
+  if number < @first { return }
   if number < @oldest() {
     reaches_behind =
       @frames.any((at, frame) => at > @keyframe and frame.needs.any(n => n < @keyframe))

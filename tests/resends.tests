@@ -56,9 +56,9 @@ test "a resend that's never received ends in a keyframe, with nothing forwarded 
 
 test "a loss that's reported too late needs a keyframe" {
   var call = Call.started(0)
-  _ = call.chain(1, 70)
+  _ = call.chain(1, 40_000)
   behind = each(64, 65, 1000, 32_767, 32_768)
-  expect call.lose(u16.wrap(70 - behind)).needs_keyframe() == (behind < 32_768)
+  expect call.lose(u16(40_000 - behind)).needs_keyframe() == (behind < 32_768)
 }
 
 test "a loss gets a keyframe and no resend once what it needs has left the window" {
