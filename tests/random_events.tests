@@ -324,6 +324,39 @@ test "a picture is never left frozen past the viewer's patience with no request"
   }
 }
 
+// The viewer's twin never gets the stragglers, so this doesn't take the plain version's word.
+test "stragglers are only dropped, and never cost a keyframe" (seed: u64) {
+  var trial = Trial.new(seed, trouble: 0.05, is_impatient: each(false, true))
+  for _ in 0..300 {
+    step = trial.step()
+    _ = trial.plain.decide()
+    last = trial.read(step)
+    shown = last.usable.last() else continue
+    if not trial.rng.chance(0.1) { continue }
+
+    var call = copy trial.call, twin = copy trial.call, late = List<Int>()
+    for number in max(trial.plain.first, trial.plain.oldest())..shown {
+      if trial.plain.frames.has(number) or last.repair.has(number) { continue }
+      inside = number - trial.plain.oldest()
+      needs = (u64(1) << (inside + trial.rng.below(64 - inside))) | (u64(1) << trial.rng.below(64))
+      frame = Frame { number: u16.wrap(number), layer: u8(1 + trial.rng.below(3)), needs }
+      expect call.stream.add(frame) == :accepted
+      late.push(number)
+    }
+
+    expected = trial.read(twin.viewer.update(twin.stream))
+    plan = call.viewer.update(call.stream)
+    expect trial.read(plan) == PlainPlan { ..expected, drop: (expected.drop + late).sorted() }
+
+    var previous = shown
+    for number in trial.plain.newest + 1..=trial.plain.newest + 64 {
+      expect call.arrive(number, [previous]).needs_keyframe()
+        == twin.arrive(number, [previous]).needs_keyframe()
+      previous = number
+    }
+  }
+}
+
 test "each request is made at once, and again only when its time is up" (seed: u64) {
   check_requests(seed, retry_after: 100ms, max_tries: none)
 }
