@@ -32,7 +32,9 @@ A frame is *overdue* if it's more than the viewer's patience behind the stream's
 - A loss that could be repaired still costs a keyframe if the frame that's waiting for it also needs one that has since left the window.
 - A keyframe replaces the frames before it. Those not yet sent are dropped, and none is repaired. The exception is a frame that a wanted one after the keyframe is waiting for, or may be, since a missing frame from before the keyframe could need any that's older. It's dropped when that wait ends.
 - A viewer that joins starts from the latest keyframe in the window, with the same exception. With no keyframe there, it needs a keyframe as soon as a frame that it wants reaches outside the window.
-- A late keyframe doesn't end a request if a frame after it that the viewer wants has already been dropped.
+- A late keyframe doesn't end a request if a frame after it that the viewer wants has already been dropped, unless that was a straggler.
+- A frame that needs one that has left the window is dropped, and costs a keyframe if the viewer wants it. The exception is a *straggler*: it's above layer 0, the viewer could already show a newer frame, and its last plan neither held this one nor listed it for repair. That drop asks for no keyframe, now or later. A frame that needs it is treated like any that needs a dropped frame.
+- That newer frame must have been usable at the last plan, and still be so after any loss that this call reports.
 - When a missing frame is needed, so is the unbroken run of missing frames just before it, unless the viewer needs a keyframe anyway. If that run reaches the end of the window, the viewer needs a keyframe at once.
 - A forwarded frame counts as received until the viewer reports it lost. It's resent if a frame that the viewer is waiting to show needs it, or if the viewer is waiting to show it. Frames that need it are still forwarded meanwhile.
 - A viewer waits to show a lost frame with no keyframe after it if it's of layer 0, or if it's timely and the viewer can show nothing newer. If it's still waiting when the frame or one that it needs leaves the window, it needs a keyframe.

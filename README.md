@@ -111,7 +111,7 @@ Given those, these are proved:
 - **Numbers.** A stream accepts, refuses and restarts just as NOTES.md says, and keeps each frame under its own number until it leaves the window. A report changes whether that one frame counts as lost, and no other. Reporting the loss of a number that's older than every frame since the stream began or last restarted does just what an update would. A loop over a set gives just the numbers that it `has`, oldest first.
 - **Wrapping.** Adding any amount to every frame number, so that they wrap somewhere else, changes no answer of a stream, a viewer, a requester or `has` (core/proved.stet).
 - **Forwarding at once.** A frame that's in the viewer's layers, is timely or of layer 0, has no keyframe after it and needs only `usable()` frames is forwarded by the next call, unless it was forwarded or dropped before. A frame is held only while it needs one that hasn't been sent, and none that was dropped.
-- **Dropping.** A frame is dropped only if it's above the viewer's layer, has a keyframe after it, is overdue and above layer 0, or needs a frame that was dropped, has left the window, or was sent and isn't usable. For those last two, the plan asks for a keyframe.
+- **Dropping.** A frame is dropped only if it's above the viewer's layer, has a keyframe after it, is overdue and above layer 0, or needs a frame that was dropped, has left the window, or was sent and isn't usable. For those last two, the plan asks for a keyframe, unless the frame is a *straggler*: it's above layer 0 and needs one that has left the window, and the last plan had a newer usable frame and neither held this one nor listed it for repair.
 - **Repairs.** A frame is listed for repair or resent only if it's *needed*, and every needed frame that hasn't arrived is listed.
   - A viewer is *waiting to show* its held frames. It's also waiting to show the sent frames in its layers that aren't usable and have no keyframe after them, apart from those above layer 0 that are overdue, or are lost and have a usable frame after them. All of those are needed, though a sent one may be left out if the plan asks for a keyframe.
   - So is each frame in the window that a needed one depends on, if it isn't usable.
@@ -139,7 +139,7 @@ Long random runs, with restarts, late viewers and a patience that changes, compa
 - That a frame is forwarded while one that it needs is being resent. The proofs would also allow dropping it and asking for a keyframe.
 - That a needed loss is resent once for each report, and that a whole burst of missing frames is repaired at once.
 - Which frames before a keyframe are kept for a later frame's sake, and for how long.
-- That giving up on an overdue frame costs no keyframe, then or later.
+- That dropping an overdue frame or a straggler costs no keyframe, then or later.
 - That a keyframe which arrives too late to help doesn't end a request.
 - When else a keyframe is requested, as for a higher layer that's stuck, and that none is requested for no reason.
 

@@ -55,6 +55,12 @@ pub fn Viewer.update(edit self, stream: Stream) -> Plan {
   claim holds_nothing_back(result.decision.drop, self, stream.history)
   claim repairs_just_what_matters(result.decision, self, stream.history)
   claim misses_no_keyframe(old self, self, stream.history, result.decision)
+  claim excuses_only_stragglers(
+    (old self).passed_in(stream),
+    result.decision.drop,
+    self,
+    stream.history,
+  )
   claim asks_if_frozen(self, stream.history)
   claim gives_up_nothing_wanted((old self).withheld_from(stream), self, stream.history)
   claim serves_wanted_frames((old self).undecided(stream), result.decision, self, stream.history)
@@ -75,6 +81,12 @@ pub fn Viewer.set_max_layer(edit self, stream: Stream, max_layer: Layer) -> Plan
   claim holds_nothing_back(result.decision.drop, self, stream.history)
   claim repairs_just_what_matters(result.decision, self, stream.history)
   claim misses_no_keyframe(old self, self, stream.history, result.decision)
+  claim excuses_only_stragglers(
+    (old self).passed_in(stream),
+    result.decision.drop,
+    self,
+    stream.history,
+  )
   claim asks_if_frozen(self, stream.history)
   claim gives_up_nothing_wanted((old self).withheld_from(stream), self, stream.history)
   claim serves_wanted_frames((old self).undecided(stream), result.decision, self, stream.history)
@@ -96,6 +108,12 @@ pub fn Viewer.set_patience(edit self, stream: Stream, patience: Patience) -> Pla
   claim holds_nothing_back(result.decision.drop, self, stream.history)
   claim repairs_just_what_matters(result.decision, self, stream.history)
   claim misses_no_keyframe(old self, self, stream.history, result.decision)
+  claim excuses_only_stragglers(
+    (old self).passed_in(stream),
+    result.decision.drop,
+    self,
+    stream.history,
+  )
   claim asks_if_frozen(self, stream.history)
   claim gives_up_nothing_wanted((old self).withheld_from(stream), self, stream.history)
   claim serves_wanted_frames((old self).undecided(stream), result.decision, self, stream.history)
@@ -117,6 +135,12 @@ pub fn Viewer.report_lost(edit self, stream: Stream, number: FrameNumber) -> Pla
   claim holds_nothing_back(result.decision.drop, self, stream.history)
   claim repairs_just_what_matters(result.decision, self, stream.history)
   claim misses_no_keyframe(old self, self, stream.history, result.decision)
+  claim excuses_only_stragglers(
+    (old self).passed_in(stream),
+    result.decision.drop,
+    self,
+    stream.history,
+  )
   claim asks_if_frozen(self, stream.history)
   claim gives_up_nothing_wanted((old self).withheld_from(stream), self, stream.history)
   claim serves_wanted_frames((old self).undecided(stream), result.decision, self, stream.history)
@@ -138,6 +162,12 @@ pub fn Viewer.report_received(edit self, stream: Stream, number: FrameNumber) ->
   claim holds_nothing_back(result.decision.drop, self, stream.history)
   claim repairs_just_what_matters(result.decision, self, stream.history)
   claim misses_no_keyframe(old self, self, stream.history, result.decision)
+  claim excuses_only_stragglers(
+    (old self).passed_in(stream),
+    result.decision.drop,
+    self,
+    stream.history,
+  )
   claim asks_if_frozen(self, stream.history)
   claim gives_up_nothing_wanted((old self).withheld_from(stream), self, stream.history)
   claim serves_wanted_frames((old self).undecided(stream), result.decision, self, stream.history)
@@ -152,6 +182,10 @@ fn Viewer.mark_lost(edit self, history: History, behind: Int) {
   spec reported = if 0 <= behind < 64 { only(behind) } else { 0 }
   claim @lost() == ((old self).lost() | (reported & @sent))
   claim (reported & @lost() & @resent) == 0
+  claim every age in 0..64 {
+    if includes(@passed(), age) { includes((old self).passed(), age) }
+  }
+
   claim if old @needs_keyframe { @needs_keyframe }
 
   if Age.of(behind) is some(age) {
@@ -196,7 +230,9 @@ fn Viewer.catch_up(edit self, history: History) {
 }
 
 fn Viewer.plan(edit self, stream: Stream) -> Plan {
+  claim may_send(result.decision.forward, stream.history, @sent, @max_layer)
   claim answers_base_losses(@lost() & ~(old @resent), result.decision, stream.history)
+  claim excuses_only_stragglers((old self).passed(), result.decision.drop, self, stream.history)
   claim @lost() == (old self).lost()
 
   decision = @decide_quickly(stream.history) else @decide(stream.history)
@@ -258,6 +294,7 @@ fn Viewer.decide(edit self, history: History) -> Decision {
   claim repairs_just_what_matters(result, self, history)
   claim tracks_needs(result, self, history)
   claim answers_base_losses(@lost() & ~(old @resent), result, history)
+  claim excuses_only_stragglers((old self).passed(), result.drop, self, history)
   claim asks_if_frozen(self, history)
   claim gives_up_nothing_wanted(old @withheld, self, history)
   claim serves_wanted_frames((old self).held(history), result, self, history)
@@ -325,12 +362,14 @@ fn Viewer.settle(edit self, history: History) -> u64 {
   claim (old @sent & ~@sent) == 0 and (old @withheld & ~@withheld) == 0
   claim may_send(@sent & ~(old @sent), history, @sent, @max_layer)
   claim holds_nothing_back(@withheld & ~(old @withheld), self, history)
+  claim excuses_only_stragglers((old self).passed(), @withheld & ~(old @withheld), self, history)
   claim all_may_help(@sent & ~(old @sent), (old self).held(history), @max_layer, @patience, history)
   claim gives_up_nothing_wanted(old @withheld, self, history)
   claim @lost() == (old self).lost()
   claim if old @needs_keyframe { @needs_keyframe }
 
   unwanted = @unwanted(history)
+  passed = @passed()
   var expired: u64 = 0, rest = @unsettled(history)
   proof explains_none(self, unwanted, history)
   while rest != 0 {
@@ -346,13 +385,14 @@ fn Viewer.settle(edit self, history: History) -> u64 {
     invariant (@withheld & ~(old @withheld) & ~(old self).unsettled(history)) == 0
     invariant has_settled((old self).unsettled(history), rest, self, history)
     invariant explains_drops(old self, self, rest, unwanted, expired, history)
+    invariant excuses_only_stragglers(passed, @withheld & ~(old @withheld), self, history)
 
     spec queued = rest
     age = pop_oldest(edit rest)
     proof may_send_one_more(old @sent, @sent, age, history, @max_layer)
     spec before = self
     spec expired_before = expired
-    @settle_frame(history, age, unwanted, edit expired)
+    @settle_frame(history, age, unwanted, passed, edit expired)
     proof explains_one_more(
       old self,
       before,
@@ -365,6 +405,7 @@ fn Viewer.settle(edit self, history: History) -> u64 {
       history,
     )
     proof settles_one_more((old self).unsettled(history), queued, age, before, self, history)
+    proof excuses_one_more(passed, old @withheld, age, before, self, history)
   }
 
   proof has_settled_all(old self, self, history)
@@ -387,7 +428,14 @@ fn Viewer.settle(edit self, history: History) -> u64 {
   expired
 }
 
-fn Viewer.settle_frame(edit self, history: History, age: Age, unwanted: u64, edit expired: u64) {
+fn Viewer.settle_frame(
+  edit self,
+  history: History,
+  age: Age,
+  unwanted: u64,
+  passed: u64,
+  edit expired: u64,
+) {
   proved require includes(history.arrived, age), not includes(@withheld | @usable | expired, age)
   proved require @has_given_up_on(expired)
   proved require if includes(unwanted, age) {
@@ -397,6 +445,7 @@ fn Viewer.settle_frame(edit self, history: History, age: Age, unwanted: u64, edi
   claim is_settled(age, self, history)
   claim if includes(@withheld, age) { is_explained(age, unwanted, old expired, self, history) }
   claim if includes(unwanted, age) and not includes(old @sent, age) { includes(@withheld, age) }
+  claim if includes(@withheld, age) and is_missed(age, passed, self, history) { @needs_keyframe }
   claim changes_only(age, old self, self)
   claim @has_given_up_on(expired)
   claim @lost() == (old self).lost()
@@ -408,7 +457,10 @@ fn Viewer.settle_frame(edit self, history: History, age: Age, unwanted: u64, edi
 
   is_held = not includes(@sent, age)
   needs = history.needs(age)
-  if is_held and (history.layer(age) > @max_layer or includes(unwanted, age)) {
+
+  // A straggler can't be sent, but nobody will miss it, so it's dropped as if it were unwanted.
+  is_straggler = includes(passed, age) and history.layer(age) > 0 and history.reaches_outside(age)
+  if is_held and (history.layer(age) > @max_layer or includes(unwanted, age) or is_straggler) {
     @withheld |= only(age)
   } else if history.reaches_outside(age) or (needs & expired) != 0 {
     expired |= only(age)
@@ -657,6 +709,9 @@ fn Viewer.overdue(self) -> u64 {
 
   if @patience < max_age { older_than(@patience) } else { 0 }
 }
+
+// The frames that are older than a usable one, and that the last plan wasn't waiting for.
+fn Viewer.passed(self) -> u64 { before_newest(@usable) & ~@needed }
 
 fn Viewer.unsettled(self, history: History) -> u64 { history.arrived & ~@usable & ~@withheld }
 

@@ -67,6 +67,21 @@ internal proof fn Viewer.gets_latest_keyframe(
         and (includes(decision.forward, age) or before.has_withheld(stream, age))
     }
   }
+
+  // Without these, the claims are proved only by a long search, if at all.
+  spec history = stream.history
+  prove every age in 0..64 {
+    if history.has_latest_keyframe_at(age) {
+      not includes(decision.drop, age) and (includes(@sent, age) or includes(@withheld, age))
+    }
+  } by {
+    prove history.needs(age) == 0 and not history.reaches_outside(age)
+    prove not includes(history.replaced(), age)
+    prove if includes(decision.drop, age) { includes(@withheld, age) }
+    prove if includes(decision.drop, age) or not includes(@withheld, age) {
+      is_settled(age, self, history)
+    }
+  }
 }
 
 // The oldest held frame can only be waiting for a missing one.
@@ -399,6 +414,23 @@ proof fn explains_one_more(
   }
 }
 
+proof fn excuses_one_more(
+  passed: u64,
+  earlier: u64,
+  age: Age,
+  before: Viewer,
+  after: Viewer,
+  history: History,
+) {
+  require excuses_only_stragglers(passed, before.withheld & ~earlier, before, history)
+  require changes_only(age, before, after)
+  require if includes(after.withheld, age) and is_missed(age, passed, after, history) {
+    after.needs_keyframe
+  }
+
+  claim excuses_only_stragglers(passed, after.withheld & ~earlier, after, history)
+}
+
 proof fn meets_more(frames: u64, fewer: u64, more: u64) {
   require (fewer & ~more) == 0
 
@@ -448,7 +480,8 @@ proof fn settles_nothing_wanted(
       }
 
       prove includes(before.withheld | (after.sent & ~after.usable) | after.stranded, other)
-        or (includes(after.withheld, other) and history.layer(other) > after.max_layer)
+        or (includes(after.withheld, other)
+          and (history.layer(other) > after.max_layer or history.reaches_outside(other)))
     }
   }
 }

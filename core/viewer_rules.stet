@@ -53,6 +53,7 @@ spec fn is_settled(age: Age, viewer: Viewer, history: History) -> Bool {
       or is_too_late(age, viewer.patience, history)
       or ((needs & viewer.withheld) != 0 and (history.layer(age) > 0 or viewer.needs_keyframe))
       or (is_beyond_repair and viewer.needs_keyframe)
+      or (history.reaches_outside(age) and history.layer(age) > 0)
   } else if includes(viewer.sent, age) {
     includes(viewer.usable, age) or not (could_show and includes(viewer.received, age))
   } else {
@@ -61,6 +62,26 @@ spec fn is_settled(age: Age, viewer: Viewer, history: History) -> Bool {
       and (needs & ~viewer.sent) != 0
       and (needs & viewer.withheld) == 0
   }
+}
+
+// `is_settled` lets any frame above layer 0 go without a keyframe if it needs one that has left the
+// window. This narrows that to the stragglers.
+spec fn excuses_only_stragglers(
+  passed: u64,
+  dropped: u64,
+  viewer: Viewer,
+  history: History,
+) -> Bool {
+  every age in 0..64 {
+    if includes(dropped, age) and is_missed(age, passed, viewer, history) { viewer.needs_keyframe }
+  }
+}
+
+// The frame is wanted and needs one that has left the window, and it isn't a straggler.
+spec fn is_missed(age: Age, passed: u64, viewer: Viewer, history: History) -> Bool {
+  is_wanted(age, viewer.max_layer, viewer.patience, history)
+    and history.reaches_outside(age)
+    and (history.layer(age) == 0 or not includes(passed, age))
 }
 
 // Rule 10. Each frame that's forwarded may help a wanted one that was `undecided` before this plan.
@@ -130,7 +151,7 @@ spec fn gives_up_nothing_wanted(earlier: u64, viewer: Viewer, history: History) 
 
   every age in 0..64 {
     if includes(viewer.withheld & ~earlier, age) {
-      if includes(viewer.stranded, age) {
+      if includes(viewer.stranded, age) or history.reaches_outside(age) {
         is_doomed(age, earlier, viewer, history)
       } else {
         history.layer(age) > viewer.max_layer
@@ -143,12 +164,13 @@ spec fn gives_up_nothing_wanted(earlier: u64, viewer: Viewer, history: History) 
 }
 
 // The frame needs one that has left the window, was dropped earlier, was sent and isn't usable, is
-// above the viewer's layers, or is stranded and so doomed in its turn.
+// above the viewer's layers, or is doomed in its turn, as a stranded one is.
 spec fn is_doomed(age: Age, earlier: u64, viewer: Viewer, history: History) -> Bool {
   history.reaches_outside(age) or any other in 0..64 {
     includes(history.needs(age), other)
       and (includes(earlier | (viewer.sent & ~viewer.usable) | viewer.stranded, other)
-        or (includes(viewer.withheld, other) and history.layer(other) > viewer.max_layer))
+        or (includes(viewer.withheld, other)
+          and (history.layer(other) > viewer.max_layer or history.reaches_outside(other))))
   }
 }
 
@@ -207,8 +229,8 @@ spec fn is_explained(
     return not includes(viewer.stranded, age)
   }
 
-  includes(viewer.stranded, age)
-    and (history.reaches_outside(age) or (history.needs(age) & (viewer.withheld | expired)) != 0)
+  history.reaches_outside(age)
+    or (includes(viewer.stranded, age) and (history.needs(age) & (viewer.withheld | expired)) != 0)
 }
 
 // Of the held frames in the viewer's layers, these leave only frames that are waited for. They take
@@ -437,6 +459,11 @@ internal spec fn Viewer.has_sent(self, stream: Stream, age: Age) -> Bool {
 }
 
 spec fn Viewer.withheld_from(self, stream: Stream) -> u64 { slide(@withheld, @lag(stream)) }
+
+// What the viewer had passed at its last plan. All that it held or listed for repair was needed.
+spec fn Viewer.passed_in(self, stream: Stream) -> u64 {
+  before_newest(slide(@usable, @lag(stream))) & ~slide(@needed, @lag(stream))
+}
 
 spec fn Viewer.undecided(self, stream: Stream) -> u64 {
   stream.history.arrived & ~slide(@sent, @lag(stream)) & ~@withheld_from(stream)

@@ -33,6 +33,8 @@ pub data PlainCall {
   withheld: Set<Int> = Set(),
   stranded: Set<Int> = Set(),
   needed: Set<Int> = Set(),
+  // What the last plan held or listed for repair.
+  awaited: List<Int> = [],
   // The newest frame when the viewer last looked.
   seen: Int,
 }
@@ -146,6 +148,7 @@ pub fn PlainCall.decide(edit self) -> PlainPlan {
     if @lost.has(number) and @unanswered_reports.swap_remove(number) { plan.resend.push(number) }
   }
 
+  @awaited = @held() + plan.repair
   PlainPlan { ..plan, needs_keyframe: @needs_keyframe }
 }
 
@@ -162,7 +165,7 @@ fn PlainCall.with_unmet_needs(self, numbers: [Int]) -> Set<Int> {
 }
 
 fn PlainCall.sort_frames(edit self, edit plan: PlainPlan) -> Set<Int> {
-  unwanted = @unwanted()
+  unwanted = @unwanted() + @stragglers()
   var expired = Set<Int>()
   for number in @oldest()..=@newest {
     frame = @frames.get(number) else continue
@@ -201,6 +204,17 @@ fn PlainCall.is_timely_or_base(self, number: Int) -> Bool {
 pub fn PlainCall.held(self) -> List<Int> {
   window = List.filled_by(64, index => @oldest() + index)
   window.filter(n => @frames.has(n) and not @sent.has(n) and not @withheld.has(n))
+}
+
+// These can't be sent, and are dropped without a keyframe.
+pub fn PlainCall.stragglers(self) -> List<Int> {
+  @held().filter(number => {
+    frame = @frames[number]
+    frame.layer > 0
+      and frame.needs.any(n => n < @oldest())
+      and @usable.any(n => n > number)
+      and not @awaited.has(number)
+  })
 }
 
 fn PlainCall.unwanted(self) -> List<Int> {

@@ -218,6 +218,7 @@ test "a request ends only at a keyframe that's newer than all the viewer has mis
   var was_asking = false, missed = List<Int>()
   for _ in 0..300 {
     step = trial.step()
+    stragglers = trial.plain.stragglers()
     _ = trial.plain.decide()
     plan = trial.read(step)
     frames = trial.plain.frames
@@ -228,9 +229,8 @@ test "a request ends only at a keyframe that's newer than all the viewer has mis
       expect missed.filter(number => number > trial.plain.keyframe) == []
     }
 
-    missed.extend(
-      plan.drop.filter(n => frames[n].layer <= trial.plain.max_layer and not trial.is_too_late(n))
-    )
+    in_layers = plan.drop.filter(n => frames[n].layer <= trial.plain.max_layer)
+    missed.extend(in_layers.filter(n => not trial.is_too_late(n) and not stragglers.has(n)))
     trial.dropped.extend(plan.drop)
     was_asking = plan.needs_keyframe
   }

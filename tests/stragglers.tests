@@ -69,3 +69,10 @@ test "stragglers that keep coming don't pass for a layer that's stuck" {
     expect plan.drop().size() == 1 and not plan.needs_keyframe()
   }
 }
+
+test "a straggler doesn't keep a late keyframe from ending a request" {
+  var call = Call.new(1)
+  expect call.arrive(3, needs: [], layer: 1).needs_keyframe()
+  expect call.arrive(2, needs: [-62], layer: 1).drop().list() == [2]
+  expect not call.arrive(1, needs: []).needs_keyframe()
+}
