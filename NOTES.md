@@ -22,11 +22,13 @@ A frame is *overdue* if it's more than the viewer's patience behind the stream's
 
 ## Other rules
 - Both links lose frames. One that never reached the server is requested from the sender, and one that never reached a viewer is resent by the server.
+- A loss that only frames above a viewer's layer reveal isn't requested for that viewer, even if the picture is still.
 - A frame that's 1 to 32,768 ahead of the newest is new, and one that's 64 or more behind is too old. The first description of a frame is the one that counts.
 - Only rising numbers count toward a restart. The first too-old frame since the last accepted one starts a run, and each later one is compared with the run's newest, allowing for the wrap. If it's ahead, it joins the run. If it's the same or up to 63 behind, it changes nothing. If it's 64 or more behind, it starts the run anew.
 - The 65th frame of a run restarts the numbering, and the rest are refused as too old. An accepted frame ends the run, and a duplicate of a frame in the window doesn't.
-- A step back of less than about 128 never makes a run that long, and looks like old frames and duplicates. Nor may a longer one, if its frames are lost or reordered, or follow a stale frame that's up to 63 ahead of them. So a server that knows of a restart should make a new stream and new viewers.
-- A plan from before a stream's first frame needs no keyframe. Nor does one if that frame, or the one that restarts the numbering, is a keyframe, but a start that's merely reordered can cost a request. A viewer's request after a start or a restart ends as any other does, so it can outlast the stream's wait.
+- A step back of less than about 128 never makes a run that long, and looks like old frames and duplicates. Nor may a longer one, if its frames are lost or reordered, or follow a stale frame that's up to 63 ahead of them. So a server that knows of a restart should make the stream, the viewers and the requester anew.
+- Any other restart, or one stray number far ahead, can have 64 good frames refused, even a keyframe.
+- A plan from before a stream's first frame needs no keyframe. After that, a start costs a request unless the first frame to arrive is a keyframe, even if it's merely reordered. So does a restart, unless the 65th frame of its run is one. A viewer's request after a start or a restart ends as any other does, so it can outlast the stream's wait.
 - A restart that goes back too little to notice, and a viewer that's given the wrong stream, are the server's to avoid. Either can have frames forwarded without their needs.
 - A lost frame stays needed until a keyframe replaces it or the viewer gives up on all that it holds up, even once the picture has moved on. So with a patience of 63 or more, an unrepaired loss that held up only one frame of a high layer still costs a keyframe.
 - A loss that could be repaired still costs a keyframe if the frame that's waiting for it also needs one that has since left the window.
@@ -34,11 +36,11 @@ A frame is *overdue* if it's more than the viewer's patience behind the stream's
 - A viewer that joins starts from the latest keyframe in the window, with the same exception. With no keyframe there, it needs a keyframe as soon as a frame that it wants reaches outside the window.
 - A late keyframe doesn't end a request if a frame after it that the viewer wants has already been dropped, unless that was a straggler.
 - A frame that needs one that has left the window is dropped, and costs a keyframe if the viewer wants it. The exception is a *straggler*: it's above layer 0, the viewer could already show a newer frame, and its last plan neither held this one nor listed it for repair. That drop asks for no keyframe, now or later. A frame that needs it is treated like any that needs a dropped frame.
-- That newer frame must have been usable at the last plan, and still be so after any loss that this call reports.
+- A viewer could already show a frame if it was usable at its last plan, and no loss that this call reports has spoiled it.
 - When a missing frame is needed, so is the unbroken run of missing frames just before it, unless the viewer needs a keyframe anyway. If that run reaches the end of the window, the viewer needs a keyframe at once.
-- A forwarded frame counts as received until the viewer reports it lost. It's resent if a frame that the viewer is waiting to show needs it, or if the viewer is waiting to show it. Frames that need it are still forwarded meanwhile.
+- A forwarded frame counts as received until the viewer reports it lost. It's resent if the viewer is waiting to show it, or one that needs it. Frames that need it are still forwarded meanwhile.
 - A viewer waits to show a lost frame with no keyframe after it if it's of layer 0, or if it's timely and the viewer can show nothing newer. If it's still waiting when the frame or one that it needs leaves the window, it needs a keyframe.
-- A report is ignored if its number, allowing for the wrap, is older than every frame that the stream has accepted since it began or last restarted.
+- A server should report only frames that the viewer was sent. A report is ignored if its number, allowing for the wrap, is older than every frame that the stream has accepted since it began or last restarted.
 - Any other loss that's reported after its frame has left the window costs a keyframe, unless the window has one that no later frame reaches behind. Every later frame that has also left the window is taken to need it, so whatever rests on those is no longer usable or forwarded, even if the loss was harmless.
 - A dropped frame stays dropped, even if the viewer then moves up a layer. Apart from rule 7, wanted frames that are dropped because of it cost a keyframe only if one of them leaves the window, and one was among the newest 32 frames at the viewer's call before. After a jump of more than 32, that can be the same frame.
 - A viewer's patience is 0 to 255 frames, and starts at 63. It applies from the plan of the call that sets it, outlasts a restart, and affects no other viewer.
@@ -50,7 +52,7 @@ A frame is *overdue* if it's more than the viewer's patience behind the stream's
 - Rule 12 goes by frames that have arrived, since a missing one's layer is unknown. Repairs and resends go on, and the request ends as any other does, so neither a repair nor more patience ends it.
 - A loss that's reported after its frame has left the window is treated the same at any patience, since its layer is forgotten.
 - A Requester's retry time goes by a frame's number alone. So if a restart reuses a number that was just requested, the new request waits for that one's retry.
-- A Requester has a limit of 1 to 255 tries, or none, from when it's made. Each request for a frame is a try. One that the retry time holds back isn't, and nor is a request for a keyframe.
+- A Requester has a limit of 1 to 255 tries, or none, from when it's made. A refused setting, if passed on, means no limit. Each request for a frame is a try. One that the retry time holds back isn't, and nor is a request for a keyframe.
 - All of a stream's viewers share a frame's count, and nothing brings its tries back. Plans go on listing a frame that has run out, and it's handled as usual if it comes.
 - A Requester also asks for a keyframe if a plan leaves its viewer holding a frame newer than any usable one, and every frame that the plan lists for repair has used all its tries, the last at least the retry time ago. That doesn't make the plan itself need one. All requests for a keyframe share one retry time, so such a request can be the one that a later plan's has to wait for.
 - A frame that reuses a number, a lap later or after a noticed restart, has its own tries.

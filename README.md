@@ -39,13 +39,13 @@ A **Frame** has three fields:
 - `layer` is 0 for the base quality. A viewer takes every layer up to its `max_layer`.
 - `needs` has bit 0 set if the frame needs the one just before it, bit 1 for the one before that, and so on. A frame of layer 0 that needs nothing is a *keyframe*.
 
-Keep a **Stream** and a **Requester** for each sender, and a **Viewer** for each person watching that stream. A viewer must always be given the same stream, and nothing checks that. If a sender restarts its numbering, make all three anew, since a stream can't always tell.
+Keep a **Stream** and a **Requester** for each sender, and a **Viewer** for each person watching that stream. A viewer must always be given the same stream, and nothing checks that. If a sender restarts its numbering, make all three anew, since a stream can't always tell. Any other restart, or one stray number far ahead, can have 64 good frames refused, even a keyframe.
 
 | Call | When |
 |-|-|
 | `stream.add(frame)` | A whole frame has arrived, in any order. It's `:accepted`, a `:duplicate` or `:too_old`. |
 | `viewer.update(stream)` | After each accepted frame, and on a timer if you want retries while the sender is quiet. |
-| `viewer.report_lost(stream, number)` | The viewer says that a frame didn't reach it. |
+| `viewer.report_lost(stream, number)` | The viewer says that a frame didn't reach it. Report only frames that it was sent, since a late report of any other can freeze its picture until a keyframe comes. |
 | `viewer.report_received(stream, number)` | That frame has now reached it. If viewers don't say so, call this as you resend, or the loss will end in a keyframe. |
 | `viewer.set_max_layer(stream, layer)` | The viewer's bandwidth has changed. |
 | `viewer.set_patience(stream, frames)` | You know how late a frame can be and still be worth showing. For a viewer that joins, make this its first call. |
@@ -61,7 +61,9 @@ Each of the viewer's calls returns a **Plan**, which you have to carry out.
 
 Each set of frames can be looped over, oldest first, and has `has(number)`, `size()` and `is_empty()`.
 
-A frame can only be sent or repaired while all that it needs is among the last 64 frames. So one that reaches 4 back may be 59 late, and one that reaches 64 back always costs a keyframe. NOTES.md has the finer rules.
+A frame can only be sent or repaired while all that it needs is among the last 64 frames. So one that reaches 4 back may be 59 late, and one that reaches 64 back always costs a keyframe.
+
+If a stream's first arrival isn't a keyframe, every plan needs one at once, even if the start is merely reordered. A loss is requested only once a frame that the viewer wants needs it. So one that only frames above the viewer's layer reveal isn't, even if the picture is still. NOTES.md has the finer rules.
 
 ## Choosing a patience
 
@@ -77,22 +79,24 @@ These are the keyframes requested in ten simulated calls of five minutes each, w
 
 | Patience | 4 | 8 | 12 | 16 | 24 | 32 | 48 | 63 |
 |-|-|-|-|-|-|-|-|-|
-| Keyframes in a call | 85 to 112 | 4 to 15 | 0 to 3 | 0 | 0 to 1 | 0 to 4 | 3 to 13 | 25 to 38 |
+| Keyframes in a call | 93 to 112 | 4 to 14 | 1 to 3 | 0 to 1 | 0 to 2 | 0 to 4 | 3 to 13 | 27 to 38 |
+
+Two of the calls begin out of order, which costs each a keyframe at any patience or limit on tries.
 
 ## Limiting tries
 
-`Requester.new(retry_after: 200ms)` repeats a request for as long as any viewer is waiting. With updates on a timer and a still picture, that can be forever. `Requester.new(retry_after: 200ms, max_tries: 5)` asks for each frame at most five times, counting the first. A limit is from 1 to 255, and `MaxTries.of(n)` checks one that comes from a setting.
+`Requester.new(retry_after: 200ms)` repeats a request for as long as any viewer is waiting. With updates on a timer and a still picture, that can be forever. `Requester.new(retry_after: 200ms, max_tries: 5)` asks for each frame at most five times, counting the first. A limit is from 1 to 255, and `MaxTries.of(n)` checks one that comes from a setting. It refuses by returning `none`, which means no limit if you pass it on.
 
 - All of a stream's viewers share a frame's count. Neither time nor a new viewer brings tries back, but a later frame that reuses the number has its own.
 - Only the requests stop. Plans go on listing the frame in `repair()`, and if it comes after all, it's handled as usual.
-- If the viewer is left holding a frame newer than any it can show, the requester asks for a keyframe instead. It starts a retry time after the last try for the last of the frames that the plan lists. The plan itself may need none, so give every plan to `take_keyframe`.
+- If the viewer is left holding a frame newer than any it can show, the requester asks for a keyframe instead. It does so once every frame that the plan lists has used all its tries, the last at least the retry time ago. The plan itself may need none, so give every plan to `take_keyframe`.
 - Requests for a keyframe have no limit, use up no tries, and all share one retry time.
 
 **Too few tries cost keyframes,** since a request or its answer can be lost too. **Five is a good start.** These are the same ten calls as above, with a patience of 16:
 
 | Limit | 1 | 2 | 3 | 4 | 5 | None |
 |-|-|-|-|-|-|-|
-| Keyframes in all ten calls | 17 | 2 | 1 | 1 | 0 | 0 |
+| Keyframes in all ten calls | 18 | 4 | 3 | 2 | 2 | 2 |
 
 ## Speed
 
@@ -124,7 +128,7 @@ Given those, these are proved:
   - No plan drops a frame while it still holds one that needs it. While a held frame needs a missing one, no frame before the missing one is dropped just for being overdue.
   - A plan asks for a keyframe if it leaves the viewer waiting to show an overdue frame of layer 0, with no usable frame after it. A missing frame doesn't count.
 - **Starts and restarts.** From a stream's first frame, or a restart that it notices, until it accepts a keyframe, every plan asks for one, even for a viewer that joins meanwhile. Fewer than 65 different numbers never restart a stream, however often they're repeated (core/repeats.stet).
-- **Requests.** A requester asks for just what a plan lists, apart from anything that it asked for within `retry_after`, and any frame that has no try left. It adds a keyframe just as "Limiting tries" says. It forgets a request only when it makes another for a frame that's a multiple of 64 away.
+- **Requests.** A requester asks for just what a plan lists, apart from anything that it asked for within `retry_after`, and any frame that has no try left. It adds a keyframe just when the plan leaves its viewer holding a frame newer than any usable one, and each listed frame has no try left and no request within `retry_after`. It forgets a request only when it makes another for a frame that's a multiple of 64 away.
 - **Tries.** These hold for any number of viewers' plans, given in any order and at any times, until the stream has moved by 2^64 frames (core/tries.stet). A number that's reused after a lap or a noticed restart is a new frame.
   - No frame is requested more times than the limit.
   - The limit holds back no frame that still has tries, with one exception: a frame in an old plan, once a later one a multiple of 64 away has been requested. By then the old one has left the window.
@@ -137,10 +141,10 @@ Given those, these are proved:
 Long random runs, with restarts, late viewers and a patience that changes, compare every decision with a plain version that has no bits and no wrapping. Others judge the plans by what a viewer could show. Only they and the examples check these:
 - That `usable()` leaves out a frame whose dependency was lost, however late that's reported. It's proved to hold only sent frames that aren't lost, and all of those whose dependencies it holds. The proofs of forwarding at once, dropping, repairs, keyframes and patience take its word for what a viewer can show.
 - That a frame is forwarded while one that it needs is being resent. The proofs would also allow dropping it and asking for a keyframe.
-- That a needed loss is resent once for each report, and that a whole burst of missing frames is repaired at once.
+- That any other needed loss is resent, that none is resent twice for one report, and that a whole burst of missing frames is repaired at once.
 - Which frames before a keyframe are kept for a later frame's sake, and for how long.
 - That dropping an overdue frame or a straggler costs no keyframe, then or later.
 - That a keyframe which arrives too late to help doesn't end a request.
-- When else a keyframe is requested, as for a higher layer that's stuck, and that none is requested for no reason.
+- When else a keyframe is requested, as for a higher layer that's stuck or a late report, and that none is requested for no reason.
 
 Other tests check that pictures recover in simulated calls that lose and reorder frames on both links, what a patience or a limit on tries saves and costs in such a call, a set's `size()` and `is_empty()`, and a viewer's size.

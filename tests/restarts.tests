@@ -49,7 +49,7 @@ test "so it does if the frames are above the viewer's layer, or can be shown" {
   expect late.update(call.stream).needs_keyframe()
 }
 
-test "a restart at a keyframe costs no other" {
+test "a restart that's noticed at a keyframe costs no other" {
   var call = about_to_restart()
   plan = call.arrive(64, needs: [])
   expect plan.forward().list() == [64] and not plan.needs_keyframe()
