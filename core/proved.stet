@@ -110,9 +110,7 @@ pub fn requesters_agree(
     due.has(number) == moved_due.has(number +% shift)
   }
 
-  prove every number: FrameNumber { due.has(number) == moved_due.has(number +% shift) } by {
-    members_agree(plan.repair(), shift, number)
-  }
+  prove every number: FrameNumber { due.has(number) == moved_due.has(number +% shift) }
 
   prove every number: FrameNumber {
     requester.asked_at(number) == moved.asked_at(number +% shift)
@@ -120,7 +118,6 @@ pub fn requesters_agree(
   } by {
     spec listed = in_window(number, plan.newest)
     prove listed +% shift == in_window(number +% shift, moved_plan.newest)
-    prove due.has(listed) == moved_due.has(listed +% shift)
     prove plan.serial_of(listed) == moved_plan.serial_of(listed +% shift)
   }
 

@@ -122,14 +122,6 @@ fn takes_something(edit requester: Requester, plan: Plan, now: MonotonicTime) ->
       not requester.has_try(number, plan.serial_of(number))
         and requester.is_due(requester.asked_at(number), now)
     }
-  } by {
-    spec listed = plan.newest -% u16(age)
-    prove not requested.has(listed) and in_window(listed, plan.newest) == listed
-    prove plan.repair().has(listed) == includes(plan.decision.repair, age)
-  }
-
-  prove if plan.decision.repair != 0 {
-    includes(plan.decision.repair, plan.decision.repair.trailing_zeros())
   }
 
   requester.take_keyframe(plan, now)

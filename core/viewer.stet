@@ -383,6 +383,8 @@ fn Viewer.settle(edit self, history: History) -> u64 {
     invariant (old @usable & ~@usable) == 0 and (rest & @usable) == 0
     invariant (rest & ~(old self).unsettled(history)) == 0
     invariant (@withheld & ~(old @withheld) & ~(old self).unsettled(history)) == 0
+
+    // These say why each frame so far was sent, held or dropped. A lemma below extends each.
     invariant has_settled((old self).unsettled(history), rest, self, history)
     invariant explains_drops(old self, self, rest, unwanted, expired, history)
     invariant excuses_only_stragglers(passed, @withheld & ~(old @withheld), self, history)

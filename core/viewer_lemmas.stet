@@ -75,7 +75,6 @@ internal proof fn Viewer.gets_latest_keyframe(
       not includes(decision.drop, age) and (includes(@sent, age) or includes(@withheld, age))
     }
   } by {
-    prove history.needs(age) == 0 and not history.reaches_outside(age)
     prove not includes(history.replaced(), age)
     prove if includes(decision.drop, age) { includes(@withheld, age) }
     prove if includes(decision.drop, age) or not includes(@withheld, age) {
@@ -512,7 +511,6 @@ proof fn spares_what_may_be_needed(
 
   claim history.has_keyframe_after(age) or not is_behind_gap(age, after, history)
 
-  prove not includes(before.usable, age)
   prove every held in 0..64 {
     if includes(after.held(history), held) and history.layer(held) <= after.max_layer {
       includes(waited_for, held)
