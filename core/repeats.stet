@@ -1,5 +1,5 @@
-// This file is only here for its proof of rule 9: fewer than 65 different numbers never restart a
-// stream, however often and in whatever order they come.
+// This file is only here for its proof of part of rule 8: fewer than 65 different numbers never
+// restart a stream, however often and in whatever order they come.
 
 import ./frames { Frame, FrameNumber }
 import ./stream { Stream }

@@ -1,5 +1,5 @@
-// This file is only here for its proofs of rules 13 to 15. They count what a requester has
-// answered, and don't take its own tallies' word for it.
+// This file is only here for its proofs of rule 10. They count what a requester has answered, and
+// don't take its own tallies' word for it.
 
 import ./frames { Frame, FrameNumber, Serial }
 import ./plan { Plan }

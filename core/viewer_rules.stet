@@ -84,7 +84,7 @@ spec fn is_missed(age: Age, passed: u64, viewer: Viewer, history: History) -> Bo
     and (history.layer(age) == 0 or not includes(passed, age))
 }
 
-// Rule 10. Each frame that's forwarded may help a wanted one that was `undecided` before this plan.
+// Rule 9. Each frame that's forwarded may help a wanted one that was `undecided` before this plan.
 // Each that's left held may help a wanted one that's held too. Each that's needed, and so repaired
 // or resent, may help a wanted one that's held, or was sent and isn't usable.
 spec fn serves_wanted_frames(
@@ -143,7 +143,7 @@ spec fn is_chain(
   }
 }
 
-// Rule 11, of the frames that have been dropped since the `earlier` ones. If one is wanted, or a
+// Rule 9, of the frames that have been dropped since the `earlier` ones. If one is wanted, or a
 // held frame may be waiting for it, then it's lost for a reason that has nothing to do with
 // patience. `holds_nothing_back` adds that no held frame is known to need a dropped one.
 spec fn gives_up_nothing_wanted(earlier: u64, viewer: Viewer, history: History) -> Bool {
@@ -328,7 +328,7 @@ spec fn takes_reports(before: Viewer, after: Viewer, lost: u64, received: u64) -
   after.lost() == ((slide(before.lost(), distance) | newly_lost) & ~received)
 }
 
-// Rule 16, of these lost frames. It doesn't go by what the viewer is thought to need.
+// Rule 7, of these lost frames. It doesn't go by what the viewer is thought to need.
 spec fn answers_base_losses(lost: u64, decision: Decision, history: History) -> Bool {
   every age in 0..64 {
     is_base = includes(history.arrived, age) and history.layer(age) == 0
@@ -423,7 +423,7 @@ spec fn tracks_needs(decision: Decision, after: Viewer, history: History) -> Boo
     and decision.is_stalled == after.is_stalled(history)
 }
 
-// Rule 12: the picture isn't left stuck at an overdue base frame with no keyframe on its way.
+// Rule 9: the picture isn't left stuck at an overdue base frame with no keyframe on its way.
 // `tracks_needs` carries the viewer's request over to its plan.
 spec fn asks_if_frozen(viewer: Viewer, history: History) -> Bool {
   every age in 0..64 {
