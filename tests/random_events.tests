@@ -2,7 +2,7 @@
 
 import random { Rng }
 
-import framewindow { Frame, Frames, MaxTries, Plan, Requester, Viewer }
+import framewindow { Frame, Frames, MaxTries, Plan, Requester, Stream, Viewer }
 import ./call { Call }
 import ./plain { PlainCall, PlainPlan }
 
@@ -13,13 +13,26 @@ data Trial {
   trouble: F64,
   // Whether the viewer's patience is changed. If so, most frames are in the usual three layers.
   is_impatient: Bool,
-  call: Call,
+  stream: Stream,
+  viewer: Viewer,
   plain: PlainCall,
-  // What the package's plans have told the present viewer, for the tests that keep track of that.
+  // The package's latest plan, which is the one that a test is judging.
+  latest: PlainPlan = PlainPlan {},
+  // What the plans before that one have forwarded and dropped for the present viewer.
   sent: Set<Int> = Set(),
   dropped: Set<Int> = Set(),
   // Those of `sent` that it has reported lost, and not since reported received.
   lost: Set<Int> = Set(),
+}
+
+// What came of one event.
+data Step {
+  plan: Plan,
+  // The same plan, in numbers that never wrap.
+  actual: PlainPlan,
+  // The plain version's plan, and the frames that it dropped as stragglers.
+  expected: PlainPlan,
+  stragglers: List<Int>,
 }
 
 fn Trial.new(seed: u64, trouble: F64, is_impatient: Bool = false) -> Trial {
@@ -29,7 +42,8 @@ fn Trial.new(seed: u64, trouble: F64, is_impatient: Bool = false) -> Trial {
     rng,
     trouble,
     is_impatient,
-    call: Call.new(2),
+    stream: Stream.new(),
+    viewer: Viewer.new(2),
     plain: PlainCall.new(2, first),
   }
 
@@ -59,7 +73,7 @@ fn Trial.add_frame(edit self, number: Int) {
 fn Trial.add(edit self, number: Int, layer: Int, distances: [Int]) {
   var needs: u64 = 0
   for distance in distances { needs |= u64(1) << (distance - 1) }
-  arrival = @call.stream.add(Frame { number: u16.wrap(number), layer: u8(layer), needs })
+  arrival = @stream.add(Frame { number: u16.wrap(number), layer: u8(layer), needs })
   expected = @plain.add(number, layer, distances)
   expect arrival.name == expected.name
 }
@@ -81,7 +95,7 @@ fn Trial.jump_back(edit self) {
 
 fn Trial.replace_viewer(edit self) {
   max_layer = @rng.below(4)
-  @call.viewer = Viewer.new(u8(max_layer))
+  @viewer = Viewer.new(u8(max_layer))
   @plain = @plain.with_new_viewer(max_layer)
   @sent = Set()
   @dropped = Set()
@@ -102,34 +116,45 @@ fn Trial.next_number(edit self) -> Int {
   @plain.newest + 1
 }
 
-// Gives one event to both versions, and returns the package's plan.
-fn Trial.step(edit self) -> Plan {
+// Gives both versions some frames and then one event, and has each decide.
+fn Trial.step(edit self) -> Step {
+  @sent.extend(@latest.forward)
+  @dropped.extend(@latest.drop)
+
   // The viewer doesn't always look after each frame.
   new_frames = if @is_troubled() { @rng.below(4) } else { 1 }
   for _ in 0..new_frames { @add_frame(@next_number()) }
   if @is_troubled(0.1) { @jump_back() }
   if @is_troubled(0.1) { @replace_viewer() }
-  @plain.look()
 
+  @plain.look()
+  plan = @give_event()
+  @latest = @read(plan)
+  stragglers = @plain.stragglers()
+  expected = @plain.decide()
+  Step { plan, actual: @latest, expected, stragglers }
+}
+
+fn Trial.give_event(edit self) -> Plan {
   if @is_troubled() {
     number = @recent_number() - if @rng.chance(0.1) { @rng.below(200) } else { 0 }
     if @sent.has(number) { @lost.add(number) }
     @plain.report_lost(number)
-    @call.lose(u16.wrap(number))
+    @viewer.report_lost(@stream, u16.wrap(number))
   } else if @is_troubled(2.0) {
     number = @recent_number()
     _ = @lost.swap_remove(number)
     _ = @plain.lost.swap_remove(number)
-    @call.receive(u16.wrap(number))
+    @viewer.report_received(@stream, u16.wrap(number))
   } else if @is_troubled(0.3) {
     max_layer = @rng.below(4)
     @plain.set_max_layer(max_layer)
-    @call.switch_to(u8(max_layer))
+    @viewer.set_max_layer(@stream, u8(max_layer))
   } else if @is_impatient and @rng.chance(if @plain.patience >= 63 { 0.3 } else { 0.03 }) {
     @plain.patience = @rng.choice([0, 1, 2, 4, 8, 16, 62, 63, 64, @rng.below(256)]) else 0
-    @call.set_patience(u8(@plain.patience))
+    @viewer.set_patience(@stream, u8(@plain.patience))
   } else {
-    @call.viewer.update(@call.stream)
+    @viewer.update(@stream)
   }
 }
 
@@ -159,9 +184,8 @@ test "every decision matches the plain version's, whose numbers never wrap" (see
   for trouble in [0.01, 0.05, 0.25] {
     var trial = Trial.new(seed, trouble, is_impatient)
     for _ in 0..300 {
-      plan = trial.step()
-      expected = trial.plain.decide()
-      expect trial.read(plan) == expected
+      step = trial.step()
+      expect step.actual == step.expected
     }
   }
 }
@@ -170,31 +194,30 @@ test "every decision matches the plain version's, whose numbers never wrap" (see
 test "no frame is decided twice, or sent without all that it needs" (seed: u64) {
   var trial = Trial.new(seed, trouble: 0.1, is_impatient: each(false, true))
   for _ in 0..300 {
-    step = trial.step()
-    _ = trial.plain.decide()
-    plan = trial.read(step)
+    plan = trial.step().actual
     for number in plan.drop + plan.forward {
       expect not trial.sent.has(number) and not trial.dropped.has(number)
     }
 
-    trial.dropped.extend(plan.drop)
-
-    for number in plan.forward {
+    for index, number in plan.forward {
       frame = trial.plain.frames[number]
       expect frame.layer <= trial.plain.max_layer
-      expect frame.needs.all(needed => trial.sent.has(needed) and not trial.dropped.has(needed))
-      trial.sent.add(number)
+      for needed in frame.needs {
+        expect trial.sent.has(needed) or plan.forward[..index].has(needed)
+        expect not trial.dropped.has(needed) and not plan.drop.has(needed)
+      }
     }
 
-    expect (plan.resend + plan.usable).all(number => trial.sent.has(number))
+    expect (plan.resend + plan.usable).all(n => trial.sent.has(n) or plan.forward.has(n))
     expect not plan.repair.any(number => trial.plain.frames.has(number))
   }
 }
 
-// What a decoder could show, given all that it was ever sent and didn't report lost.
+// What a decoder could show after the latest plan, given all that it was ever sent and didn't
+// report lost.
 fn Trial.showable(self) -> Set<Int> {
   var shown = Set<Int>()
-  for number in @sent.difference(@lost).keys().sorted() {
+  for number in (@sent.difference(@lost).keys() + @latest.forward).sorted() {
     if @plain.frames[number].needs.all(needed => shown.has(needed)) { shown.add(number) }
   }
 
@@ -204,10 +227,7 @@ fn Trial.showable(self) -> Set<Int> {
 test "a decoder could show every usable frame, however late a loss is reported" (seed: u64) {
   var trial = Trial.new(seed, trouble: 0.05, is_impatient: each(false, true))
   for _ in 0..300 {
-    step = trial.step()
-    _ = trial.plain.decide()
-    plan = trial.read(step)
-    trial.sent.extend(plan.forward)
+    plan = trial.step().actual
     showable = trial.showable()
     expect plan.usable.filter(number => not showable.has(number)) == []
   }
@@ -218,9 +238,7 @@ test "a request ends only at a keyframe that's newer than all the viewer has mis
   var was_asking = false, missed = List<Int>()
   for _ in 0..300 {
     step = trial.step()
-    stragglers = trial.plain.stragglers()
-    _ = trial.plain.decide()
-    plan = trial.read(step)
+    plan = step.actual
     frames = trial.plain.frames
 
     // A viewer that has just joined has missed nothing, and nor has one in a layer that it left.
@@ -230,18 +248,17 @@ test "a request ends only at a keyframe that's newer than all the viewer has mis
     }
 
     in_layers = plan.drop.filter(n => frames[n].layer <= trial.plain.max_layer)
-    missed.extend(in_layers.filter(n => not trial.is_too_late(n) and not stragglers.has(n)))
-    trial.dropped.extend(plan.drop)
+    missed.extend(in_layers.filter(n => not trial.is_too_late(n) and not step.stragglers.has(n)))
     was_asking = plan.needs_keyframe
   }
 }
 
 // The frames that may be keeping the viewer from showing one that it wants, from the latest
-// keyframe on. A missing frame could need any before it.
-fn Trial.may_matter(self, usable: [Int]) -> Set<Int> {
+// keyframe on. A missing frame could need any before it. The search passes over the `ignored` ones.
+fn Trial.may_matter(self, ignored: Set<Int>) -> Set<Int> {
   var found = Set<Int>(), is_any_missing = false
   for number in reverse @plain.oldest()..@plain.newest + 1 {
-    if usable.has(number) or @dropped.has(number) { continue }
+    if ignored.has(number) { continue }
     if is_any_missing { found.add(number) }
     if @plain.frames.get(number) is some(frame) {
       is_wanted = frame.layer <= @plain.max_layer and not @is_too_late(number)
@@ -258,21 +275,19 @@ fn Trial.may_matter(self, usable: [Int]) -> Set<Int> {
 test "nothing is repaired or resent that couldn't help the viewer's picture" (seed: u64) {
   var trial = Trial.new(seed, trouble: 0.25, is_impatient: each(false, true))
   for _ in 0..300 {
-    step = trial.step()
-    _ = trial.plain.decide()
-    plan = trial.read(step)
-    trial.dropped.extend(plan.drop)
-    may_matter = trial.may_matter(plan.usable)
+    plan = trial.step().actual
+    may_matter = trial.may_matter(ignored: trial.dropped.union(Set.of(plan.drop + plan.usable)))
     expect (plan.repair + plan.resend).filter(number => not may_matter.has(number)) == []
   }
 }
 
-// The frames that rest on one that's unwanted, already dropped or outside the window.
-fn Trial.doomed(self, usable: [Int]) -> Set<Int> {
+// The frames that rest on one that's above the viewer's layer, was dropped by an earlier plan or is
+// outside the window.
+fn Trial.doomed(self) -> Set<Int> {
   var found = Set<Int>()
   for number in @plain.oldest()..=@plain.newest {
     frame = @plain.frames.get(number) else continue
-    if usable.has(number) { continue }
+    if @latest.usable.has(number) { continue }
     needs_doomed = frame.needs.any(needed => needed < @plain.oldest() or found.has(needed))
     if needs_doomed or frame.layer > @plain.max_layer or @dropped.has(number) { found.add(number) }
   }
@@ -285,36 +300,29 @@ test "no plan drops a timely or base frame from the keyframe on that could still
 ) {
   var trial = Trial.new(seed, trouble: 0.25, is_impatient: each(false, true))
   for _ in 0..300 {
-    step = trial.step()
-    _ = trial.plain.decide()
-    plan = trial.read(step)
-    doomed = trial.doomed(plan.usable)
+    plan = trial.step().actual
+    doomed = trial.doomed()
     wanted = plan.drop.filter(n => n >= trial.plain.keyframe and not trial.is_too_late(n))
     expect wanted.filter(number => not doomed.has(number)) == []
-    trial.dropped.extend(plan.drop)
   }
 }
 
 test "no frame is forwarded that couldn't help a timely or base frame" (seed: u64) {
   var trial = Trial.new(seed, trouble: 0.1, is_impatient: true)
   for _ in 0..300 {
-    step = trial.step()
-    _ = trial.plain.decide()
-    plan = trial.read(step)
+    plan = trial.step().actual
 
-    // What a frame waits for can include one that was dropped before it arrived.
-    may_matter = trial.may_matter(trial.sent.keys())
+    // Dropped frames aren't ignored here, on purpose. What a frame waits for can include one that
+    // was dropped before it arrived.
+    may_matter = trial.may_matter(ignored: trial.sent)
     expect plan.forward.filter(number => not may_matter.has(number)) == []
-    trial.sent.extend(plan.forward)
   }
 }
 
 test "a picture is never left frozen past the viewer's patience with no request" (seed: u64) {
   var trial = Trial.new(seed, trouble: 0.05, is_impatient: true)
   for _ in 0..300 {
-    step = trial.step()
-    _ = trial.plain.decide()
-    plan = trial.read(step)
+    plan = trial.step().actual
     first_unshown =
       max(trial.plain.keyframe, (plan.usable.last() else trial.plain.oldest() - 1) + 1)
     for number in first_unshown..=trial.plain.newest {
@@ -328,13 +336,12 @@ test "a picture is never left frozen past the viewer's patience with no request"
 test "stragglers are only dropped, and never cost a keyframe" (seed: u64) {
   var trial = Trial.new(seed, trouble: 0.05, is_impatient: each(false, true))
   for _ in 0..300 {
-    step = trial.step()
-    _ = trial.plain.decide()
-    last = trial.read(step)
+    last = trial.step().actual
     shown = last.usable.last() else continue
     if not trial.rng.chance(0.1) { continue }
 
-    var call = copy trial.call, twin = copy trial.call, late = List<Int>()
+    var call = Call { stream: trial.stream, viewer: trial.viewer }
+    var twin = copy call, late = List<Int>()
     for number in max(trial.plain.first, trial.plain.oldest())..shown {
       if trial.plain.frames.has(number) or last.repair.has(number) { continue }
       inside = number - trial.plain.oldest()
@@ -371,13 +378,12 @@ fn check_requests(seed: u64, retry_after: Duration, max_tries: MaxTries?) {
   var tries = Map<Int, Int>()
   for _ in 0..300 {
     newest = trial.plain.newest
-    plan = trial.step()
-    wanted = trial.plain.decide()
+    Step { plan, expected, .. } = trial.step()
 
     // The retry time can't tell two laps apart, so a long jump takes as long as a retry.
     now += if trial.plain.newest - newest > 1000 { retry_after } else { 10ms * trial.rng.below(4) }
 
-    var due = wanted.repair.filter(number => now >= (repair_due.get(number) else now))
+    var due = expected.repair.filter(number => now >= (repair_due.get(number) else now))
     if max_tries is some(limit) { due.retain(number => (tries.get(number) else 0) < limit) }
     expect trial.unwrap(requester.take_repairs(plan, now)) == due
     for number in due {
@@ -386,10 +392,10 @@ fn check_requests(seed: u64, retry_after: Duration, max_tries: MaxTries?) {
     }
 
     has_given_up = max_tries is some(limit)
-      and wanted.repair.all(number => tries.get(number) == limit and now >= repair_due[number])
-    is_stalled = trial.plain.held().any(held => wanted.usable.all(usable => usable < held))
+      and expected.repair.all(number => tries.get(number) == limit and now >= repair_due[number])
+    is_stalled = trial.plain.held().any(held => expected.usable.all(usable => usable < held))
     is_keyframe_due =
-      (wanted.needs_keyframe or (is_stalled and has_given_up)) and now >= keyframe_due
+      (expected.needs_keyframe or (is_stalled and has_given_up)) and now >= keyframe_due
     expect requester.take_keyframe(plan, now) == is_keyframe_due
     if is_keyframe_due { keyframe_due = now + retry_after }
   }
