@@ -172,7 +172,7 @@ test "stragglers are only dropped, and never cost a keyframe" (seed: u64) {
     shown = last.usable.last() else continue
     if not trial.rng.chance(0.1) { continue }
 
-    var call = Call { stream: trial.stream, viewer: trial.viewer }
+    var call = Call { stream: trial.stream, viewer: trial.viewer, start: Clock.monotonic() }
     var twin = copy call, late = List<Int>()
     for number in max(trial.plain.first, trial.plain.oldest())..shown {
       if trial.plain.frames.has(number) or last.repair.has(number) { continue }
@@ -189,8 +189,8 @@ test "stragglers are only dropped, and never cost a keyframe" (seed: u64) {
 
     var previous = shown
     for number in trial.plain.newest + 1..=trial.plain.newest + 64 {
-      expect call.arrive(number, [previous]).needs_keyframe()
-        == twin.arrive(number, [previous]).needs_keyframe()
+      expect call.arrive(number, [previous]).needs_keyframe
+        == twin.arrive(number, [previous]).needs_keyframe
       previous = number
     }
   }

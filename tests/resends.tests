@@ -1,40 +1,40 @@
-import ./call { Call }
-import ./layered { Answer, Layered, numbers }
+import ./call { Answer, Call, numbers }
 
 test "a loss makes its dependents unusable until it's received" {
   var call = Call.started(0)
   _ = call.chain(1, 3)
   _ = call.arrive(4, needs: [1])
   plan = call.lose(2)
-  expect plan.resend().list() == [2] and plan.repair().is_empty()
-  expect plan.usable().list() == [0, 1, 4]
-  expect call.receive(2).usable().list() == [0, 1, 2, 3, 4]
-  expect not call.chain(5, 200).needs_keyframe()
+  expect plan.resend == [2] and plan.repair.is_empty()
+  expect call.usable() == [0, 1, 4]
+  _ = call.receive(2)
+  expect call.usable() == [0, 1, 2, 3, 4]
+  expect not call.chain(5, 200).needs_keyframe
 }
 
 test "each report gets one resend, and new frames go on being forwarded" {
   var call = Call.started(0)
-  expect call.lose(0).resend().list() == [0]
+  expect call.lose(0).resend == [0]
   plan = call.arrive(1, needs: [0])
-  expect plan.resend().is_empty() and plan.forward().list() == [1] and plan.usable().is_empty()
-  expect call.lose(0).resend().list() == [0]
+  expect plan.resend.is_empty() and plan.forward == [1] and call.usable().is_empty()
+  expect call.lose(0).resend == [0]
 }
 
 test "higher layers' losses that the picture has passed aren't resent until something needs them" {
   var call = Call.started(1)
   for number in 1..=2 { _ = call.arrive(number, needs: [number - 1], layer: 1) }
   _ = call.arrive(3, needs: [0])
-  expect call.lose(2).resend().is_empty()
-  expect call.lose(1).resend().is_empty()
-  expect call.arrive(4, needs: [2]).resend().list() == [1, 2]
+  expect call.lose(2).resend.is_empty()
+  expect call.lose(1).resend.is_empty()
+  expect call.arrive(4, needs: [2]).resend == [1, 2]
 }
 
 test "a loss isn't resent twice because it stopped being needed for a while" {
   var call = Call.started(0)
   _ = call.arrive(1, needs: [0])
-  expect call.lose(1).resend().list() == [1]
+  expect call.lose(1).resend == [1]
   _ = call.arrive(2, needs: [0])
-  expect call.arrive(3, needs: [1]).resend().is_empty()
+  expect call.arrive(3, needs: [1]).resend.is_empty()
 }
 
 test "a loss isn't resent after a keyframe, or after the viewer has left its layer" {
@@ -42,23 +42,24 @@ test "a loss isn't resent after a keyframe, or after the viewer has left its lay
   _ = call.arrive(1, needs: [0], layer: 1)
   _ = call.arrive(2, needs: [1], layer: 1)
   _ = if each(true, false) { call.arrive(3, needs: []) } else { call.switch_to(0) }
-  expect call.lose(1).resend().is_empty()
+  expect call.lose(1).resend.is_empty()
 }
 
 test "a resend that's never received ends in a keyframe, with nothing forwarded till then" {
   var call = Call.started(0)
   _ = call.lose(0)
-  expect not call.chain(1, 63).needs_keyframe()
+  expect not call.chain(1, 63).needs_keyframe
   plan = call.chain(64, 64)
-  expect plan.needs_keyframe() and plan.drop().list() == [64]
-  expect call.arrive(65, needs: []).usable().list() == [65]
+  expect plan.needs_keyframe and plan.drop == [64]
+  _ = call.arrive(65, needs: [])
+  expect call.usable() == [65]
 }
 
 test "a loss that's reported too late needs a keyframe" {
   var call = Call.started(0)
   _ = call.chain(1, 40_000)
   behind = each(64, 65, 1000, 32_767, 32_768)
-  expect call.lose(u16(40_000 - behind)).needs_keyframe() == (behind < 32_768)
+  expect call.lose(40_000 - behind).needs_keyframe == (behind < 32_768)
 }
 
 test "a loss gets a keyframe and no resend once what it needs has left the window" {
@@ -66,7 +67,7 @@ test "a loss gets a keyframe and no resend once what it needs has left the windo
   newest = each(63, 64)
   _ = call.chain(1, newest)
   plan = call.lose(1)
-  expect plan.resend().is_empty() == (newest == 64) and plan.needs_keyframe() == (newest == 64)
+  expect plan.resend.is_empty() == (newest == 64) and plan.needs_keyframe == (newest == 64)
 }
 
 test "a keyframe makes up for such a loss, unless a later frame reaches behind it" {
@@ -74,19 +75,20 @@ test "a keyframe makes up for such a loss, unless a later frame reaches behind i
   _ = call.chain(1, 70)
   _ = call.arrive(71, needs: [])
   _ = call.arrive(72, needs: [71])
-  expect not call.lose(6).needs_keyframe()
+  expect not call.lose(6).needs_keyframe
   _ = call.arrive(73, needs: [70])
-  expect call.lose(6).needs_keyframe()
+  expect call.lose(6).needs_keyframe
 }
 
 test "a loss that's reported too late still makes its dependents unusable" {
   var call = Call.started(0)
   _ = call.chain(1, 70)
-  expect call.lose(u16(each(6, 1))).usable().is_empty()
+  _ = call.lose(each(6, 1))
+  expect call.usable().is_empty()
 
   _ = call.arrive(71, needs: [])
   plan = call.arrive(72, needs: [70, 71])
-  expect plan.usable().list() == [71] and plan.needs_keyframe()
+  expect call.usable() == [71] and plan.needs_keyframe
 }
 
 test "but not the frames that are known to skip over it" {
@@ -94,37 +96,32 @@ test "but not the frames that are known to skip over it" {
   _ = call.chain(1, 6)
   _ = call.arrive(7, needs: [5])
   _ = call.chain(8, 70)
-  expect call.lose(6).usable().size() == 64
+  _ = call.lose(6)
+  expect call.usable().size == 64
 }
 
 test "reports about frames that weren't sent change nothing" {
   var call = Call.started(0)
   _ = call.arrive(1, needs: [0], layer: 1)
   _ = call.arrive(3, needs: [2])
-  number = u16(each(1, 2, 3, 4, 30_000))
+  number = each(1, 2, 3, 4, 30_000)
   plan = if each(true, false) { call.lose(number) } else { call.receive(number) }
-  expect plan.resend().is_empty() and plan.forward().is_empty() and not plan.needs_keyframe()
-  expect plan.usable().list() == [0] and plan.repair().list() == [2]
+  expect plan.resend.is_empty() and plan.forward.is_empty() and not plan.needs_keyframe
+  expect call.usable() == [0] and plan.repair == [2]
 }
 
 test "a report from before the first frame is ignored, whatever its number" {
   var call = Call.new(0)
-  expect not call.lose(u16(each(0, 100, 65_000))).needs_keyframe()
+  expect not call.lose(each(0, 100, 65_000)).needs_keyframe
 }
 
 // Base frames are 32 apart, and the rest are a chain of their own in layer 1.
-fn arrive_sparse(edit call: Layered, number: Int) -> Answer {
-  if number == 0 { return call.arrive(0) }
-  match number % 32 {
-    0 => call.arrive_as(number, needs: [number - 32], layer: 0)
-    1 => call.arrive_as(number, needs: [max(number - 2, 0)], layer: 1)
-    else => call.arrive_as(number, needs: [number - 1], layer: 1)
+fn sparse_call(last: Int) -> Call {
+  var call = Call.started()
+  for number in 1..=last {
+    _ = call.arrive_in_two_chains(number, period: 32, sparse_layer: 0)
   }
-}
 
-fn sparse_call(last: Int) -> Layered {
-  var call = Layered.new()
-  for number in 0..=last { _ = arrive_sparse(edit call, number) }
   call
 }
 
@@ -134,7 +131,8 @@ test "a lost base frame is resent at once, even if the viewer can show newer one
   expect call.update() == Answer {}
   expect call.receive(32) == Answer {}
   for number in 35..=100 {
-    expect arrive_sparse(edit call, number) == Answer { forward: [number] }
+    plan = call.arrive_in_two_chains(number, period: 32, sparse_layer: 0)
+    expect plan == Answer { forward: [number] }
   }
 }
 
@@ -142,59 +140,48 @@ test "it costs a keyframe if it hasn't been received when what it needs leaves t
   var call = sparse_call(63)
   if each(true, false) {
     expect call.lose(32) == Answer { resend: [32] }
-    expect call.arrive_as(64, needs: [63], layer: 1).needs_keyframe
+    expect call.arrive(64, needs: [63], layer: 1).needs_keyframe
   } else {
-    expect not call.arrive_as(64, needs: [63], layer: 1).needs_keyframe
+    expect not call.arrive(64, needs: [63], layer: 1).needs_keyframe
     expect call.lose(32) == Answer { needs_keyframe: true }
   }
 }
 
 test "it isn't resent if there's a keyframe after it" {
   var call = sparse_call(34)
-  _ = call.arrive_as(35, needs: [], layer: 0)
+  _ = call.arrive(35, needs: [])
   expect call.lose(32) == Answer {}
 }
 
 test "nor is a frame of a higher layer that the picture has passed" {
-  var call = Layered.new()
-  _ = call.run_to(4)
+  var call = Call.new()
+  _ = call.run_layered(4)
   expect call.lose(1) == Answer {}
 }
 
-// Keyframe 0 and a chain of base frames after it, of which 1 may have been the first to arrive.
-fn chain_to(last: Int) -> Layered {
-  var call = Layered.new()
-  for number in each([0, 1], [1, 0]) {
-    _ = if number == 0 { call.arrive(0) } else { call.arrive_as(1, needs: [0], layer: 0) }
-  }
-
-  _ = call.call.chain(2 + Int(call.shift), last + call.shift)
-  call
-}
-
 test "a report of a frame from before the stream's earliest changes nothing" {
-  var call = chain_to(80)
-  plan = call.call.lose(u16(each(60_000, 65_535)) +% call.shift)
-  expect call.read(plan) == Answer {} and call.unshift(plan.usable()) == numbers(17, 80)
-  expect call.arrive_as(81, needs: [80], layer: 0) == Answer { forward: [81] }
+  var call = Call.running(0, 80)
+  expect call.lose(each(60_000, 65_535)) == Answer {}
+  expect call.usable() == numbers(17, 80)
+  expect call.arrive(81, needs: [80]) == Answer { forward: [81] }
 }
 
 test "but a report of the earliest itself still counts" {
-  var call = chain_to(80)
-  plan = call.call.lose(call.shift)
-  expect plan.needs_keyframe() and plan.usable().is_empty()
+  var call = Call.running(0, 80)
+  plan = call.lose(0)
+  expect plan.needs_keyframe and call.usable().is_empty()
 }
 
 test "after a restart, the earliest frame is that of the new numbering" {
-  var call = chain_to(1000)
-  call.call.go_stale_before(64 + Int(call.shift))
-  _ = call.arrive_as(64, needs: [], layer: 0)
-  _ = call.call.chain(65 + Int(call.shift), 200 + Int(call.shift))
+  var call = Call.running(0, 1000)
+  call.go_stale_before(64)
+  _ = call.arrive(64, needs: [])
+  _ = call.chain(65, 200)
   expect not call.lose(63).needs_keyframe
   expect call.lose(64).needs_keyframe
 }
 
 test "a number from before the earliest frame counts once the stream has come round to it" {
-  var call = chain_to(65_536 + 80)
-  expect call.lose(u16(each(32_849, 60_000, 65_535))).needs_keyframe
+  var call = Call.running(0, 65_536 + 80)
+  expect call.lose(each(32_849, 60_000, 65_535)).needs_keyframe
 }
