@@ -51,7 +51,7 @@ test "a viewer that joins with no keyframe in the window requests one at once" {
   expect plan.needs_keyframe and plan.forward.is_empty()
 }
 
-test "a complete frame of a higher layer doesn't answer the request" {
+test "a complete frame of a higher layer doesn't answer a request for a keyframe" {
   var call = Call.started(1)
   _ = call.arrive(64, needs: [0])
   plan = call.arrive(65, needs: [], layer: 1)
@@ -86,7 +86,7 @@ test "a late keyframe doesn't replace the frames that a later one is waiting for
   expect call.arrive(1, needs: [0]).forward == [1, 2, 3, 6]
 }
 
-test "nor does it replace those that arrived along with it, since the viewer last looked" {
+test "a late keyframe doesn't replace needed frames that arrived since the viewer last looked" {
   var call = Call.started(0)
   _ = call.arrive(2, needs: [0])
   _ = call.arrive(5, needs: [3, 4])
@@ -106,7 +106,7 @@ test "a late keyframe doesn't answer a request that's for the frames after it" {
   expect not call.arrive(66, needs: []).needs_keyframe
 }
 
-test "a frame from before a keyframe is given up once nothing after it is waiting" {
+test "a frame from before a keyframe is dropped once nothing after it is waiting" {
   var call = Call.started(1)
   _ = call.arrive(3, needs: [])
   _ = call.arrive(5, needs: [2, 4], layer: 1)
@@ -127,7 +127,7 @@ test "a burst from before a keyframe can be repaired in any order for a frame af
   expect call.arrive(1, needs: [0]).forward == [1, 2, 3, 5]
 }
 
-test "a keyframe that was sent doesn't replace awaited frames that arrive together" {
+test "a keyframe that was sent doesn't replace needed frames that arrive together" {
   var call = Call.started(0)
   _ = call.arrive(2, needs: [0])
   _ = call.arrive(4, needs: [])
@@ -145,7 +145,7 @@ test "a viewer that joins also gets what the frames after its keyframe need" {
   expect plan.forward == [0, 1, 3, 4] and plan.drop == [2]
 }
 
-test "a keyframe is requested as soon as the base picture freezes" {
+test "a keyframe is requested as soon as a base frame with none after it is dropped" {
   var call = Call.started(2)
   _ = call.arrive(2, needs: [])
   late = call.arrive(1, needs: [0])
@@ -160,7 +160,7 @@ test "a keyframe is requested as soon as the base picture freezes" {
   expect fresh.forward == [5] and not fresh.needs_keyframe
 }
 
-test "but not for a base frame that needs a dropped one and has a keyframe after it" {
+test "a base frame that needs a dropped one costs no keyframe if there's one after it" {
   var call = Call.started(1)
   _ = call.arrive(1, needs: [0], layer: 2)
   _ = call.arrive(3, needs: [])
@@ -180,7 +180,7 @@ test "a keyframe from before a dropped base frame doesn't end the request" {
   expect plan.forward == [10] and plan.needs_keyframe
 }
 
-test "nor does it if that frame was dropped because it needs a dropped one" {
+test "a keyframe from before a base frame that needed a dropped one doesn't end the request" {
   var call = Call.started(0)
   _ = call.arrive(1, needs: [0], layer: 1)
   expect call.arrive(3, needs: [1]).needs_keyframe

@@ -50,7 +50,7 @@ test "a layer that never starts gets a keyframe a window later, however sparse i
   }
 }
 
-test "moving down cancels that keyframe only if it leaves the stuck layer" {
+test "moving down cancels a stuck layer's keyframe only if the viewer leaves that layer" {
   var call = Call.started(0)
   max_layer = u8(each(0, 1))
   for number in 1..=68 {

@@ -10,7 +10,7 @@ test "a loss is given up once all that it holds up is overdue, and costs no keyf
   }
 }
 
-test "with the default patience or more, that loss is waited for until it leaves the window" {
+test "with the default patience or more, a loss is waited for until it leaves the window" {
   var call = Call.new(patience: each(none, 63, 64, 255))
   for number, answer in call.run_layered(66, without: [2]) {
     expect answer.repair == if 3 <= number <= 65 { [2] } else { [] }
@@ -24,7 +24,7 @@ test "an overdue repair is forwarded while a timely frame needs it" {
   expect call.arrive_layered(2) == Answer { forward: [2, 3] }
 }
 
-test "otherwise it's dropped, even if it could be shown" {
+test "an overdue repair that no timely frame needs is dropped, even if it could be shown" {
   var call = Call.new(patience: 8)
   _ = call.run_layered(12, without: [2])
   expect call.arrive_layered(2) == Answer { drop: [2] }
@@ -56,19 +56,19 @@ test "an overdue frame is kept for as long as a missing one may need it" {
   expect call.arrive_layered(10) == Answer { forward: [10, 11], drop: [3] }
 }
 
-test "meanwhile it's forwarded once it can be" {
+test "an overdue frame that's kept for a missing one is forwarded once it can be" {
   var call = Call.new(patience: 8)
   _ = call.run_layered(12, without: [2, 10])
   expect call.arrive_layered(2) == Answer { forward: [2, 3], repair: [10] }
 }
 
-test "it's dropped by the plan that drops the frame it was kept for" {
+test "an overdue frame is dropped by the plan that drops the frame it was kept for" {
   var call = Call.new(patience: 8)
   _ = call.run_layered(12, without: [2, 10])
   expect call.arrive(10, needs: [3], layer: 3) == Answer { drop: [3, 10, 11] }
 }
 
-test "a keyframe replaces it, even while a frame after the keyframe is missing" {
+test "a keyframe replaces a kept overdue frame, even while a frame after the keyframe is missing" {
   var call = Call.new(patience: 8)
   _ = call.run_layered(12, without: [2, 10])
   _ = call.arrive(15, needs: [14], layer: 2)
@@ -147,7 +147,7 @@ test "an overdue loss is resent while a timely frame needs it" {
   expect call.lose(2) == Answer { resend: [2] }
 }
 
-test "otherwise it isn't resent, and costs no keyframe" {
+test "an overdue loss that no timely frame needs isn't resent, and costs no keyframe" {
   var call = Call.new(patience: 8)
   _ = call.run_layered(12)
   expect call.lose(2) == Answer {}
@@ -186,7 +186,7 @@ test "a frozen picture asks for a keyframe early, and a repair doesn't end the r
   expect call.arrive(18, needs: []) == Answer { forward: [18] }
 }
 
-test "nor does more patience" {
+test "more patience doesn't end a frozen picture's request for a keyframe" {
   var call = Call.new(patience: 8)
   _ = call.run_layered(17, without: [4])
   expect call.set_patience(255) == Answer { repair: [4], needs_keyframe: true }

@@ -70,7 +70,7 @@ test "a loss gets a keyframe and no resend once what it needs has left the windo
   expect plan.resend.is_empty() == (newest == 64) and plan.needs_keyframe == (newest == 64)
 }
 
-test "a keyframe makes up for such a loss, unless a later frame reaches behind it" {
+test "a keyframe makes up for a loss that's reported too late, unless a frame reaches behind it" {
   var call = Call.started(0)
   _ = call.chain(1, 70)
   _ = call.arrive(71, needs: [])
@@ -91,7 +91,7 @@ test "a loss that's reported too late still makes its dependents unusable" {
   expect call.usable() == [71] and plan.needs_keyframe
 }
 
-test "but not the frames that are known to skip over it" {
+test "a loss that's reported too late leaves usable the frames that are known to skip over it" {
   var call = Call.started(0)
   _ = call.chain(1, 6)
   _ = call.arrive(7, needs: [5])
@@ -136,7 +136,7 @@ test "a lost base frame is resent at once, even if the viewer can show newer one
   }
 }
 
-test "it costs a keyframe if it hasn't been received when what it needs leaves the window" {
+test "a base frame costs a keyframe if it's still lost when what it needs leaves the window" {
   var call = sparse_call(63)
   if each(true, false) {
     expect call.lose(32) == Answer { resend: [32] }
@@ -147,13 +147,13 @@ test "it costs a keyframe if it hasn't been received when what it needs leaves t
   }
 }
 
-test "it isn't resent if there's a keyframe after it" {
+test "a lost base frame isn't resent if there's a keyframe after it" {
   var call = sparse_call(34)
   _ = call.arrive(35, needs: [])
   expect call.lose(32) == Answer {}
 }
 
-test "nor is a frame of a higher layer that the picture has passed" {
+test "a lost frame of a higher layer isn't resent once the picture has passed it" {
   var call = Call.new()
   _ = call.run_layered(4)
   expect call.lose(1) == Answer {}
@@ -166,7 +166,7 @@ test "a report of a frame from before the stream's earliest changes nothing" {
   expect call.arrive(81, needs: [80]) == Answer { forward: [81] }
 }
 
-test "but a report of the earliest itself still counts" {
+test "a late report of the stream's earliest frame still counts" {
   var call = Call.running(0, 80)
   plan = call.lose(0)
   expect plan.needs_keyframe and call.usable().is_empty()

@@ -29,7 +29,7 @@ test "a restart costs a keyframe at once, even for a viewer that joins after it"
   }
 }
 
-test "so it does if the frames are above the viewer's layer, or can be shown" {
+test "a restart costs a keyframe even if its frames are above the viewer's layer, or can be shown" {
   var call = about_to_restart(), late = Viewer.new(0)
   layer = u8(each(1, 3))
   for number in 64..300 {

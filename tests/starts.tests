@@ -14,7 +14,7 @@ test "a stream that begins without a keyframe needs one at once, even for a view
   expect call.update_other(edit joiner) == started
 }
 
-test "so it does if its first frames are above the viewer's layer" {
+test "a stream needs a first keyframe even if its frames so far are above the viewer's layer" {
   var call = Call.new()
   _ = call.switch_to(0)
   for number in 1..=3 {

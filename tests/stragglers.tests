@@ -12,19 +12,19 @@ test "a straggler is dropped, and costs no keyframe" {
   }
 }
 
-test "nor does it when it's overdue, and a missing frame may need it" {
+test "a straggler costs no keyframe when it's overdue, and a missing frame may need it" {
   var call = Call.new(patience: 16)
   _ = call.run_layered(64, without: [1, 62])
   expect call.arrive_layered(1) == Answer { drop: [1], repair: [62] }
 }
 
-test "a late frame that was listed for repair still costs one" {
+test "a frame that was listed for repair is no straggler, and costs a keyframe" {
   var call = Call.new()
   expect call.run_layered(64, without: [2])[64].repair == [2]
   expect call.arrive_layered(2) == Answer { drop: [2, 3], needs_keyframe: true }
 }
 
-test "so does one that was held" {
+test "a frame that was held is no straggler, and costs a keyframe" {
   var call = Call.started(1)
   _ = call.arrive(2, needs: [0, 1], layer: 1)
   _ = call.arrive(3, needs: [0])
@@ -34,13 +34,13 @@ test "so does one that was held" {
   expect plan.drop == [2] and plan.needs_keyframe
 }
 
-test "so does one of layer 0" {
+test "a frame of layer 0 is no straggler, and costs a keyframe" {
   var call = Call.new()
   _ = call.run_layered(64, without: [1])
   expect call.arrive(1, needs: [0]) == Answer { drop: [1], needs_keyframe: true }
 }
 
-test "so does one that the picture only passes in the same plan" {
+test "a frame that the picture only passes in the same plan is no straggler, and costs a keyframe" {
   var call = Call.started(1)
   _ = call.chain(1, 63)
   _ = call.add(65, needs: [63])

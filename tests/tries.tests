@@ -191,7 +191,7 @@ test "a still picture gets a keyframe once its tries have run out, until it can 
   for ms in 1700..=5000 by 100 { expect call.tick(at: 1ms * ms) == Request {} }
 }
 
-test "that keyframe waits until every listed frame's last try has had its time" {
+test "a stalled viewer's keyframe waits until every listed frame's last try has had its time" {
   var call = limited(max_tries: 1, max_layer: 2, retry_after: 200ms)
   _ = call.arrive(2, needs: [1])
   expect call.request(at: 0ms).frames == [1]
@@ -201,7 +201,7 @@ test "that keyframe waits until every listed frame's last try has had its time" 
   expect call.tick(at: 300ms).keyframe
 }
 
-test "a held frame of any layer gets that keyframe, unless the viewer can show a newer one" {
+test "a held frame of any layer stalls a viewer, unless it can show a newer one" {
   var call = limited(max_tries: 1, max_layer: 2, retry_after: 200ms)
   _ = call.arrive(1, needs: [0], layer: 2)
   _ = call.request(at: 0ms)
@@ -220,7 +220,7 @@ test "a held frame of any layer gets that keyframe, unless the viewer can show a
   }
 }
 
-test "that keyframe shares its retry time with one that a plan needs" {
+test "a stalled viewer's keyframe shares its retry time with one that a plan needs" {
   var call = limited(max_tries: 1)
   _ = call.arrive(2, needs: [1])
   _ = call.request(at: 0ms)
