@@ -1,4 +1,4 @@
-import framewindow { Viewer }
+import framewindow { Patience, Viewer }
 import ./call { Answer, Call, numbers }
 
 test "a loss is given up once all that it holds up is overdue, and costs no keyframe" {
@@ -31,9 +31,13 @@ test "an overdue repair that no timely frame needs is dropped, even if it could 
 }
 
 test "an overdue frame that reaches outside the window costs no keyframe" {
-  var call = Call.new(patience: 8)
-  _ = call.run_layered(64, without: [1])
-  expect call.arrive_layered(1) == Answer { drop: [1] }
+  patience: Patience? = each(8, none)
+  var call = Call.started(patience: patience)
+
+  // The viewer can show nothing newer than frame 1, so that's no straggler.
+  expect call.arrive(64, needs: [63], layer: 3) == Answer { drop: [64] }
+  plan = call.arrive(1, needs: [0], layer: 2)
+  expect plan == Answer { drop: [1], needs_keyframe: patience is none }
 }
 
 test "a chain of overdue frames is kept for the timely one at its end" {

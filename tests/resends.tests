@@ -30,11 +30,14 @@ test "higher layers' losses that the picture has passed aren't resent until some
 }
 
 test "a loss isn't resent twice because it stopped being needed for a while" {
-  var call = Call.started(0)
-  _ = call.arrive(1, needs: [0])
-  expect call.lose(1).resend == [1]
-  _ = call.arrive(2, needs: [0])
-  expect call.arrive(3, needs: [1]).resend.is_empty()
+  var call = Call.started()
+  _ = call.arrive(1, needs: [0], layer: 1)
+  expect call.lose(1) == Answer { resend: [1] }
+
+  // Frame 1 is above layer 0, so it isn't needed from when 2 passes it until 3 comes.
+  expect call.arrive(2, needs: [0]) == Answer { forward: [2] }
+  expect call.arrive(3, needs: [1], layer: 1) == Answer { forward: [3] }
+  expect call.lose(1) == Answer { resend: [1] }
 }
 
 test "a loss isn't resent after a keyframe, or after the viewer has left its layer" {

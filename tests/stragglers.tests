@@ -4,7 +4,7 @@
 import ./call { Answer, Call }
 
 test "a straggler is dropped, and costs no keyframe" {
-  var call = Call.new()
+  var call = Call.new(patience: each(none, 8))
   _ = call.run_layered(64, without: [1])
   expect call.arrive_layered(1) == Answer { drop: [1] }
   for number in 65..=200 {
