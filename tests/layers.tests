@@ -1,4 +1,4 @@
-import ./call { Call }
+import ./call { Answer, Call }
 
 test "moving down drops the held frames above the new layer, and ends their repairs" {
   var call = Call.started(1)
@@ -59,4 +59,15 @@ test "moving down cancels a stuck layer's keyframe only if the viewer leaves tha
     plan = call.arrive_in_two_chains(number, period: 2, sparse_layer: 1)
     expect plan.needs_keyframe == (number == 68 and max_layer == 1)
   }
+}
+
+test "one frame that's dropped after a move up costs a keyframe if it jumps out of the newest 32" {
+  var call = Call.started(0)
+  expect call.arrive(1, needs: [0], layer: 1) == Answer { drop: [1] }
+  expect call.switch_to(1) == Answer {}
+  expect call.arrive(2, needs: [1], layer: 1) == Answer { drop: [2] }
+
+  middle = each(33, 34)
+  expect call.arrive(middle, needs: [0]) == Answer { forward: [middle] }
+  expect call.arrive(66, needs: [middle]) == Answer { forward: [66], needs_keyframe: middle == 33 }
 }

@@ -109,6 +109,19 @@ test "a viewer that joins gets the base layer, and only the recent frames above 
   expect call.join(patience: 6) == Answer { forward, drop }
 }
 
+test "a viewer that joins also gets the overdue frames, if a missing one may need them" {
+  var call = Call.new()
+  if each(true, false) {
+    _ = call.run_layered(60, without: [58])
+    expect call.join(patience: 16) == Answer { forward: numbers(0, 57) + [60], repair: [58] }
+  } else {
+    _ = call.run_layered(60)
+    forward = numbers(0, 40, step: 4) + numbers(44, 60)
+    drop = numbers(0, 60).filter(number => not forward.has(number))
+    expect call.join(patience: 16) == Answer { forward, drop }
+  }
+}
+
 test "a patience applies at once, and what it drops stays dropped" {
   var call = Call.new(patience: none)
   _ = call.run_layered(20, without: [2])

@@ -65,6 +65,14 @@ test "a loss that's reported too late needs a keyframe" {
   expect call.lose(40_000 - behind).needs_keyframe == (behind < 32_768)
 }
 
+test "a harmless loss costs a keyframe once it has left the window, at any patience or layer" {
+  var call = if each(true, false) { Call.new(patience: 16) } else { Call.new(max_layer: 0) }
+  newest = each(64, 65)
+  _ = call.run_layered(newest)
+  plan = call.lose(1)
+  expect plan.resend == [] and plan.needs_keyframe == (newest == 65)
+}
+
 test "a loss gets a keyframe and no resend once what it needs has left the window" {
   var call = Call.started(0)
   newest = each(63, 64)

@@ -51,6 +51,13 @@ test "a frame that the picture only passes in the same plan is no straggler, and
   expect plan.drop == [64] and plan.needs_keyframe != had_passed
 }
 
+test "a frame is no straggler if the same call reports the loss of the one that passed it" {
+  var call = Call.running(0, 63)
+  _ = call.arrive(65, needs: [63])
+  expect call.add(64, needs: [0], layer: 1) == :accepted
+  expect call.lose(65) == Answer { resend: [65], drop: [64], needs_keyframe: true }
+}
+
 test "a frame that needs a straggler is treated like any that needs a dropped frame" {
   var call = Call.new()
   _ = call.run_layered(64, without: [61])

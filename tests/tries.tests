@@ -10,6 +10,15 @@ test "a limit is from 1 to 255" {
   expect [0, 1, 255, 256].filter(limit => MaxTries.of(limit) is not none) == [1, 255]
 }
 
+test "a setting that's refused and passed on means no limit" {
+  var call = limited(MaxTries.of(each(0, 256)), max_layer: 2, retry_after: 200ms)
+  _ = call.arrive(2, needs: [1])
+  expect call.request(at: 0ms) == Request { frames: [1] }
+  for ms in 100..=60_000 by 100 {
+    expect call.tick(at: 1ms * ms) == Request { frames: if ms % 200 == 0 { [1] } else { [] } }
+  }
+}
+
 test "a frame that's out of tries is still listed, and is forwarded if it comes" {
   var call = limited(max_tries: 3)
   _ = call.arrive(2, needs: [1])
@@ -170,6 +179,22 @@ test "an old plan brings back no tries, for its own frame or the one a window la
 
   expect call.request_for(early, at: 300ms).frames == []
   expect call.tick(at: 400ms).frames == []
+}
+
+test "an old plan's frame whose count is forgotten costs a keyframe, unless there's no limit" {
+  max_tries: MaxTries? = each(2, none)
+  var call = limited(max_tries, max_layer: 2, retry_after: 200ms)
+  _ = call.arrive(2, needs: [1])
+  expect call.request(at: 0ms) == Request { frames: [1] }
+  early = call.plan()
+
+  _ = call.arrive(64, needs: [])
+  expect call.request(at: 100ms) == Request {}
+  _ = call.arrive(66, needs: [65])
+  expect call.request(at: 100ms) == Request { frames: [65] }
+
+  expected = if max_tries is none { Request { frames: [1] } } else { Request { keyframe: true } }
+  expect call.request_for(early, at: 200ms) == expected
 }
 
 test "a still picture gets a keyframe once its tries have run out, until it can move on" {
