@@ -111,9 +111,9 @@ The proofs assume these, and nothing checks them:
 
 Given those, these are proved:
 
-- **Dependencies.** A frame is forwarded only if it was accepted, is in the viewer's layers, and all that it needs was forwarded to that viewer before it. No frame is forwarded twice, or both forwarded and dropped. That's proved of the numbers that you give and get, over a call of any length, with wraps, restarts and a viewer that joins late (core/whole_call.stet). After a restart every frame counts as new, even if its number was used before.
+- **Dependencies.** A frame is forwarded only if it was accepted, is in the viewer's layers, and all that it needs was forwarded to that viewer before it. No frame is forwarded twice, or both forwarded and dropped. That's proved of the numbers that you give and get, over a call of any length, with wraps, restarts and a viewer that joins late (core/proofs/whole_call.stet). After a restart every frame counts as new, even if its number was used before.
 - **Numbers.** A stream accepts, refuses and restarts just as NOTES.md says, and keeps each frame under its own number until it leaves the window. A report changes whether that one frame counts as lost, and no other. Reporting the loss of a number that's older than every frame since the stream began or last restarted does just what an update would. A loop over a set gives just the numbers that it `has`, oldest first.
-- **Wrapping.** Adding any amount to every frame number, so that they wrap somewhere else, changes no answer of a stream, a viewer, a requester or `has` (core/proved.stet).
+- **Wrapping.** Adding any amount to every frame number, so that they wrap somewhere else, changes no answer of a stream, a viewer, a requester or `has` (core/proofs/wrapping.stet).
 - **Forwarding at once.** A frame that's in the viewer's layers, is timely or of layer 0, has no keyframe after it and needs only `usable()` frames is forwarded by the next call, unless it was forwarded or dropped before. A frame is held only while it needs one that hasn't been sent, and none that was dropped.
 - **Dropping.** A frame is dropped only if it's above the viewer's layer, has a keyframe after it, is overdue and above layer 0, or needs a frame that was dropped, has left the window, or was sent and isn't usable. For those last two, the plan asks for a keyframe, unless the frame is a *straggler*: it's above layer 0 and needs one that has left the window, and the last plan had a newer usable frame and neither held this one nor listed it for repair.
 - **Repairs.** A frame is listed for repair or resent only if it's *needed*, and every needed frame that hasn't arrived is listed.
@@ -127,9 +127,9 @@ Given those, these are proved:
   - A wanted frame is dropped only if it rests on one that's above the viewer's layers, was dropped by an earlier plan, has left the window, or was sent and isn't usable. So it's never dropped because the same plan gave up on what it needs.
   - No plan drops a frame while it still holds one that needs it. While a held frame needs a missing one, no frame before the missing one is dropped just for being overdue.
   - A plan asks for a keyframe if it leaves the viewer waiting to show an overdue frame of layer 0, with no usable frame after it. A missing frame doesn't count.
-- **Starts and restarts.** From a stream's first frame, or a restart that it notices, until it accepts a keyframe, every plan asks for one, even for a viewer that joins meanwhile. Fewer than 65 different numbers never restart a stream, however often they're repeated (core/repeats.stet).
+- **Starts and restarts.** From a stream's first frame, or a restart that it notices, until it accepts a keyframe, every plan asks for one, even for a viewer that joins meanwhile. Fewer than 65 different numbers never restart a stream, however often they're repeated (core/proofs/repeats.stet).
 - **Requests.** A requester asks for just what a plan lists, apart from anything that it asked for within `retry_after`, and any frame that has no try left. It adds a keyframe just when the plan leaves its viewer holding a frame newer than any usable one, and each listed frame has no try left and no request within `retry_after`. It forgets a request only when it makes another for a frame that's a multiple of 64 away.
-- **Tries.** These hold for any number of viewers' plans, given in any order and at any times, until the stream has moved by 2^64 frames (core/tries.stet). A number that's reused after a lap or a noticed restart is a new frame.
+- **Tries.** These hold for any number of viewers' plans, given in any order and at any times, until the stream has moved by 2^64 frames (core/proofs/tries.stet). A number that's reused after a lap or a noticed restart is a new frame.
   - No frame is requested more times than the limit.
   - The limit holds back no frame that still has tries, with one exception: a frame in an old plan, once a later one a multiple of 64 away has been requested. By then the old one has left the window.
   - With or without a limit, a keyframe that a plan needs is requested unless one was within the retry time.

@@ -1,19 +1,13 @@
-// This file is only here for its proofs. Each compares a call with the same call in which every
-// frame number is moved by `shift`, and so wraps somewhere else. Two new streams or requesters are
-// alike for any shift and each call keeps them so, which extends the proofs to any series of calls.
+// Proves rule 2. Each proof compares a call with the same call in which every frame number is moved
+// by `shift`, and so wraps somewhere else. Two new streams or requesters are alike for any shift
+// and each call keeps them so, which extends the proofs to any series of calls.
 
-import ./frames { Frame, FrameNumber, Frames, Layer }
-import ./plan { Plan }
-import ./requester { MaxTries, Requester, in_window }
-import ./stream { Stream }
-import ./viewer { Patience, Viewer }
-
-pub type Event =
-  | update
-  | set_max_layer(Layer)
-  | set_patience(Patience)
-  | lost(FrameNumber)
-  | received(FrameNumber)
+import ../frames { Frame, FrameNumber, Frames }
+import ../plan { Plan }
+import ../requester { MaxTries, Requester, in_window }
+import ../stream { Stream }
+import ../viewer { Viewer }
+import ./viewer_events { Event, apply }
 
 // The newest number of an empty stream or an empty run means nothing.
 spec fn are_alike(stream: Stream, moved: Stream, shift: u16) -> Bool {
@@ -43,12 +37,12 @@ pub fn viewers_agree(
   claim result
 
   var first = viewer, second = viewer
-  plan = apply(edit first, stream, event, 0)
-  moved_plan = apply(edit second, moved, event, shift)
+  plan = apply(edit first, stream, event)
+  moved_plan = apply(edit second, moved, shifted(event, shift))
 
   // This keeps the numbers' arithmetic out of the search below.
   prove if event is :lost(number) | :received(number) {
-    stream.age_of(number +% 0) == moved.age_of(number +% shift)
+    stream.age_of(number) == moved.age_of(number +% shift)
   }
 
   // Taking the events one at a time keeps the search short.
@@ -125,14 +119,10 @@ pub fn requesters_agree(
   proof_only(repairs_agree and keyframes_agree)
 }
 
-internal fn apply(edit viewer: Viewer, stream: Stream, event: Event, shift: u16) -> Plan {
-  claim result.newest == stream.newest and result.newest_serial == stream.history.newest_serial
-
+fn shifted(event: Event, shift: u16) -> Event {
   match event {
-    :update => viewer.update(stream)
-    :set_max_layer(layer) => viewer.set_max_layer(stream, layer)
-    :set_patience(patience) => viewer.set_patience(stream, patience)
-    :lost(number) => viewer.report_lost(stream, number +% shift)
-    :received(number) => viewer.report_received(stream, number +% shift)
+    :lost(number) => :lost(number +% shift)
+    :received(number) => :received(number +% shift)
+    :update | :set_max_layer(_) | :set_patience(_) => event
   }
 }

@@ -1,8 +1,8 @@
 // What a server could write down about a whole call, from just the frames that it gave and the
 // answers that it got. It has no windows and forgets nothing. Only whole_call.stet's proofs use it.
 
-import ./frames { Frame, FrameNumber, Layer }
-import ./window { includes }
+import ../frames { Frame, FrameNumber, Layer }
+import ../window { includes }
 
 // A frame's place is its number with no wrapping, so no two frames of a call share one.
 internal spec data Entry { place: Int, layer: Layer, needs: u64 }

@@ -1,13 +1,13 @@
-// This file is only here for its proofs of rule 10. They count what a requester has answered, and
-// don't take its own tallies' word for it.
+// Proves rule 10. The proofs count what a requester has answered, and don't take its own tallies'
+// word for it.
 
-import ./frames { Frame, FrameNumber, Serial }
-import ./plan { Plan }
-import ./proved { Event, apply }
-import ./requester { MaxTries, Requester, in_window }
-import ./stream { Stream }
-import ./viewer { Viewer }
-import ./window { includes }
+import ../frames { Frame, FrameNumber, Serial }
+import ../plan { Plan }
+import ./viewer_events { Event, apply }
+import ../requester { MaxTries, Requester, in_window }
+import ../stream { Stream }
+import ../viewer { Viewer }
+import ../window { includes }
 
 // A call of the requester. The plans may be any viewers', in any order, and the times anything.
 pub type Take = repairs(Plan, MonotonicTime) | keyframe(Plan, MonotonicTime)
@@ -102,7 +102,7 @@ pub fn asks_for_something(
 
   claim if viewer.is_stalled(stream.history) { result }
 
-  plan = apply(edit viewer, stream, event, 0)
+  plan = apply(edit viewer, stream, event)
   proof viewer.lists_a_repair(stream.history, plan.decision)
   takes_something(edit requester, plan, now)
 }
@@ -147,9 +147,9 @@ pub fn serials_follow_frames(
   claim result
 
   spec distance = stream.slide_for(frame.number)
-  before = apply(edit viewers[0], stream, events[0], 0)
+  before = apply(edit viewers[0], stream, events[0])
   _ = stream.add(frame)
-  after = apply(edit viewers[1], stream, events[1], 0)
+  after = apply(edit viewers[1], stream, events[1])
 
   spec age = Int(stream.newest -% number)
   spec serial = after.serial_of(number)

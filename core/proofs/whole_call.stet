@@ -1,13 +1,13 @@
-// This file is only here for its proofs. It plays a server through any call at all, using the
-// package as a caller does, and proves each frame that it sends against a Ledger of that call.
+// Proves rules 1 and 3, and parts of 4 and 8, over a call of any length. It plays a server that
+// uses the package as a caller does, and checks each frame that it sends against a Ledger.
 
-import ./frames { Frame, FrameNumber, Frames, Layer }
+import ../frames { Frame, FrameNumber, Frames, Layer }
 import ./ledger { Ledger }
-import ./plan { Plan }
-import ./proved { Event, apply }
-import ./stream { Stream }
-import ./viewer { Viewer }
-import ./window { includes }
+import ../plan { Plan }
+import ./viewer_events { Event, apply }
+import ../stream { Stream }
+import ../viewer { Viewer }
+import ../window { includes }
 
 // A stream's position wraps at 2^32, and one frame can move it by 32,768.
 const max_unseen = 131_071
@@ -134,7 +134,7 @@ fn carry_out(
   claim if old ledger.awaits_keyframe { result.needs_keyframe() }
 
   spec before = viewer
-  plan = apply(edit viewer, stream, event, 0)
+  plan = apply(edit viewer, stream, event)
   proof viewer.frame_by_frame(before, stream, plan.decision)
   proof viewer.gets_latest_keyframe(before, stream, plan.decision)
   forward_all(edit ledger, plan.forward(), viewer.max_layer)

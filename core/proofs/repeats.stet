@@ -1,8 +1,8 @@
-// This file is only here for its proof of part of rule 8: fewer than 65 different numbers never
-// restart a stream, however often and in whatever order they come.
+// Proves the second half of rule 8: fewer than 65 different numbers never restart a stream, however
+// often and in whatever order they come.
 
-import ./frames { Frame, FrameNumber }
-import ./stream { Stream }
+import ../frames { Frame, FrameNumber }
+import ../stream { Stream }
 
 // The stream may be new, or have just accepted a frame. Each of the frames has one of `numbers`.
 pub fn is_restarted_by(edit stream: Stream, frames: [Frame], numbers: [FrameNumber]) -> Bool {
