@@ -1,6 +1,11 @@
 // One viewer's share of a stream, and the decisions about what to send it.
 
-part viewer_lemmas, viewer_rules
+part proofs/viewer/consequences
+part proofs/viewer/keeping
+part proofs/viewer/patience
+part proofs/viewer/settling
+part proofs/viewer/terms
+part proofs/viewer/words
 
 import ./frames { FrameNumber, Layer }
 import ./history { History }

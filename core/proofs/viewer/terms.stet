@@ -1,4 +1,4 @@
-// The terms that a viewer's claims are written in. None of this is compiled.
+// The terms that a viewer's claims are written in.
 
 part of viewer
 
@@ -127,22 +127,6 @@ spec fn may_help(
   }
 }
 
-// Each of these frames is a wanted one of `waiting`, or another of them may need it.
-spec fn is_chain(
-  frames: u64,
-  waiting: u64,
-  max_layer: Layer,
-  patience: Patience,
-  history: History,
-) -> Bool {
-  every age in 0..64 {
-    if includes(frames, age) {
-      (includes(waiting, age) and is_wanted(age, max_layer, patience, history))
-        or any newer in 0..64 { includes(frames, newer) and may_need(newer, age, history) }
-    }
-  }
-}
-
 // Rule 9, of the frames that have been dropped since the `earlier` ones. If one is wanted, or a
 // held frame may be waiting for it, then it's lost for a reason that has nothing to do with
 // patience. `holds_nothing_back` adds that no held frame is known to need a dropped one.
@@ -183,123 +167,6 @@ spec fn is_behind_gap(age: Age, viewer: Viewer, history: History) -> Bool {
         and includes(history.needs(held) & ~viewer.sent, missing)
     }
   }
-}
-
-// Those of `frames` that aren't left in `rest` are older than all that are, and are settled.
-spec fn has_settled(frames: u64, rest: u64, viewer: Viewer, history: History) -> Bool {
-  opaque
-
-  every done in 0..64 {
-    if includes(frames, done) and not includes(rest, done) {
-      rest < only(done) and is_settled(done, viewer, history)
-    }
-  }
-}
-
-// This is what `settle` knows, as it goes, of the frames that it has dropped.
-spec fn explains_drops(
-  start: Viewer,
-  viewer: Viewer,
-  rest: u64,
-  unwanted: u64,
-  expired: u64,
-  history: History,
-) -> Bool {
-  opaque
-
-  (start.sent & ~viewer.sent) == 0
-    and ((start.withheld | unwanted) & ~rest & ~viewer.withheld) == 0
-    and (start.withheld & rest) == 0
-    and (unwanted & viewer.sent) == 0
-    and every age in 0..64 {
-      if includes(viewer.withheld & ~start.withheld, age) {
-        is_explained(age, unwanted, expired, viewer, history)
-      }
-    }
-}
-
-spec fn is_explained(
-  age: Age,
-  unwanted: u64,
-  expired: u64,
-  viewer: Viewer,
-  history: History,
-) -> Bool {
-  if includes(unwanted, age) or history.layer(age) > viewer.max_layer {
-    return not includes(viewer.stranded, age)
-  }
-
-  history.reaches_outside(age)
-    or (includes(viewer.stranded, age) and (history.needs(age) & (viewer.withheld | expired)) != 0)
-}
-
-// Of the held frames in the viewer's layers, these leave only frames that are waited for. They take
-// none of those, unless a keyframe replaces it.
-spec fn leaves_just(waited_for: u64, frames: u64, viewer: Viewer, history: History) -> Bool {
-  opaque
-
-  every age in 0..64 {
-    if includes(frames, age) {
-      includes(history.replaced(), age) or not includes(waited_for, age)
-    } else if includes(viewer.held(history), age) and history.layer(age) <= viewer.max_layer {
-      includes(waited_for, age)
-    } else {
-      true
-    }
-  }
-}
-
-// These are held frames that are too late or have a keyframe after them, which no other that's held
-// and in the viewer's layers needs.
-spec fn are_dispensable(frames: u64, viewer: Viewer, history: History) -> Bool {
-  held = viewer.held(history)
-  (frames & ~held) == 0
-    and are_unneeded(frames, held, viewer.max_layer, history)
-    and every age in 0..64 {
-      if includes(frames, age) {
-        includes(history.replaced(), age) or is_too_late(age, viewer.patience, history)
-      }
-    }
-}
-
-spec fn are_unneeded(frames: u64, held: u64, max_layer: Layer, history: History) -> Bool {
-  every age in 0..64 {
-    if includes(held & ~frames, age) and history.layer(age) <= max_layer {
-      every other in 0..64 {
-        not (includes(history.needs(age), other) and includes(frames, other))
-      }
-    }
-  }
-}
-
-// Every frame that one of these may need is usable, or among them.
-spec fn has_possible_needs(frames: u64, usable: u64, history: History) -> Bool {
-  every age in 0..64 {
-    every newer in 0..64 {
-      if includes(frames, newer) and may_need(newer, age, history) {
-        includes(frames, age) or includes(usable, age)
-      }
-    }
-  }
-}
-
-spec fn Viewer.has_given_up_on(self, frames: u64) -> Bool {
-  (frames & (@usable | ~(@sent | @withheld))) == 0
-}
-
-spec fn changes_only(age: Age, before: Viewer, after: Viewer) -> Bool {
-  gains_at_most(age, before.sent, after.sent)
-    and gains_at_most(age, before.received, after.received)
-    and gains_at_most(age, before.usable, after.usable)
-    and gains_at_most(age, before.withheld, after.withheld)
-    and gains_at_most(age, before.stranded, after.stranded)
-    and after.max_layer == before.max_layer
-    and after.patience == before.patience
-    and (after.needs_keyframe or not before.needs_keyframe)
-}
-
-spec fn gains_at_most(age: Age, before: u64, after: u64) -> Bool {
-  after == before or after == (before | only(age))
 }
 
 // The viewer counts as sent and as withheld just what its plans have forwarded and dropped, decides
@@ -475,50 +342,4 @@ internal spec fn Viewer.has_withheld(self, stream: Stream, age: Age) -> Bool {
 
 internal spec fn Viewer.is_owed_keyframe(self, stream: Stream) -> Bool {
   @needs_keyframe or overflows(@needed, @lag(stream))
-}
-
-// Rule 4 from the viewer's side: none of the reasons in `is_settled` can keep back a frame that it
-// wants and could show.
-pub proof fn showable_frame_is_forwarded(
-  before: Viewer,
-  after: Viewer,
-  stream: Stream,
-  decision: Decision,
-  age: Age,
-) {
-  spec history = stream.history
-
-  require keeps_record(before, after, history, decision)
-  require holds_nothing_back(decision.drop, after, history)
-
-  spec is_new = includes(history.arrived, age)
-    and not before.has_sent(stream, age)
-    and not before.has_withheld(stream, age)
-  spec could_show =
-    not history.reaches_outside(age) and (history.needs(age) & ~decision.usable) == 0
-  claim if is_new and is_wanted(age, after.max_layer, after.patience, history) and could_show {
-    includes(decision.forward, age)
-  }
-
-  usable_needs_are_met(history.needs(age), after)
-}
-
-// Rule 7: whatever the reason for dropping a base frame, the picture isn't left frozen with no
-// keyframe on its way.
-pub proof fn frozen_picture_gets_request(
-  before: Viewer,
-  after: Viewer,
-  stream: Stream,
-  decision: Decision,
-  age: Age,
-) {
-  spec history = stream.history
-
-  require keeps_record(before, after, history, decision)
-  require holds_nothing_back(decision.drop, after, history)
-  require misses_no_keyframe(before, after, history, decision)
-
-  spec is_frozen =
-    includes(decision.drop, age) and history.layer(age) == 0 and not history.has_keyframe_after(age)
-  claim if is_frozen { decision.needs_keyframe }
 }
