@@ -17,9 +17,13 @@ internal data Tally { serial: Serial = 0, tries: u8 = 0 }
 pub type Requester {
   internal readonly retry_after: Duration,
   internal readonly max_tries: MaxTries?,
-  // The latest request for each frame in the window, in a ring.
+  // These two rings cover the same frames, but disagree on when two frames are the same.
+  //
+  // This has each frame's latest request. It goes by number, since that's all that a request tells
+  // the sender, so a number that's reused still waits for its retry.
   repairs: [Asked?; window_size] = [none; window_size],
-  // The tries of the same frames, which are only counted if there's a limit.
+  // This has each frame's tries, if there's a limit. It goes by serial, so that a frame that reuses
+  // a number gets its own tries, and an old plan can't bring back a later frame's.
   tallies: [Tally; window_size] = [Tally {}; window_size],
   internal readonly keyframe_asked_at: MonotonicTime? = none,
 }
@@ -85,15 +89,15 @@ pub fn Requester.take_keyframe(edit self, plan: Plan, now: MonotonicTime) -> Boo
     == ((plan.needs_keyframe() or is_last_resort) and @is_due(old @keyframe_asked_at, now))
   claim self == if result { Requester { ..old self, keyframe_asked_at: now } } else { old self }
 
-  is_wanted = plan.needs_keyframe() or (plan.decision.is_stalled and @has_given_up(plan, now))
-  if not is_wanted { return false }
+  has_reason = plan.needs_keyframe() or (plan.decision.is_stalled and @has_run_out(plan, now))
+  if not has_reason { return false }
   if @keyframe_asked_at is some(at) and now - at < @retry_after { return false }
   @keyframe_asked_at = now
   true
 }
 
 // Whether each of the plan's repairs has used all its tries, and the last has gone unanswered.
-fn Requester.has_given_up(self, plan: Plan, now: MonotonicTime) -> Bool {
+fn Requester.has_run_out(self, plan: Plan, now: MonotonicTime) -> Bool {
   claim result == @are_spent(plan.decision.repair, plan, now)
 
   limit = @max_tries else return false

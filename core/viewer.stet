@@ -1,4 +1,15 @@
 // One viewer's share of a stream, and the decisions about what to send it.
+//
+// These words have one meaning each, here and in the proofs. A frame is:
+// - held if it has arrived, and has been neither sent nor dropped.
+// - wanted if it's in the viewer's layers, is timely or of layer 0, and has no keyframe after it.
+// - needed if the viewer is waiting to show it, or it holds up another needed frame. The viewer
+//   waits to show its held frames and its `unshown` ones. Only needed frames are repaired or
+//   resent.
+// - protected if it's held and wanted, or such a frame may need it. Unlike "needed", that allows
+//   for everything that a missing frame could need.
+// - given up if it's dropped because of patience: it's overdue, above layer 0 and not protected.
+// - dispensable if it's held, and is to be given up or has been made obsolete by a keyframe.
 
 part proofs/viewer/consequences
 part proofs/viewer/keeping
@@ -34,9 +45,9 @@ pub type Viewer {
   resent: u64 = 0,
   // The received frames whose needs are all usable.
   usable: u64 = 0,
-  // Frames that will never be sent. One that has arrived and isn't sent or withheld is "held".
+  // The dropped frames, which will never be sent.
   withheld: u64 = 0,
-  // The withheld frames that the viewer wanted, as happens just after it moves up a layer.
+  // The withheld frames that the viewer misses, as happens just after it moves up a layer.
   stranded: u64 = 0,
   // The frames that the viewer is waiting to show, and all that those are waiting for.
   needed: u64 = 0,
@@ -313,8 +324,8 @@ fn Viewer.decide(edit self, history: History) -> Decision {
   @drop_abandoned(history)
   proof abandons_nothing_wanted(
     before.withheld,
-    settled.unwanted(history),
-    settled.waited_for(history),
+    settled.dispensable(history),
+    settled.protected(history),
     settled,
     self,
     history,
@@ -324,7 +335,7 @@ fn Viewer.decide(edit self, history: History) -> Decision {
   @resent |= @lost() & @needed
   prove every age in 0..64 {
     if includes(@lost(), age) and history.layer(age) == 0 and not history.has_keyframe_after(age) {
-      is_awaited(age, self, history)
+      is_waiting_to_show(age, self, history)
     }
   }
 
@@ -335,8 +346,8 @@ fn Viewer.decide(edit self, history: History) -> Decision {
   }
 
   proof keeps_only_what_helps(
-    settled.unwanted(history),
-    settled.waited_for(history),
+    settled.dispensable(history),
+    settled.protected(history),
     settled,
     self,
     history,
@@ -373,10 +384,10 @@ fn Viewer.settle(edit self, history: History) -> u64 {
   claim @lost() == (old self).lost()
   claim if old @needs_keyframe { @needs_keyframe }
 
-  unwanted = @unwanted(history)
+  dispensable = @dispensable(history)
   passed = @passed()
   var expired: u64 = 0, rest = @unsettled(history)
-  proof explains_none(self, unwanted, history)
+  proof explains_none(self, dispensable, history)
   while rest != 0 {
     decreases rest
     invariant (rest & ~history.arrived) == 0 and (rest & @withheld) == 0
@@ -384,14 +395,14 @@ fn Viewer.settle(edit self, history: History) -> u64 {
     // A frame that was ready stays so, because `sent` only grows.
     invariant may_send(@sent & ~(old @sent), history, @sent, @max_layer)
 
-    invariant @has_given_up_on(expired) and (expired & rest) == 0
+    invariant @has_left_unusable(expired) and (expired & rest) == 0
     invariant (old @usable & ~@usable) == 0 and (rest & @usable) == 0
     invariant (rest & ~(old self).unsettled(history)) == 0
     invariant (@withheld & ~(old @withheld) & ~(old self).unsettled(history)) == 0
 
     // These say why each frame so far was sent, held or dropped. A lemma below extends each.
     invariant has_settled((old self).unsettled(history), rest, self, history)
-    invariant explains_drops(old self, self, rest, unwanted, expired, history)
+    invariant explains_drops(old self, self, rest, dispensable, expired, history)
     invariant excuses_only_stragglers(passed, @withheld & ~(old @withheld), self, history)
 
     spec queued = rest
@@ -399,14 +410,14 @@ fn Viewer.settle(edit self, history: History) -> u64 {
     proof may_send_one_more(old @sent, @sent, age, history, @max_layer)
     spec before = self
     spec expired_before = expired
-    @settle_frame(history, age, unwanted, passed, edit expired)
+    @settle_frame(history, age, dispensable, passed, edit expired)
     proof explains_one_more(
       old self,
       before,
       self,
       age,
       queued,
-      unwanted,
+      dispensable,
       expired_before,
       expired,
       history,
@@ -417,16 +428,16 @@ fn Viewer.settle(edit self, history: History) -> u64 {
 
   proof has_settled_all(old self, self, history)
   proof sends_only_what_helps(
-    unwanted,
-    (old self).waited_for(history),
+    dispensable,
+    (old self).protected(history),
     expired,
     old self,
     self,
     history,
   )
   proof settles_nothing_wanted(
-    unwanted,
-    (old self).waited_for(history),
+    dispensable,
+    (old self).protected(history),
     expired,
     old self,
     self,
@@ -439,22 +450,22 @@ fn Viewer.settle_frame(
   edit self,
   history: History,
   age: Age,
-  unwanted: u64,
+  dispensable: u64,
   passed: u64,
   edit expired: u64,
 ) {
   proved require includes(history.arrived, age), not includes(@withheld | @usable | expired, age)
-  proved require @has_given_up_on(expired)
-  proved require if includes(unwanted, age) {
+  proved require @has_left_unusable(expired)
+  proved require if includes(dispensable, age) {
     includes(history.replaced(), age) or is_too_late(age, @patience, history)
   }
 
   claim is_settled(age, self, history)
-  claim if includes(@withheld, age) { is_explained(age, unwanted, old expired, self, history) }
-  claim if includes(unwanted, age) and not includes(old @sent, age) { includes(@withheld, age) }
+  claim if includes(@withheld, age) { is_explained(age, dispensable, old expired, self, history) }
+  claim if includes(dispensable, age) and not includes(old @sent, age) { includes(@withheld, age) }
   claim if includes(@withheld, age) and is_missed(age, passed, self, history) { @needs_keyframe }
   claim changes_only(age, old self, self)
-  claim @has_given_up_on(expired)
+  claim @has_left_unusable(expired)
   claim @lost() == (old self).lost()
   claim (expired & ~only(age)) == (old expired & ~only(age))
   claim @withheld == old @withheld or @withheld == (old @withheld | only(age))
@@ -465,9 +476,9 @@ fn Viewer.settle_frame(
   is_held = not includes(@sent, age)
   needs = history.needs(age)
 
-  // A straggler can't be sent, but nobody will miss it, so it's dropped as if it were unwanted.
+  // A straggler can't be sent, but nobody will miss it, so it's dropped as if it were dispensable.
   is_straggler = includes(passed, age) and history.layer(age) > 0 and history.reaches_outside(age)
-  if is_held and (history.layer(age) > @max_layer or includes(unwanted, age) or is_straggler) {
+  if is_held and (history.layer(age) > @max_layer or includes(dispensable, age) or is_straggler) {
     @withheld |= only(age)
   } else if history.reaches_outside(age) or (needs & expired) != 0 {
     expired |= only(age)
@@ -523,44 +534,47 @@ fn Viewer.strand(edit self, age: Age) {
 fn Viewer.drop_abandoned(edit self, history: History) {
   claim (old @withheld & ~@withheld) == 0
   claim (@withheld & ~(old @withheld) & ~history.arrived) == 0
-  claim @withheld == (old @withheld | (old self).unwanted(history))
+  claim @withheld == (old @withheld | (old self).dispensable(history))
   claim every age in 0..64 {
     if includes(history.arrived, age) and is_settled(age, old self, history) {
       is_settled(age, self, history)
     }
   } by {
-    stays_settled_without((old self).unwanted(history), age, old self, self, history)
+    stays_settled_without((old self).dispensable(history), age, old self, self, history)
   }
 
-  @withheld |= @unwanted(history)
+  @withheld |= @dispensable(history)
 }
 
 // The held frames that the viewer wants neither for their own sake nor for another's.
-fn Viewer.unwanted(self, history: History) -> u64 {
+fn Viewer.dispensable(self, history: History) -> u64 {
   claim are_dispensable(result, self, history)
-  claim leaves_just(@waited_for(history), result, self, history)
+  claim leaves_just(@protected(history), result, self, history)
 
   held = @held(history)
+
+  // This is only for speed. With the default patience nothing is overdue, so unless a keyframe has
+  // replaced a held frame, the work below would find nothing.
   if @patience >= max_age and (held & history.replaced()) == 0 { return 0 }
 
   late = @too_late(history, held)
-  given_up = if late == 0 { 0 } else { late & ~@waited_for(history) }
-  spec waited_for = @waited_for(history)
+  given_up = if late == 0 { 0 } else { late & ~@protected(history) }
+  spec protected = @protected(history)
   prove every age in 0..64 {
     includes(given_up, age)
       == (includes(held, age)
         and is_too_late(age, @patience, history)
-        and not includes(waited_for, age))
+        and not includes(protected, age))
   }
 
   obsolete = @obsolete(history, held & ~given_up)
-  proof both_are_dispensable(given_up, obsolete, waited_for, self, history)
+  proof both_are_dispensable(given_up, obsolete, protected, self, history)
   given_up | obsolete
 }
 
 // The held frames that are wanted for their own sake, and all that they may be waiting for. A
 // missing frame may need any that's older.
-fn Viewer.waited_for(self, history: History) -> u64 {
+fn Viewer.protected(self, history: History) -> u64 {
   claim has_possible_needs(result, @usable, history)
   claim is_chain(result, @held(history), @max_layer, @patience, history)
   claim every age in 0..64 {
@@ -576,11 +590,11 @@ fn Viewer.waited_for(self, history: History) -> u64 {
 // Those of `held` from before the latest keyframe that none after it may need. A missing frame from
 // before the keyframe may need any that's older.
 fn Viewer.obsolete(self, history: History, held: u64) -> u64 {
-  spec waited_for = @waited_for(history)
+  spec protected = @protected(history)
   proved require (held & ~@held(history)) == 0
   proved require every age in 0..64 {
     if includes(held & ~history.replaced(), age) and history.layer(age) <= @max_layer {
-      includes(waited_for, age)
+      includes(protected, age)
     }
   }
 
@@ -588,7 +602,7 @@ fn Viewer.obsolete(self, history: History, held: u64) -> u64 {
   claim are_unneeded(result, held, @max_layer, history)
   claim every age in 0..64 {
     if includes(held & ~result, age) and history.layer(age) <= @max_layer {
-      includes(waited_for, age)
+      includes(protected, age)
     }
   }
 
@@ -598,8 +612,8 @@ fn Viewer.obsolete(self, history: History, held: u64) -> u64 {
   needed = @with_unmet_needs(history, history.up_to_layer(held & ~replaced, @max_layer))
   missing = needed & replaced & ~history.arrived
   obsolete = held & replaced & ~needed & ~before_newest(missing)
-  proof stays_within(needed, waited_for, @usable, history, 64)
-  proof spares_needs(obsolete, held, needed, missing, waited_for, self, history)
+  proof stays_within(needed, protected, @usable, history, 64)
+  proof spares_needs(obsolete, held, needed, missing, protected, self, history)
   obsolete
 }
 
@@ -622,22 +636,24 @@ fn Viewer.find_needed(edit self, history: History, expired: u64) {
 // lost ones that are of layer 0 or newer than anything it can show, unless they're too late.
 fn Viewer.unshown(self, history: History) -> u64 {
   claim every age in 0..64 {
-    includes(@held(history) | result, age) == is_awaited(age, self, history)
+    includes(@held(history) | result, age) == is_waiting_to_show(age, self, history)
   }
 
   lost = history.up_to_layer(@lost(), 0) | (@lost() & ~before_newest(@usable))
   @wanted(history, (@received & ~@usable) | lost)
 }
 
-// The picture is frozen if an overdue base frame is awaited, with no usable frame after it.
-fn Viewer.ask_if_frozen(edit self, history: History, awaited: u64) {
-  proved require every age in 0..64 { includes(awaited, age) == is_awaited(age, self, history) }
+// The viewer is frozen if it's waiting to show an overdue base frame, and can show nothing newer.
+fn Viewer.ask_if_frozen(edit self, history: History, to_show: u64) {
+  proved require every age in 0..64 {
+    includes(to_show, age) == is_waiting_to_show(age, self, history)
+  }
 
   claim asks_if_frozen(self, history)
   claim if old @needs_keyframe { @needs_keyframe }
 
   if @patience >= max_age { return }
-  frozen = history.up_to_layer(awaited & @overdue() & ~before_newest(@usable), 0)
+  frozen = history.up_to_layer(to_show & @overdue() & ~before_newest(@usable), 0)
   if frozen != 0 { @needs_keyframe = true }
 }
 

@@ -151,8 +151,8 @@ test "a keyframe is requested as soon as a base frame with none after it is drop
   late = call.arrive(1, needs: [0])
   expect late.drop == [1] and not late.needs_keyframe
 
-  frozen = call.arrive(3, needs: [1])
-  expect frozen.drop == [3] and frozen.needs_keyframe
+  missed = call.arrive(3, needs: [1])
+  expect missed.drop == [3] and missed.needs_keyframe
   next = call.arrive(4, needs: [3])
   expect next.drop == [4] and next.needs_keyframe
 
@@ -173,8 +173,8 @@ test "a keyframe from before a dropped base frame doesn't end the request" {
   var call = Call.started(0)
   _ = call.arrive(2, needs: [1])
   _ = call.arrive(11, needs: [2])
-  frozen = call.arrive(65, needs: [11], layer: 1)
-  expect frozen.drop == [2, 11, 65] and frozen.needs_keyframe
+  missed = call.arrive(65, needs: [11], layer: 1)
+  expect missed.drop == [2, 11, 65] and missed.needs_keyframe
 
   plan = call.arrive(10, needs: [])
   expect plan.forward == [10] and plan.needs_keyframe

@@ -19,8 +19,8 @@ test "a layer that can start from the base needs no keyframe" {
 
 test "after a move up, only a dropped base frame costs a keyframe at once" {
   var call = Call.started(0)
-  unwanted = call.arrive(1, needs: [0], layer: 1)
-  expect unwanted.drop == [1] and not unwanted.needs_keyframe
+  above = call.arrive(1, needs: [0], layer: 1)
+  expect above.drop == [1] and not above.needs_keyframe
   expect not call.switch_to(1).needs_keyframe
 
   stranded = call.arrive(2, needs: [1], layer: 1)
@@ -28,8 +28,8 @@ test "after a move up, only a dropped base frame costs a keyframe at once" {
   base = call.arrive(3, needs: [0])
   expect base.forward == [3] and not base.needs_keyframe
 
-  frozen = call.arrive(4, needs: [2])
-  expect frozen.drop == [4] and frozen.needs_keyframe
+  missed = call.arrive(4, needs: [2])
+  expect missed.drop == [4] and missed.needs_keyframe
 }
 
 // Layer 1 is a chain of its own, so a viewer can only begin it at a keyframe.

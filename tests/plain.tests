@@ -34,7 +34,7 @@ pub data PlainCall {
   stranded: Set<Int> = Set(),
   needed: Set<Int> = Set(),
   // What the last plan held or listed for repair.
-  awaited: List<Int> = [],
+  held_or_listed: List<Int> = [],
   // The newest frame when the viewer last looked.
   seen: Int,
 }
@@ -137,7 +137,7 @@ pub fn PlainCall.decide(edit self) -> PlainPlan {
   if @awaits_keyframe { @needs_keyframe = true }
   expired = @sort_frames(edit plan)
   plan.usable = @usable.keys().filter(number => number >= @oldest()).sorted()
-  abandoned = @unwanted()
+  abandoned = @dispensable()
   @withheld.extend(abandoned)
   plan.drop = (plan.drop + abandoned).sorted()
   if plan.drop.any(n => @frames[n].layer == 0 and n > @keyframe) { @needs_keyframe = true }
@@ -148,7 +148,7 @@ pub fn PlainCall.decide(edit self) -> PlainPlan {
     if @lost.has(number) and @unanswered_reports.swap_remove(number) { plan.resend.push(number) }
   }
 
-  @awaited = @held() + plan.repair
+  @held_or_listed = @held() + plan.repair
   PlainPlan { ..plan, needs_keyframe: @needs_keyframe }
 }
 
@@ -165,21 +165,21 @@ fn PlainCall.with_unmet_needs(self, numbers: [Int]) -> Set<Int> {
 }
 
 fn PlainCall.sort_frames(edit self, edit plan: PlainPlan) -> Set<Int> {
-  unwanted = @unwanted() + @stragglers()
+  dispensable = @dispensable() + @stragglers()
   var expired = Set<Int>()
   for number in @oldest()..=@newest {
     frame = @frames.get(number) else continue
     if @withheld.has(number) or @usable.has(number) { continue }
-    is_wanted = frame.layer <= @max_layer and not unwanted.has(number)
+    is_kept = frame.layer <= @max_layer and not dispensable.has(number)
     is_expired = frame.needs.any(n => n < @oldest() or expired.has(n))
-    if is_expired and (is_wanted or @sent.has(number)) { expired.add(number) }
+    if is_expired and (is_kept or @sent.has(number)) { expired.add(number) }
 
     if not @sent.has(number) {
-      if not is_wanted or is_expired or frame.needs.any(n => @withheld.has(n)) {
+      if not is_kept or is_expired or frame.needs.any(n => @withheld.has(n)) {
         @withheld.add(number)
         plan.drop.push(number)
-        if is_wanted { @stranded.add(number) }
-        if is_wanted and is_expired { @needs_keyframe = true }
+        if is_kept { @stranded.add(number) }
+        if is_kept and is_expired { @needs_keyframe = true }
       } else if frame.needs.all(n => @sent.has(n)) {
         @sent.add(number)
         plan.forward.push(number)
@@ -213,17 +213,17 @@ pub fn PlainCall.stragglers(self) -> List<Int> {
     frame.layer > 0
       and frame.needs.any(n => n < @oldest())
       and @usable.any(n => n > number)
-      and not @awaited.has(number)
+      and not @held_or_listed.has(number)
   })
 }
 
-fn PlainCall.unwanted(self) -> List<Int> {
+fn PlainCall.dispensable(self) -> List<Int> {
   held = @held()
   waiting =
     held.filter(n => @is_timely_or_base(n) and @frames[n].layer <= @max_layer and n >= @keyframe)
-  waited_for = @with_unmet_needs(waiting)
-  missing = waited_for.keys().filter(n => not @frames.has(n))
-  kept = held.filter(n => @is_timely_or_base(n) or waited_for.has(n) or missing.any(m => m > n))
+  protected = @with_unmet_needs(waiting)
+  missing = protected.keys().filter(n => not @frames.has(n))
+  kept = held.filter(n => @is_timely_or_base(n) or protected.has(n) or missing.any(m => m > n))
   held.filter(n => not kept.has(n)) + @obsolete(kept)
 }
 
@@ -237,7 +237,7 @@ fn PlainCall.obsolete(self, held: [Int]) -> List<Int> {
 fn PlainCall.find_needed(edit self, expired: Set<Int>, newest_usable: Int) {
   @needed = Set()
   for number in reverse @oldest()..@newest + 1 {
-    if @is_awaited(number, newest_usable) {
+    if @is_waiting_to_show(number, newest_usable) {
       if expired.has(number) { @needs_keyframe = true } else { @needed.add(number) }
       if @frames[number].layer == 0 and @is_overdue(number) and number > newest_usable {
         @needs_keyframe = true
@@ -260,7 +260,7 @@ fn PlainCall.find_needed(edit self, expired: Set<Int>, newest_usable: Int) {
   if not @needs_keyframe { @needed.add_all(guessed) }
 }
 
-fn PlainCall.is_awaited(self, number: Int, newest_usable: Int) -> Bool {
+fn PlainCall.is_waiting_to_show(self, number: Int, newest_usable: Int) -> Bool {
   frame = @frames.get(number) else return false
   if not @sent.has(number) { return not @withheld.has(number) }
   if frame.layer > @max_layer or number < @keyframe { return false }

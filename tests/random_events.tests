@@ -223,11 +223,11 @@ fn check_requests(seed: u64, retry_after: Duration, max_tries: MaxTries?) {
       tries.increment(number)
     }
 
-    has_given_up = max_tries is some(limit)
+    has_run_out = max_tries is some(limit)
       and expected.repair.all(number => tries.get(number) == limit and now >= repair_due[number])
     is_stalled = trial.plain.held().any(held => expected.usable.all(usable => usable < held))
     is_keyframe_due =
-      (expected.needs_keyframe or (is_stalled and has_given_up)) and now >= keyframe_due
+      (expected.needs_keyframe or (is_stalled and has_run_out)) and now >= keyframe_due
     expect requester.take_keyframe(plan, now) == is_keyframe_due
     if is_keyframe_due { keyframe_due = now + retry_after }
   }

@@ -1,5 +1,5 @@
-// A straggler is a late frame above layer 0 that nobody awaited, and whose needs have left the
-// window.
+// A straggler is a late frame above layer 0 that the picture has passed, and that needs one that
+// has left the window.
 
 import ./call { Answer, Call }
 

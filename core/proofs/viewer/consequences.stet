@@ -29,9 +29,9 @@ pub proof fn showable_frame_is_forwarded(
   usable_needs_are_met(history.needs(age), after)
 }
 
-// Rule 7: whatever the reason for dropping a base frame, the picture isn't left frozen with no
-// keyframe on its way.
-pub proof fn frozen_picture_gets_request(
+// Rule 7: whatever the reason for dropping a base frame with no keyframe after it, that plan asks
+// for one.
+pub proof fn dropped_base_frame_gets_request(
   before: Viewer,
   after: Viewer,
   stream: Stream,
@@ -44,9 +44,9 @@ pub proof fn frozen_picture_gets_request(
   require holds_nothing_back(decision.drop, after, history)
   require misses_no_keyframe(before, after, history, decision)
 
-  spec is_frozen =
+  spec is_missed =
     includes(decision.drop, age) and history.layer(age) == 0 and not history.has_keyframe_after(age)
-  claim if is_frozen { decision.needs_keyframe }
+  claim if is_missed { decision.needs_keyframe }
 }
 
 // While a viewer isn't called, what it has sent and dropped ages along with the stream.

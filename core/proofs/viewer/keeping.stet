@@ -29,14 +29,14 @@ spec fn are_unneeded(frames: u64, held: u64, max_layer: Layer, history: History)
 
 // Of the held frames in the viewer's layers, these leave only frames that are waited for. They take
 // none of those, unless a keyframe replaces it.
-spec fn leaves_just(waited_for: u64, frames: u64, viewer: Viewer, history: History) -> Bool {
+spec fn leaves_just(protected: u64, frames: u64, viewer: Viewer, history: History) -> Bool {
   opaque
 
   every age in 0..64 {
     if includes(frames, age) {
-      includes(history.replaced(), age) or not includes(waited_for, age)
+      includes(history.replaced(), age) or not includes(protected, age)
     } else if includes(viewer.held(history), age) and history.layer(age) <= viewer.max_layer {
-      includes(waited_for, age)
+      includes(protected, age)
     } else {
       true
     }
@@ -58,30 +58,30 @@ spec fn has_possible_needs(frames: u64, usable: u64, history: History) -> Bool {
 proof fn both_are_dispensable(
   given_up: u64,
   obsolete: u64,
-  waited_for: u64,
+  protected: u64,
   viewer: Viewer,
   history: History,
 ) {
   spec held = viewer.held(history)
 
-  require has_possible_needs(waited_for, viewer.usable, history)
+  require has_possible_needs(protected, viewer.usable, history)
   require every age in 0..64 {
     includes(given_up, age)
       == (includes(held, age)
         and is_too_late(age, viewer.patience, history)
-        and not includes(waited_for, age))
+        and not includes(protected, age))
   }
 
   require (obsolete & ~(held & ~given_up & history.replaced())) == 0
   require are_unneeded(obsolete, held & ~given_up, viewer.max_layer, history)
   require every age in 0..64 {
     if includes(held & ~given_up & ~obsolete, age) and history.layer(age) <= viewer.max_layer {
-      includes(waited_for, age)
+      includes(protected, age)
     }
   }
 
   claim are_dispensable(given_up | obsolete, viewer, history)
-  claim leaves_just(waited_for, given_up | obsolete, viewer, history)
+  claim leaves_just(protected, given_up | obsolete, viewer, history)
 
   share_no_frame(given_up, ~held)
   prove every age in 0..64 {
@@ -97,18 +97,18 @@ proof fn spares_needs(
   held: u64,
   needed: u64,
   missing: u64,
-  waited_for: u64,
+  protected: u64,
   viewer: Viewer,
   history: History,
 ) {
   spec behind = before_newest(missing)
 
-  require has_possible_needs(waited_for, viewer.usable, history)
+  require has_possible_needs(protected, viewer.usable, history)
   require has_unmet_needs_of(needed, needed, viewer.usable, history)
   require (missing & (history.arrived | ~needed)) == 0
   require (held & ~viewer.held(history)) == 0, (obsolete & (needed | behind | ~held)) == 0
   require every age in 0..64 {
-    if includes(needed, age) { includes(waited_for, age) }
+    if includes(needed, age) { includes(protected, age) }
   }
 
   require every age in 0..64 {
@@ -120,7 +120,7 @@ proof fn spares_needs(
   claim are_unneeded(obsolete, held, viewer.max_layer, history)
   claim every age in 0..64 {
     if includes(held & ~obsolete, age) and history.layer(age) <= viewer.max_layer {
-      includes(waited_for, age)
+      includes(protected, age)
     }
   }
 
@@ -142,12 +142,12 @@ proof fn spares_needs(
 
   prove every age in 0..64 {
     if includes(missing, age) {
-      includes(waited_for, age) and not includes(history.arrived, age)
+      includes(protected, age) and not includes(history.arrived, age)
     }
   }
 
   prove every age in 0..64 {
-    if includes(behind, age) and includes(held, age) { includes(waited_for, age) }
+    if includes(behind, age) and includes(held, age) { includes(protected, age) }
   }
 
   prove every age in 0..64 {

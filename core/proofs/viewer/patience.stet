@@ -5,29 +5,29 @@ part of viewer
 
 // `settle` gives up nothing wanted, going by the reasons that it had for its drops.
 proof fn settles_nothing_wanted(
-  unwanted: u64,
-  waited_for: u64,
+  dispensable: u64,
+  protected: u64,
   expired: u64,
   before: Viewer,
   after: Viewer,
   history: History,
 ) {
-  require has_possible_needs(waited_for, before.usable, history)
-  require are_dispensable(unwanted, before, history),
-    leaves_just(waited_for, unwanted, before, history)
+  require has_possible_needs(protected, before.usable, history)
+  require are_dispensable(dispensable, before, history),
+    leaves_just(protected, dispensable, before, history)
   require after.max_layer == before.max_layer, after.patience == before.patience
   require (after.withheld & ~before.withheld & ~before.unsettled(history)) == 0
-  require after.has_given_up_on(expired)
-  require explains_drops(before, after, 0, unwanted, expired, history)
+  require after.has_left_unusable(expired)
+  require explains_drops(before, after, 0, dispensable, expired, history)
 
   claim gives_up_nothing_wanted(before.withheld, after, history)
 
   prove every age in 0..64 {
-    if includes(unwanted, age) {
+    if includes(dispensable, age) {
       history.has_keyframe_after(age) or not is_behind_gap(age, after, history)
     }
   } by {
-    spares_what_may_be_needed(age, unwanted, waited_for, before, after, history)
+    spares_what_may_be_needed(age, dispensable, protected, before, after, history)
   }
 
   prove every age in 0..64 {
@@ -35,15 +35,15 @@ proof fn settles_nothing_wanted(
       is_doomed(age, before.withheld, after, history)
     }
   } by {
-    prove is_explained(age, unwanted, expired, after, history)
+    prove is_explained(age, dispensable, expired, after, history)
     if not history.reaches_outside(age) {
       spec blocking = history.needs(age) & (after.withheld | expired)
       spec other = oldest_of(blocking)
       prove includes(history.needs(age), other)
-      prove includes(before.held(history) & ~unwanted, age)
-      prove not includes(unwanted, other)
+      prove includes(before.held(history) & ~dispensable, age)
+      prove not includes(dispensable, other)
       prove if includes(after.withheld & ~before.withheld, other) {
-        is_explained(other, unwanted, expired, after, history)
+        is_explained(other, dispensable, expired, after, history)
       }
 
       prove includes(before.withheld | (after.sent & ~after.usable) | after.stranded, other)
@@ -56,30 +56,30 @@ proof fn settles_nothing_wanted(
 // `drop_abandoned` gives up nothing wanted, and spoils no reason for an earlier drop.
 proof fn abandons_nothing_wanted(
   earlier: u64,
-  unwanted: u64,
-  waited_for: u64,
+  dispensable: u64,
+  protected: u64,
   before: Viewer,
   after: Viewer,
   history: History,
 ) {
-  require has_possible_needs(waited_for, before.usable, history)
-  require are_dispensable(unwanted, before, history),
-    leaves_just(waited_for, unwanted, before, history)
-  require after == Viewer { ..before, withheld: before.withheld | unwanted }
+  require has_possible_needs(protected, before.usable, history)
+  require are_dispensable(dispensable, before, history),
+    leaves_just(protected, dispensable, before, history)
+  require after == Viewer { ..before, withheld: before.withheld | dispensable }
   require gives_up_nothing_wanted(earlier, before, history)
 
   claim gives_up_nothing_wanted(earlier, after, history)
 
   prove every age in 0..64 {
-    if includes(unwanted, age) {
+    if includes(dispensable, age) {
       history.has_keyframe_after(age) or not is_behind_gap(age, after, history)
     }
   } by {
-    spares_what_may_be_needed(age, unwanted, waited_for, before, after, history)
+    spares_what_may_be_needed(age, dispensable, protected, before, after, history)
   }
 
   prove every age in 0..64 {
-    if includes(unwanted, age) { not includes(after.stranded, age) }
+    if includes(dispensable, age) { not includes(after.stranded, age) }
   }
 
   prove every age in 0..64 {
@@ -94,24 +94,24 @@ proof fn abandons_nothing_wanted(
 // A frame isn't given up while a held one is waiting for a newer one that's missing.
 proof fn spares_what_may_be_needed(
   age: Age,
-  unwanted: u64,
-  waited_for: u64,
+  dispensable: u64,
+  protected: u64,
   before: Viewer,
   after: Viewer,
   history: History,
 ) {
-  require has_possible_needs(waited_for, before.usable, history)
-  require leaves_just(waited_for, unwanted, before, history),
-    (unwanted & ~before.held(history)) == 0
+  require has_possible_needs(protected, before.usable, history)
+  require leaves_just(protected, dispensable, before, history),
+    (dispensable & ~before.held(history)) == 0
   require after.max_layer == before.max_layer
-  require (before.sent & ~after.sent) == 0, ((before.withheld | unwanted) & ~after.withheld) == 0
-  require includes(unwanted, age)
+  require (before.sent & ~after.sent) == 0, ((before.withheld | dispensable) & ~after.withheld) == 0
+  require includes(dispensable, age)
 
   claim history.has_keyframe_after(age) or not is_behind_gap(age, after, history)
 
   prove every held in 0..64 {
     if includes(after.held(history), held) and history.layer(held) <= after.max_layer {
-      includes(waited_for, held)
+      includes(protected, held)
     }
   }
 
@@ -120,16 +120,16 @@ proof fn spares_what_may_be_needed(
   }
 
   prove every missing in 0..64 {
-    if missing < age and not includes(history.arrived, missing) and includes(waited_for, missing) {
-      includes(waited_for, age)
+    if missing < age and not includes(history.arrived, missing) and includes(protected, missing) {
+      includes(protected, age)
     }
   }
 }
 
 // Each frame that `settle` forwards may help a wanted one.
 proof fn sends_only_what_helps(
-  unwanted: u64,
-  waited_for: u64,
+  dispensable: u64,
+  protected: u64,
   expired: u64,
   before: Viewer,
   after: Viewer,
@@ -138,24 +138,24 @@ proof fn sends_only_what_helps(
   spec forward = after.sent & ~before.sent
   spec held = before.held(history)
 
-  require is_chain(waited_for, held, before.max_layer, before.patience, history)
-  require leaves_just(waited_for, unwanted, before, history)
-  require explains_drops(before, after, 0, unwanted, expired, history)
+  require is_chain(protected, held, before.max_layer, before.patience, history)
+  require leaves_just(protected, dispensable, before, history)
+  require explains_drops(before, after, 0, dispensable, expired, history)
   require may_send(forward, history, after.sent, before.max_layer)
 
   claim all_may_help(forward, held, before.max_layer, before.patience, history)
 
   prove every age in 0..64 {
-    if includes(forward, age) { includes(waited_for, age) }
+    if includes(forward, age) { includes(protected, age) }
   }
 
-  chain_may_help(waited_for, held, before.max_layer, before.patience, history, 64)
+  chain_may_help(protected, held, before.max_layer, before.patience, history, 64)
 }
 
 // Each frame that a plan leaves held or needed may help a wanted one.
 proof fn keeps_only_what_helps(
-  unwanted: u64,
-  waited_for: u64,
+  dispensable: u64,
+  protected: u64,
   before: Viewer,
   after: Viewer,
   history: History,
@@ -163,11 +163,11 @@ proof fn keeps_only_what_helps(
   spec held = after.held(history)
   spec unusable = held | (after.sent & ~after.usable)
 
-  require is_chain(waited_for, before.held(history), before.max_layer, before.patience, history)
-  require are_dispensable(unwanted, before, history),
-    leaves_just(waited_for, unwanted, before, history)
+  require is_chain(protected, before.held(history), before.max_layer, before.patience, history)
+  require are_dispensable(dispensable, before, history),
+    leaves_just(protected, dispensable, before, history)
   require after.max_layer == before.max_layer, after.patience == before.patience
-  require after.sent == before.sent, after.withheld == (before.withheld | unwanted)
+  require after.sent == before.sent, after.withheld == (before.withheld | dispensable)
   require every age in 0..64 {
     if includes(before.held(history), age) { history.layer(age) <= before.max_layer }
   }
@@ -178,12 +178,12 @@ proof fn keeps_only_what_helps(
   claim all_may_help(after.needed, unusable, after.max_layer, after.patience, history)
 
   prove every age in 0..64 {
-    includes(held, age) == (includes(before.held(history), age) and not includes(unwanted, age))
+    includes(held, age) == (includes(before.held(history), age) and not includes(dispensable, age))
   }
 
-  chain_may_help(waited_for, held, after.max_layer, after.patience, history, 64)
-  needed_frames_join_chain(waited_for, after, history)
-  chain_may_help(waited_for | after.needed, unusable, after.max_layer, after.patience, history, 64)
+  chain_may_help(protected, held, after.max_layer, after.patience, history, 64)
+  needed_frames_join_chain(protected, after, history)
+  chain_may_help(protected | after.needed, unusable, after.max_layer, after.patience, history, 64)
 }
 
 // Each of these frames is a wanted one of `waiting`, or another of them may need it.

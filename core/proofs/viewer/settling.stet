@@ -19,31 +19,31 @@ spec fn explains_drops(
   start: Viewer,
   viewer: Viewer,
   rest: u64,
-  unwanted: u64,
+  dispensable: u64,
   expired: u64,
   history: History,
 ) -> Bool {
   opaque
 
   (start.sent & ~viewer.sent) == 0
-    and ((start.withheld | unwanted) & ~rest & ~viewer.withheld) == 0
+    and ((start.withheld | dispensable) & ~rest & ~viewer.withheld) == 0
     and (start.withheld & rest) == 0
-    and (unwanted & viewer.sent) == 0
+    and (dispensable & viewer.sent) == 0
     and every age in 0..64 {
       if includes(viewer.withheld & ~start.withheld, age) {
-        is_explained(age, unwanted, expired, viewer, history)
+        is_explained(age, dispensable, expired, viewer, history)
       }
     }
 }
 
 spec fn is_explained(
   age: Age,
-  unwanted: u64,
+  dispensable: u64,
   expired: u64,
   viewer: Viewer,
   history: History,
 ) -> Bool {
-  if includes(unwanted, age) or history.layer(age) > viewer.max_layer {
+  if includes(dispensable, age) or history.layer(age) > viewer.max_layer {
     return not includes(viewer.stranded, age)
   }
 
@@ -52,7 +52,7 @@ spec fn is_explained(
 }
 
 // Each of these frames was sent or dropped, and none is usable.
-spec fn Viewer.has_given_up_on(self, frames: u64) -> Bool {
+spec fn Viewer.has_left_unusable(self, frames: u64) -> Bool {
   (frames & (@usable | ~(@sent | @withheld))) == 0
 }
 
@@ -140,7 +140,7 @@ proof fn misses_bit(frames: u64, age: Age, before: Viewer, after: Viewer) {
   claim (frames & ~after.sent) == (frames & ~before.sent)
   claim (frames & ~after.usable) == (frames & ~before.usable)
   claim (frames & after.sent & ~after.usable) == (frames & before.sent & ~before.usable)
-  claim after.has_given_up_on(frames) == before.has_given_up_on(frames)
+  claim after.has_left_unusable(frames) == before.has_left_unusable(frames)
 }
 
 // With nothing left in the queue, every frame is settled, including those that were never in it.
@@ -157,10 +157,10 @@ proof fn has_settled_all(before: Viewer, after: Viewer, history: History) {
 }
 
 // `explains_drops` holds before the loop begins.
-proof fn explains_none(viewer: Viewer, unwanted: u64, history: History) {
-  require (unwanted & ~viewer.held(history)) == 0
+proof fn explains_none(viewer: Viewer, dispensable: u64, history: History) {
+  require (dispensable & ~viewer.held(history)) == 0
 
-  claim explains_drops(viewer, viewer, viewer.unsettled(history), unwanted, 0, history)
+  claim explains_drops(viewer, viewer, viewer.unsettled(history), dispensable, 0, history)
 }
 
 // Extends `explains_drops` to one more frame.
@@ -170,29 +170,29 @@ proof fn explains_one_more(
   after: Viewer,
   age: Age,
   queued: u64,
-  unwanted: u64,
+  dispensable: u64,
   expired_before: u64,
   expired: u64,
   history: History,
 ) {
-  require explains_drops(start, before, queued, unwanted, expired_before, history)
+  require explains_drops(start, before, queued, dispensable, expired_before, history)
   require changes_only(age, before, after), (expired_before & ~expired) == 0
   require not includes(before.withheld, age), includes(queued, age)
-  require if includes(unwanted, age) and not includes(before.sent, age) {
+  require if includes(dispensable, age) and not includes(before.sent, age) {
     includes(after.withheld, age)
   }
 
   require if includes(after.withheld, age) {
-    is_explained(age, unwanted, expired_before, after, history)
+    is_explained(age, dispensable, expired_before, after, history)
   }
 
-  claim explains_drops(start, after, queued & ~only(age), unwanted, expired, history)
+  claim explains_drops(start, after, queued & ~only(age), dispensable, expired, history)
 
-  prove (unwanted & before.sent) == 0
-  prove ((start.withheld | unwanted) & ~(queued & ~only(age)) & ~after.withheld) == 0
+  prove (dispensable & before.sent) == 0
+  prove ((start.withheld | dispensable) & ~(queued & ~only(age)) & ~after.withheld) == 0
   prove every done in 0..64 {
     if includes(after.withheld & ~start.withheld, done) {
-      is_explained(done, unwanted, expired, after, history)
+      is_explained(done, dispensable, expired, after, history)
     }
   } by {
     meets_more(history.needs(done), before.withheld | expired_before, after.withheld | expired)

@@ -213,11 +213,12 @@ spec fn repairs_just_what_matters(decision: Decision, viewer: Viewer, history: H
     and needs_all_that_matters(viewer, history)
 }
 
-// The last two reasons each name a newer needed frame, so a chain of them ends at an awaited one.
+// The last two reasons each name a newer needed frame, so a chain of them ends at one that the
+// viewer is waiting to show.
 spec fn needs_only_what_matters(viewer: Viewer, history: History) -> Bool {
   every age in 0..64 {
     if includes(viewer.needed, age) {
-      is_awaited(age, viewer, history)
+      is_waiting_to_show(age, viewer, history)
         or holds_up(age, viewer.needed, viewer.usable, history)
         or is_in_burst(age, viewer.needed, history)
     }
@@ -226,14 +227,14 @@ spec fn needs_only_what_matters(viewer: Viewer, history: History) -> Bool {
 
 spec fn needs_all_that_matters(viewer: Viewer, history: History) -> Bool {
   has_unmet_needs_of(viewer.needed, viewer.needed, viewer.usable, history) and every age in 0..64 {
-    if includes(history.arrived, age) and is_awaited(age, viewer, history) {
+    if includes(history.arrived, age) and is_waiting_to_show(age, viewer, history) {
       includes(viewer.needed, age) or viewer.needs_keyframe
     }
   }
 }
 
 // The viewer is waiting to show this frame for its own sake.
-spec fn is_awaited(age: Age, viewer: Viewer, history: History) -> Bool {
+spec fn is_waiting_to_show(age: Age, viewer: Viewer, history: History) -> Bool {
   if not includes(viewer.sent, age) {
     return includes(history.arrived, age) and not includes(viewer.withheld, age)
   }
