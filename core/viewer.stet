@@ -66,20 +66,7 @@ pub fn Viewer.new(max_layer: Layer) -> Viewer {
 pub fn Viewer.update(edit self, stream: Stream) -> Plan {
   claim never allocates
   claim terminates
-  claim keeps_record(old self, self, stream.history, result.decision)
-  claim may_send(result.decision.forward, stream.history, @sent, @max_layer)
-  claim holds_nothing_back(result.decision.drop, self, stream.history)
-  claim repairs_just_what_matters(result.decision, self, stream.history)
-  claim misses_no_keyframe(old self, self, stream.history, result.decision)
-  claim excuses_only_stragglers(
-    (old self).passed_in(stream),
-    result.decision.drop,
-    self,
-    stream.history,
-  )
-  claim asks_if_frozen(self, stream.history)
-  claim gives_up_nothing_wanted((old self).withheld_from(stream), self, stream.history)
-  claim serves_wanted_frames((old self).undecided(stream), result.decision, self, stream.history)
+  claim keeps_rules(old self, self, stream, result.decision)
   claim takes_reports(old self, self, lost: 0, received: 0)
 
   @catch_up(stream.history)
@@ -92,20 +79,7 @@ pub fn Viewer.update(edit self, stream: Stream) -> Plan {
 pub fn Viewer.set_max_layer(edit self, stream: Stream, max_layer: Layer) -> Plan {
   claim never allocates
   claim terminates
-  claim keeps_record(old self, self, stream.history, result.decision)
-  claim may_send(result.decision.forward, stream.history, @sent, @max_layer)
-  claim holds_nothing_back(result.decision.drop, self, stream.history)
-  claim repairs_just_what_matters(result.decision, self, stream.history)
-  claim misses_no_keyframe(old self, self, stream.history, result.decision)
-  claim excuses_only_stragglers(
-    (old self).passed_in(stream),
-    result.decision.drop,
-    self,
-    stream.history,
-  )
-  claim asks_if_frozen(self, stream.history)
-  claim gives_up_nothing_wanted((old self).withheld_from(stream), self, stream.history)
-  claim serves_wanted_frames((old self).undecided(stream), result.decision, self, stream.history)
+  claim keeps_rules(old self, self, stream, result.decision)
   claim takes_reports(old self, self, lost: 0, received: 0) and @max_layer == max_layer
 
   @catch_up(stream.history)
@@ -119,20 +93,7 @@ pub fn Viewer.set_max_layer(edit self, stream: Stream, max_layer: Layer) -> Plan
 pub fn Viewer.set_patience(edit self, stream: Stream, patience: Patience) -> Plan {
   claim never allocates
   claim terminates
-  claim keeps_record(old self, self, stream.history, result.decision)
-  claim may_send(result.decision.forward, stream.history, @sent, @max_layer)
-  claim holds_nothing_back(result.decision.drop, self, stream.history)
-  claim repairs_just_what_matters(result.decision, self, stream.history)
-  claim misses_no_keyframe(old self, self, stream.history, result.decision)
-  claim excuses_only_stragglers(
-    (old self).passed_in(stream),
-    result.decision.drop,
-    self,
-    stream.history,
-  )
-  claim asks_if_frozen(self, stream.history)
-  claim gives_up_nothing_wanted((old self).withheld_from(stream), self, stream.history)
-  claim serves_wanted_frames((old self).undecided(stream), result.decision, self, stream.history)
+  claim keeps_rules(old self, self, stream, result.decision)
   claim takes_reports(old self, self, lost: 0, received: 0) and @patience == patience
 
   @catch_up(stream.history)
@@ -146,20 +107,7 @@ pub fn Viewer.set_patience(edit self, stream: Stream, patience: Patience) -> Pla
 pub fn Viewer.report_lost(edit self, stream: Stream, number: FrameNumber) -> Plan {
   claim never allocates
   claim terminates
-  claim keeps_record(old self, self, stream.history, result.decision)
-  claim may_send(result.decision.forward, stream.history, @sent, @max_layer)
-  claim holds_nothing_back(result.decision.drop, self, stream.history)
-  claim repairs_just_what_matters(result.decision, self, stream.history)
-  claim misses_no_keyframe(old self, self, stream.history, result.decision)
-  claim excuses_only_stragglers(
-    (old self).passed_in(stream),
-    result.decision.drop,
-    self,
-    stream.history,
-  )
-  claim asks_if_frozen(self, stream.history)
-  claim gives_up_nothing_wanted((old self).withheld_from(stream), self, stream.history)
-  claim serves_wanted_frames((old self).undecided(stream), result.decision, self, stream.history)
+  claim keeps_rules(old self, self, stream, result.decision)
   claim takes_reports(old self, self, lost: stream.bit_for(number), received: 0)
   claim answers_base_losses(stream.bit_for(number) & @lost(), result.decision, stream.history)
 
@@ -173,20 +121,7 @@ pub fn Viewer.report_lost(edit self, stream: Stream, number: FrameNumber) -> Pla
 pub fn Viewer.report_received(edit self, stream: Stream, number: FrameNumber) -> Plan {
   claim never allocates
   claim terminates
-  claim keeps_record(old self, self, stream.history, result.decision)
-  claim may_send(result.decision.forward, stream.history, @sent, @max_layer)
-  claim holds_nothing_back(result.decision.drop, self, stream.history)
-  claim repairs_just_what_matters(result.decision, self, stream.history)
-  claim misses_no_keyframe(old self, self, stream.history, result.decision)
-  claim excuses_only_stragglers(
-    (old self).passed_in(stream),
-    result.decision.drop,
-    self,
-    stream.history,
-  )
-  claim asks_if_frozen(self, stream.history)
-  claim gives_up_nothing_wanted((old self).withheld_from(stream), self, stream.history)
-  claim serves_wanted_frames((old self).undecided(stream), result.decision, self, stream.history)
+  claim keeps_rules(old self, self, stream, result.decision)
   claim takes_reports(old self, self, lost: 0, received: stream.bit_for(number))
 
   @catch_up(stream.history)

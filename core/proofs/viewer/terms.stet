@@ -2,6 +2,20 @@
 
 part of viewer
 
+// What each of a viewer's five calls claims, whatever the event.
+spec fn keeps_rules(before: Viewer, after: Viewer, stream: Stream, decision: Decision) -> Bool {
+  history = stream.history
+  keeps_record(before, after, history, decision)
+    and may_send(decision.forward, history, after.sent, after.max_layer)
+    and holds_nothing_back(decision.drop, after, history)
+    and repairs_just_what_matters(decision, after, history)
+    and misses_no_keyframe(before, after, history, decision)
+    and excuses_only_stragglers(before.passed_in(stream), decision.drop, after, history)
+    and asks_if_frozen(after, history)
+    and gives_up_nothing_wanted(before.withheld_from(stream), after, history)
+    and serves_wanted_frames(before.undecided(stream), decision, after, history)
+}
+
 // The frame has arrived, is in the viewer's layers, and needs only frames that are sent.
 spec fn is_ready(age: Age, history: History, sent: u64, max_layer: Layer) -> Bool {
   includes(history.arrived, age)
