@@ -113,7 +113,10 @@ pub fn Viewer.report_lost(edit self, stream: Stream, number: FrameNumber) -> Pla
 
   @catch_up(stream.history)
   @mark_lost(stream.history, stream.age_of(number))
-  @plan(stream)
+  spec passed = @passed()
+  plan = @plan(stream)
+  proof report_adds_no_straggler(passed, old self, self, stream, plan.decision)
+  plan
 }
 
 // Notes that a lost frame has now reached the viewer. Until then it counts as unrepaired, so if
@@ -183,7 +186,6 @@ fn Viewer.catch_up(edit self, history: History) {
 fn Viewer.plan(edit self, stream: Stream) -> Plan {
   claim may_send(result.decision.forward, stream.history, @sent, @max_layer)
   claim answers_base_losses(@lost() & ~(old @resent), result.decision, stream.history)
-  claim excuses_only_stragglers((old self).passed(), result.decision.drop, self, stream.history)
   claim @lost() == (old self).lost()
 
   decision = @decide_quickly(stream.history) else @decide(stream.history)
@@ -201,11 +203,18 @@ inline fn Viewer.decide_quickly(edit self, history: History) -> Decision? {
     self == old self
   }
 
-  claim if result is some(decision) { holds_nothing_back(decision.drop, self, history) }
+  claim if result is some(decision) {
+    holds_nothing_back(decision.drop, (old self).passed(), self, history)
+  }
+
   claim if result is some(decision) { repairs_just_what_matters(decision, self, history) }
   claim if result is some(decision) { tracks_needs(decision, self, history) }
+  claim if result is some(decision) { reports_keyframe_and_stall(decision, self, history) }
   claim if result is not none { asks_if_frozen(self, history) }
-  claim if result is not none { gives_up_nothing_wanted(old @withheld, self, history) }
+  claim if result is not none {
+    gives_up_nothing_wanted(old @withheld, (old self).passed(), self, history)
+  }
+
   claim if result is some(decision) {
     serves_wanted_frames((old self).held(history), decision, self, history)
   }
@@ -241,13 +250,13 @@ inline fn Viewer.decide_quickly(edit self, history: History) -> Decision? {
 fn Viewer.decide(edit self, history: History) -> Decision {
   claim is_recorded(result, old @sent, old @withheld, self)
   claim may_send(result.forward, history, @sent, @max_layer)
-  claim holds_nothing_back(result.drop, self, history)
+  claim holds_nothing_back(result.drop, (old self).passed(), self, history)
   claim repairs_just_what_matters(result, self, history)
   claim tracks_needs(result, self, history)
+  claim reports_keyframe_and_stall(result, self, history)
   claim answers_base_losses(@lost() & ~(old @resent), result, history)
-  claim excuses_only_stragglers((old self).passed(), result.drop, self, history)
   claim asks_if_frozen(self, history)
-  claim gives_up_nothing_wanted(old @withheld, self, history)
+  claim gives_up_nothing_wanted(old @withheld, (old self).passed(), self, history)
   claim serves_wanted_frames((old self).held(history), result, self, history)
   claim @lost() == (old self).lost()
   claim if old @needs_keyframe { @needs_keyframe or has_new_keyframe(history, old @sent) }
@@ -257,8 +266,17 @@ fn Viewer.decide(edit self, history: History) -> Decision {
   expired = @settle(history)
   spec settled = self
   @drop_abandoned(history)
+  proof abandons_with_reason(
+    before.withheld,
+    before.passed(),
+    settled.dispensable(history),
+    settled,
+    self,
+    history,
+  )
   proof abandons_nothing_wanted(
     before.withheld,
+    (old self).passed(),
     settled.dispensable(history),
     settled.protected(history),
     settled,
@@ -312,10 +330,9 @@ fn Viewer.start_afresh(edit self, history: History) {
 fn Viewer.settle(edit self, history: History) -> u64 {
   claim (old @sent & ~@sent) == 0 and (old @withheld & ~@withheld) == 0
   claim may_send(@sent & ~(old @sent), history, @sent, @max_layer)
-  claim holds_nothing_back(@withheld & ~(old @withheld), self, history)
-  claim excuses_only_stragglers((old self).passed(), @withheld & ~(old @withheld), self, history)
+  claim holds_nothing_back(@withheld & ~(old @withheld), (old self).passed(), self, history)
   claim all_may_help(@sent & ~(old @sent), (old self).held(history), @max_layer, @patience, history)
-  claim gives_up_nothing_wanted(old @withheld, self, history)
+  claim gives_up_nothing_wanted(old @withheld, (old self).passed(), self, history)
   claim @lost() == (old self).lost()
   claim if old @needs_keyframe { @needs_keyframe }
 
@@ -336,9 +353,8 @@ fn Viewer.settle(edit self, history: History) -> u64 {
     invariant (@withheld & ~(old @withheld) & ~(old self).unsettled(history)) == 0
 
     // These say why each frame so far was sent, held or dropped. A lemma below extends each.
-    invariant has_settled((old self).unsettled(history), rest, self, history)
+    invariant has_settled((old self).unsettled(history), passed, rest, self, history)
     invariant explains_drops(old self, self, rest, dispensable, expired, history)
-    invariant excuses_only_stragglers(passed, @withheld & ~(old @withheld), self, history)
 
     spec queued = rest
     age = pop_oldest(edit rest)
@@ -357,8 +373,15 @@ fn Viewer.settle(edit self, history: History) -> u64 {
       expired,
       history,
     )
-    proof settles_one_more((old self).unsettled(history), queued, age, before, self, history)
-    proof excuses_one_more(passed, old @withheld, age, before, self, history)
+    proof settles_one_more(
+      (old self).unsettled(history),
+      passed,
+      queued,
+      age,
+      before,
+      self,
+      history,
+    )
   }
 
   proof has_settled_all(old self, self, history)
@@ -395,10 +418,12 @@ fn Viewer.settle_frame(
     includes(history.replaced(), age) or is_too_late(age, @patience, history)
   }
 
-  claim is_settled(age, self, history)
-  claim if includes(@withheld, age) { is_explained(age, dispensable, old expired, self, history) }
+  claim is_settled(age, passed, self, history)
+  claim if includes(@withheld, age) {
+    is_explained(age, dispensable, passed, old expired, self, history)
+  }
+
   claim if includes(dispensable, age) and not includes(old @sent, age) { includes(@withheld, age) }
-  claim if includes(@withheld, age) and is_missed(age, passed, self, history) { @needs_keyframe }
   claim changes_only(age, old self, self)
   claim @has_left_unusable(expired)
   claim @lost() == (old self).lost()
@@ -470,13 +495,6 @@ fn Viewer.drop_abandoned(edit self, history: History) {
   claim (old @withheld & ~@withheld) == 0
   claim (@withheld & ~(old @withheld) & ~history.arrived) == 0
   claim @withheld == (old @withheld | (old self).dispensable(history))
-  claim every age in 0..64 {
-    if includes(history.arrived, age) and is_settled(age, old self, history) {
-      is_settled(age, self, history)
-    }
-  } by {
-    stays_settled_without((old self).dispensable(history), age, old self, self, history)
-  }
 
   @withheld |= @dispensable(history)
 }

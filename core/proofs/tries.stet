@@ -102,8 +102,9 @@ pub fn asks_for_something(
 
   claim if viewer.is_stalled(stream.history) { result }
 
+  spec before = viewer
   plan = apply(edit viewer, stream, event)
-  proof viewer.lists_a_repair(stream.history, plan.decision)
+  proof viewer.lists_a_repair(before, stream, plan.decision)
   takes_something(edit requester, plan, now)
 }
 

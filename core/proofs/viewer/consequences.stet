@@ -15,7 +15,7 @@ pub proof fn showable_frame_is_forwarded(
   spec history = stream.history
 
   require keeps_record(before, after, history, decision)
-  require holds_nothing_back(decision.drop, after, history)
+  require holds_nothing_back(decision.drop, before.passed_in(stream), after, history)
 
   spec is_new = includes(history.arrived, age)
     and not before.has_sent(stream, age)
@@ -41,8 +41,8 @@ pub proof fn dropped_base_frame_gets_request(
   spec history = stream.history
 
   require keeps_record(before, after, history, decision)
-  require holds_nothing_back(decision.drop, after, history)
-  require misses_no_keyframe(before, after, history, decision)
+  require holds_nothing_back(decision.drop, before.passed_in(stream), after, history)
+  require reports_keyframe_and_stall(decision, after, history)
 
   spec is_missed =
     includes(decision.drop, age) and history.layer(age) == 0 and not history.has_keyframe_after(age)
@@ -92,7 +92,7 @@ internal proof fn Viewer.gets_latest_keyframe(
   decision: Decision,
 ) {
   require keeps_record(before, self, stream.history, decision)
-  require holds_nothing_back(decision.drop, self, stream.history)
+  require holds_nothing_back(decision.drop, before.passed_in(stream), self, stream.history)
   require misses_no_keyframe(before, self, stream.history, decision)
 
   claim every age in 0..64 {
@@ -118,22 +118,26 @@ internal proof fn Viewer.gets_latest_keyframe(
     prove not includes(history.replaced(), age)
     prove if includes(decision.drop, age) { includes(@withheld, age) }
     prove if includes(decision.drop, age) or not includes(@withheld, age) {
-      is_settled(age, self, history)
+      is_settled(age, before.passed_in(stream), self, history)
     }
   }
 }
 
 // A stalled viewer's plan lists a repair, since the oldest held frame can only be waiting for a
 // missing one.
-internal proof fn Viewer.lists_a_repair(self, history: History, decision: Decision) {
-  require holds_nothing_back(decision.drop, self, history)
+internal proof fn Viewer.lists_a_repair(self, before: Viewer, stream: Stream, decision: Decision) {
+  spec history = stream.history
+  spec passed = before.passed_in(stream)
+
+  require holds_nothing_back(decision.drop, passed, self, history)
   require repairs_just_what_matters(decision, self, history), tracks_needs(decision, self, history)
+  require reports_keyframe_and_stall(decision, self, history)
 
   claim if @is_stalled(history) { decision.is_stalled and decision.repair != 0 }
 
   if @held(history) != 0 {
     spec oldest = oldest_of(@held(history))
-    prove is_settled(oldest, self, history)
+    prove is_settled(oldest, passed, self, history)
     spec missing = oldest_of(history.needs(oldest) & ~@sent)
     prove missing > oldest and not includes(@held(history), missing)
     prove not includes(history.arrived, missing)

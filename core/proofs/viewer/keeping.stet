@@ -174,9 +174,34 @@ proof fn stays_within(chain: u64, closed: u64, usable: u64, history: History, co
   if count > 0 { stays_within(chain, closed, usable, history, count - 1) }
 }
 
+// `drop_abandoned` has a reason for each frame that it drops, and leaves the others settled.
+proof fn abandons_with_reason(
+  earlier: u64,
+  passed: u64,
+  dispensable: u64,
+  before: Viewer,
+  after: Viewer,
+  history: History,
+) {
+  require are_dispensable(dispensable, before, history)
+  require after == Viewer { ..before, withheld: before.withheld | dispensable }
+  require holds_nothing_back(before.withheld & ~earlier, passed, before, history)
+
+  claim holds_nothing_back(after.withheld & ~earlier, passed, after, history)
+
+  prove every age in 0..64 {
+    if includes(history.arrived, age) and is_settled(age, passed, before, history) {
+      is_settled(age, passed, after, history)
+    }
+  } by {
+    stays_settled_without(dispensable, passed, age, before, after, history)
+  }
+}
+
 // Dropping dispensable frames unsettles no other, since none that is still held needs them.
 proof fn stays_settled_without(
   dropped: u64,
+  passed: u64,
   age: Age,
   before: Viewer,
   after: Viewer,
@@ -184,9 +209,9 @@ proof fn stays_settled_without(
 ) {
   require are_dispensable(dropped, before, history)
   require after == Viewer { ..before, withheld: before.withheld | dropped }
-  require includes(history.arrived, age), is_settled(age, before, history)
+  require includes(history.arrived, age), is_settled(age, passed, before, history)
 
-  claim is_settled(age, after, history)
+  claim is_settled(age, passed, after, history)
 
   if includes(after.held(history), age) { share_no_frame(history.needs(age), dropped) }
 }

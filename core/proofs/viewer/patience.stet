@@ -12,6 +12,8 @@ proof fn settles_nothing_wanted(
   after: Viewer,
   history: History,
 ) {
+  spec passed = before.passed()
+
   require has_possible_needs(protected, before.usable, history)
   require are_dispensable(dispensable, before, history),
     leaves_just(protected, dispensable, before, history)
@@ -20,7 +22,7 @@ proof fn settles_nothing_wanted(
   require after.has_left_unusable(expired)
   require explains_drops(before, after, 0, dispensable, expired, history)
 
-  claim gives_up_nothing_wanted(before.withheld, after, history)
+  claim gives_up_nothing_wanted(before.withheld, passed, after, history)
 
   prove every age in 0..64 {
     if includes(dispensable, age) {
@@ -32,10 +34,10 @@ proof fn settles_nothing_wanted(
 
   prove every age in 0..64 {
     if includes(after.withheld & ~before.withheld & after.stranded, age) {
-      is_doomed(age, before.withheld, after, history)
+      is_doomed(age, before.withheld, passed, after, history)
     }
   } by {
-    prove is_explained(age, dispensable, expired, after, history)
+    prove is_explained(age, dispensable, passed, expired, after, history)
     if not history.reaches_outside(age) {
       spec blocking = history.needs(age) & (after.withheld | expired)
       spec other = oldest_of(blocking)
@@ -43,12 +45,12 @@ proof fn settles_nothing_wanted(
       prove includes(before.held(history) & ~dispensable, age)
       prove not includes(dispensable, other)
       prove if includes(after.withheld & ~before.withheld, other) {
-        is_explained(other, dispensable, expired, after, history)
+        is_explained(other, dispensable, passed, expired, after, history)
       }
 
       prove includes(before.withheld | (after.sent & ~after.usable) | after.stranded, other)
         or (includes(after.withheld, other)
-          and (history.layer(other) > after.max_layer or history.reaches_outside(other)))
+          and (history.layer(other) > after.max_layer or is_straggler(other, passed, history)))
     }
   }
 }
@@ -56,6 +58,7 @@ proof fn settles_nothing_wanted(
 // `drop_abandoned` gives up nothing wanted, and spoils no reason for an earlier drop.
 proof fn abandons_nothing_wanted(
   earlier: u64,
+  passed: u64,
   dispensable: u64,
   protected: u64,
   before: Viewer,
@@ -66,9 +69,9 @@ proof fn abandons_nothing_wanted(
   require are_dispensable(dispensable, before, history),
     leaves_just(protected, dispensable, before, history)
   require after == Viewer { ..before, withheld: before.withheld | dispensable }
-  require gives_up_nothing_wanted(earlier, before, history)
+  require gives_up_nothing_wanted(earlier, passed, before, history)
 
-  claim gives_up_nothing_wanted(earlier, after, history)
+  claim gives_up_nothing_wanted(earlier, passed, after, history)
 
   prove every age in 0..64 {
     if includes(dispensable, age) {
@@ -87,7 +90,9 @@ proof fn abandons_nothing_wanted(
   }
 
   prove every age in 0..64 {
-    if is_doomed(age, earlier, before, history) { is_doomed(age, earlier, after, history) }
+    if is_doomed(age, earlier, passed, before, history) {
+      is_doomed(age, earlier, passed, after, history)
+    }
   }
 }
 

@@ -4,12 +4,12 @@
 part of viewer
 
 // Those of `frames` that aren't left in `rest` are older than all that are, and are settled.
-spec fn has_settled(frames: u64, rest: u64, viewer: Viewer, history: History) -> Bool {
+spec fn has_settled(frames: u64, passed: u64, rest: u64, viewer: Viewer, history: History) -> Bool {
   opaque
 
   every done in 0..64 {
     if includes(frames, done) and not includes(rest, done) {
-      rest < only(done) and is_settled(done, viewer, history)
+      rest < only(done) and is_settled(done, passed, viewer, history)
     }
   }
 }
@@ -31,24 +31,28 @@ spec fn explains_drops(
     and (dispensable & viewer.sent) == 0
     and every age in 0..64 {
       if includes(viewer.withheld & ~start.withheld, age) {
-        is_explained(age, dispensable, expired, viewer, history)
+        is_explained(age, dispensable, start.passed(), expired, viewer, history)
       }
     }
 }
 
+// A dropped frame is stranded just if the viewer misses it, and then it lacks one that it needs.
 spec fn is_explained(
   age: Age,
   dispensable: u64,
+  passed: u64,
   expired: u64,
   viewer: Viewer,
   history: History,
 ) -> Bool {
-  if includes(dispensable, age) or history.layer(age) > viewer.max_layer {
+  if includes(dispensable, age)
+      or history.layer(age) > viewer.max_layer
+      or is_straggler(age, passed, history) {
     return not includes(viewer.stranded, age)
   }
 
-  history.reaches_outside(age)
-    or (includes(viewer.stranded, age) and (history.needs(age) & (viewer.withheld | expired)) != 0)
+  includes(viewer.stranded, age)
+    and (history.reaches_outside(age) or (history.needs(age) & (viewer.withheld | expired)) != 0)
 }
 
 // Each of these frames was sent or dropped, and none is usable.
@@ -93,6 +97,7 @@ proof fn may_send_one_more(before: u64, sent: u64, age: Age, history: History, m
 // Extends `has_settled` to the oldest queued frame.
 proof fn settles_one_more(
   frames: u64,
+  passed: u64,
   queued: u64,
   age: Age,
   before: Viewer,
@@ -101,28 +106,37 @@ proof fn settles_one_more(
 ) {
   spec rest = queued & ~only(age)
 
-  require has_settled(frames, queued, before, history), includes(queued, age), rest < only(age)
-  require changes_only(age, before, after), is_settled(age, after, history)
+  require has_settled(frames, passed, queued, before, history),
+    includes(queued, age),
+    rest < only(age)
+  require changes_only(age, before, after), is_settled(age, passed, after, history)
 
-  claim has_settled(frames, rest, after, history)
+  claim has_settled(frames, passed, rest, after, history)
 
   prove every done in 0..64 {
     if includes(frames, done) and not includes(rest, done) {
-      rest < only(done) and is_settled(done, after, history)
+      rest < only(done) and is_settled(done, passed, after, history)
     }
   } by {
     if done != age {
       pops_in_order(queued, age, done)
-      stays_settled(done, age, before, after, history)
+      stays_settled(done, age, passed, before, after, history)
     }
   }
 }
 
 // A frame only needs older ones, so what's decided of a newer one can't unsettle it.
-proof fn stays_settled(older: Age, age: Age, before: Viewer, after: Viewer, history: History) {
-  require older > age, changes_only(age, before, after), is_settled(older, before, history)
+proof fn stays_settled(
+  older: Age,
+  age: Age,
+  passed: u64,
+  before: Viewer,
+  after: Viewer,
+  history: History,
+) {
+  require older > age, changes_only(age, before, after), is_settled(older, passed, before, history)
 
-  claim is_settled(older, after, history)
+  claim is_settled(older, passed, after, history)
 
   spec needs = history.needs(older)
   misses_bit(needs, age, before, after)
@@ -145,14 +159,14 @@ proof fn misses_bit(frames: u64, age: Age, before: Viewer, after: Viewer) {
 
 // With nothing left in the queue, every frame is settled, including those that were never in it.
 proof fn has_settled_all(before: Viewer, after: Viewer, history: History) {
-  require has_settled(before.unsettled(history), 0, after, history)
+  require has_settled(before.unsettled(history), before.passed(), 0, after, history)
   require (before.usable & ~after.usable) == 0, (before.withheld & ~after.withheld) == 0
   require (after.withheld & ~before.withheld & ~before.unsettled(history)) == 0
 
-  claim holds_nothing_back(after.withheld & ~before.withheld, after, history)
+  claim holds_nothing_back(after.withheld & ~before.withheld, before.passed(), after, history)
 
   prove every age in 0..64 {
-    if includes(before.usable, age) { is_settled(age, after, history) }
+    if includes(before.usable, age) { is_settled(age, before.passed(), after, history) }
   }
 }
 
@@ -183,7 +197,7 @@ proof fn explains_one_more(
   }
 
   require if includes(after.withheld, age) {
-    is_explained(age, dispensable, expired_before, after, history)
+    is_explained(age, dispensable, start.passed(), expired_before, after, history)
   }
 
   claim explains_drops(start, after, queued & ~only(age), dispensable, expired, history)
@@ -192,7 +206,7 @@ proof fn explains_one_more(
   prove ((start.withheld | dispensable) & ~(queued & ~only(age)) & ~after.withheld) == 0
   prove every done in 0..64 {
     if includes(after.withheld & ~start.withheld, done) {
-      is_explained(done, dispensable, expired, after, history)
+      is_explained(done, dispensable, start.passed(), expired, after, history)
     }
   } by {
     meets_more(history.needs(done), before.withheld | expired_before, after.withheld | expired)
@@ -200,19 +214,25 @@ proof fn explains_one_more(
   }
 }
 
-proof fn excuses_one_more(
-  passed: u64,
-  earlier: u64,
-  age: Age,
+// A call's claims go by what the viewer had passed at its last plan. A report of a loss leaves it
+// `fewer` of those, so each frame that's then dropped as a straggler is one by the claims too.
+proof fn report_adds_no_straggler(
+  fewer: u64,
   before: Viewer,
   after: Viewer,
-  history: History,
+  stream: Stream,
+  decision: Decision,
 ) {
-  require excuses_only_stragglers(passed, before.withheld & ~earlier, before, history)
-  require changes_only(age, before, after)
-  require if includes(after.withheld, age) and is_missed(age, passed, after, history) {
-    after.needs_keyframe
+  spec passed = before.passed_in(stream)
+  spec earlier = before.withheld_from(stream)
+
+  require every age in 0..64 {
+    if includes(fewer, age) { includes(passed, age) }
   }
 
-  claim excuses_only_stragglers(passed, after.withheld & ~earlier, after, history)
+  require holds_nothing_back(decision.drop, fewer, after, stream.history)
+  require gives_up_nothing_wanted(earlier, fewer, after, stream.history)
+
+  claim holds_nothing_back(decision.drop, passed, after, stream.history)
+  claim gives_up_nothing_wanted(earlier, passed, after, stream.history)
 }

@@ -5,14 +5,15 @@ part of viewer
 // What each of a viewer's five calls claims, whatever the event.
 spec fn keeps_rules(before: Viewer, after: Viewer, stream: Stream, decision: Decision) -> Bool {
   history = stream.history
+  passed = before.passed_in(stream)
   keeps_record(before, after, history, decision)
     and may_send(decision.forward, history, after.sent, after.max_layer)
-    and holds_nothing_back(decision.drop, after, history)
+    and holds_nothing_back(decision.drop, passed, after, history)
     and repairs_just_what_matters(decision, after, history)
     and misses_no_keyframe(before, after, history, decision)
-    and excuses_only_stragglers(before.passed_in(stream), decision.drop, after, history)
+    and reports_keyframe_and_stall(decision, after, history)
     and asks_if_frozen(after, history)
-    and gives_up_nothing_wanted(before.withheld_from(stream), after, history)
+    and gives_up_nothing_wanted(before.withheld_from(stream), passed, after, history)
     and serves_wanted_frames(before.undecided(stream), decision, after, history)
 }
 
@@ -48,54 +49,47 @@ spec fn may_need(newer: Age, age: Age, history: History) -> Bool {
 }
 
 // There's a reason for each frame that was just dropped, is still held, or can't be shown yet.
-spec fn holds_nothing_back(dropped: u64, viewer: Viewer, history: History) -> Bool {
+spec fn holds_nothing_back(dropped: u64, passed: u64, viewer: Viewer, history: History) -> Bool {
   every age in 0..64 {
     if includes(dropped | (history.arrived & ~viewer.withheld), age) {
-      includes(history.arrived, age) and is_settled(age, viewer, history)
+      includes(history.arrived, age) and is_settled(age, passed, viewer, history)
     }
   }
 }
 
-spec fn is_settled(age: Age, viewer: Viewer, history: History) -> Bool {
+spec fn is_settled(age: Age, passed: u64, viewer: Viewer, history: History) -> Bool {
   needs = history.needs(age)
-  is_in_layers = history.layer(age) <= viewer.max_layer
-  could_show = not history.reaches_outside(age) and (needs & ~viewer.usable) == 0
   if includes(viewer.withheld, age) {
-    is_beyond_repair = history.reaches_outside(age) or (needs & viewer.sent & ~viewer.usable) != 0
-    not is_in_layers
-      or includes(history.replaced(), age)
-      or is_too_late(age, viewer.patience, history)
-      or ((needs & viewer.withheld) != 0 and (history.layer(age) > 0 or viewer.needs_keyframe))
-      or (is_beyond_repair and viewer.needs_keyframe)
-      or (history.reaches_outside(age) and history.layer(age) > 0)
+    may_drop(age, passed, viewer, history)
   } else if includes(viewer.sent, age) {
+    could_show = not history.reaches_outside(age) and (needs & ~viewer.usable) == 0
     includes(viewer.usable, age) or not (could_show and includes(viewer.received, age))
   } else {
-    is_in_layers
+    history.layer(age) <= viewer.max_layer
       and not history.reaches_outside(age)
       and (needs & ~viewer.sent) != 0
       and (needs & viewer.withheld) == 0
   }
 }
 
-// `is_settled` lets any frame above layer 0 go without a keyframe if it needs one that has left the
-// window. This narrows that to the stragglers.
-spec fn excuses_only_stragglers(
-  passed: u64,
-  dropped: u64,
-  viewer: Viewer,
-  history: History,
-) -> Bool {
-  every age in 0..64 {
-    if includes(dropped, age) and is_missed(age, passed, viewer, history) { viewer.needs_keyframe }
+// A wanted frame is dropped only for lack of one that it needs. That costs a keyframe, unless it's
+// a straggler, or is above layer 0 and needs a dropped frame.
+spec fn may_drop(age: Age, passed: u64, viewer: Viewer, history: History) -> Bool {
+  needs = history.needs(age)
+  if not is_wanted(age, viewer.max_layer, viewer.patience, history) {
+    true
+  } else if history.reaches_outside(age) {
+    viewer.needs_keyframe or is_straggler(age, passed, history)
+  } else {
+    ((needs & viewer.withheld) != 0 and (viewer.needs_keyframe or history.layer(age) > 0))
+      or ((needs & viewer.sent & ~viewer.usable) != 0 and viewer.needs_keyframe)
   }
 }
 
-// The frame is wanted and needs one that has left the window, and it isn't a straggler.
-spec fn is_missed(age: Age, passed: u64, viewer: Viewer, history: History) -> Bool {
-  is_wanted(age, viewer.max_layer, viewer.patience, history)
-    and history.reaches_outside(age)
-    and (history.layer(age) == 0 or not includes(passed, age))
+// The frame can't be sent, since it needs one that has left the window. But nobody will miss it,
+// since it's above layer 0 and the picture had `passed` it.
+spec fn is_straggler(age: Age, passed: u64, history: History) -> Bool {
+  history.reaches_outside(age) and history.layer(age) > 0 and includes(passed, age)
 }
 
 // Rule 9. Each frame that's forwarded may help a wanted one that was `undecided` before this plan.
@@ -144,13 +138,18 @@ spec fn may_help(
 // Rule 9, of the frames that have been dropped since the `earlier` ones. If one is wanted, or a
 // held frame may be waiting for it, then it's lost for a reason that has nothing to do with
 // patience. `holds_nothing_back` adds that no held frame is known to need a dropped one.
-spec fn gives_up_nothing_wanted(earlier: u64, viewer: Viewer, history: History) -> Bool {
+spec fn gives_up_nothing_wanted(
+  earlier: u64,
+  passed: u64,
+  viewer: Viewer,
+  history: History,
+) -> Bool {
   opaque
 
   every age in 0..64 {
     if includes(viewer.withheld & ~earlier, age) {
-      if includes(viewer.stranded, age) or history.reaches_outside(age) {
-        is_doomed(age, earlier, viewer, history)
+      if includes(viewer.stranded, age) or is_straggler(age, passed, history) {
+        is_doomed(age, earlier, passed, viewer, history)
       } else {
         history.layer(age) > viewer.max_layer
           or history.has_keyframe_after(age)
@@ -162,13 +161,13 @@ spec fn gives_up_nothing_wanted(earlier: u64, viewer: Viewer, history: History) 
 }
 
 // The frame needs one that has left the window, was dropped earlier, was sent and isn't usable, is
-// above the viewer's layers, or is doomed in its turn, as a stranded one is.
-spec fn is_doomed(age: Age, earlier: u64, viewer: Viewer, history: History) -> Bool {
+// above the viewer's layers, or is doomed in its turn, as a stranded one or a straggler is.
+spec fn is_doomed(age: Age, earlier: u64, passed: u64, viewer: Viewer, history: History) -> Bool {
   history.reaches_outside(age) or any other in 0..64 {
     includes(history.needs(age), other)
       and (includes(earlier | (viewer.sent & ~viewer.usable) | viewer.stranded, other)
         or (includes(viewer.withheld, other)
-          and (history.layer(other) > viewer.max_layer or history.reaches_outside(other))))
+          and (history.layer(other) > viewer.max_layer or is_straggler(other, passed, history))))
   }
 }
 
@@ -301,12 +300,16 @@ spec fn tracks_needs(decision: Decision, after: Viewer, history: History) -> Boo
   (after.held(history) & ~after.needed) == 0
     and (decision.resend & ~after.needed) == 0
     and (decision.repair & ~after.needed) == 0
-    and decision.needs_keyframe == after.needs_keyframe
-    and decision.is_stalled == after.is_stalled(history)
+}
+
+// The plan tells a requester whether its viewer needs a keyframe, and whether it's stalled.
+spec fn reports_keyframe_and_stall(decision: Decision, viewer: Viewer, history: History) -> Bool {
+  decision.needs_keyframe == viewer.needs_keyframe
+    and decision.is_stalled == viewer.is_stalled(history)
 }
 
 // Rule 9: the picture isn't left stuck at an overdue base frame with no keyframe on its way.
-// `tracks_needs` carries the viewer's request over to its plan.
+// `reports_keyframe_and_stall` carries the viewer's request over to its plan.
 spec fn asks_if_frozen(viewer: Viewer, history: History) -> Bool {
   every age in 0..64 {
     is_waiting = includes(history.arrived & ~viewer.withheld, age)
