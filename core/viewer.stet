@@ -328,11 +328,7 @@ fn Viewer.start_afresh(edit self, history: History) {
 // frame only needs older ones, so one pass from the oldest releases a whole chain. Returns the
 // expired frames, which can't become usable because they rest on one that has left the window.
 fn Viewer.settle(edit self, history: History) -> u64 {
-  claim (old @sent & ~@sent) == 0 and (old @withheld & ~@withheld) == 0
-  claim may_send(@sent & ~(old @sent), history, @sent, @max_layer)
-  claim holds_nothing_back(@withheld & ~(old @withheld), (old self).passed(), self, history)
-  claim all_may_help(@sent & ~(old @sent), (old self).held(history), @max_layer, @patience, history)
-  claim gives_up_nothing_wanted(old @withheld, (old self).passed(), self, history)
+  claim has_settled_by_rules(old self, self, history)
   claim @lost() == (old self).lost()
   claim if old @needs_keyframe { @needs_keyframe }
 
@@ -342,65 +338,15 @@ fn Viewer.settle(edit self, history: History) -> u64 {
   proof explains_none(self, dispensable, history)
   while rest != 0 {
     decreases rest
-    invariant (rest & ~history.arrived) == 0 and (rest & @withheld) == 0
+    invariant Progress { viewer: self, rest, expired }.is_sound(old self, history)
 
-    // A frame that was ready stays so, because `sent` only grows.
-    invariant may_send(@sent & ~(old @sent), history, @sent, @max_layer)
-
-    invariant @has_left_unusable(expired) and (expired & rest) == 0
-    invariant (old @usable & ~@usable) == 0 and (rest & @usable) == 0
-    invariant (rest & ~(old self).unsettled(history)) == 0
-    invariant (@withheld & ~(old @withheld) & ~(old self).unsettled(history)) == 0
-
-    // These say why each frame so far was sent, held or dropped. A lemma below extends each.
-    invariant has_settled((old self).unsettled(history), passed, rest, self, history)
-    invariant explains_drops(old self, self, rest, dispensable, expired, history)
-
-    spec queued = rest
+    spec before = Progress { viewer: self, rest, expired }
     age = pop_oldest(edit rest)
-    proof may_send_one_more(old @sent, @sent, age, history, @max_layer)
-    spec before = self
-    spec expired_before = expired
     @settle_frame(history, age, dispensable, passed, edit expired)
-    proof explains_one_more(
-      old self,
-      before,
-      self,
-      age,
-      queued,
-      dispensable,
-      expired_before,
-      expired,
-      history,
-    )
-    proof settles_one_more(
-      (old self).unsettled(history),
-      passed,
-      queued,
-      age,
-      before,
-      self,
-      history,
-    )
+    proof progress_stays_sound(old self, before, age, self, expired, history)
   }
 
-  proof has_settled_all(old self, self, history)
-  proof sends_only_what_helps(
-    dispensable,
-    (old self).protected(history),
-    expired,
-    old self,
-    self,
-    history,
-  )
-  proof settles_nothing_wanted(
-    dispensable,
-    (old self).protected(history),
-    expired,
-    old self,
-    self,
-    history,
-  )
+  proof progress_ends_by_rules(old self, self, expired, history)
   expired
 }
 
@@ -419,18 +365,13 @@ fn Viewer.settle_frame(
   }
 
   claim is_settled(age, passed, self, history)
-  claim if includes(@withheld, age) {
-    is_explained(age, dispensable, passed, old expired, self, history)
-  }
-
-  claim if includes(dispensable, age) and not includes(old @sent, age) { includes(@withheld, age) }
-  claim changes_only(age, old self, self)
+  claim changes_only(age, old self, self) and gains_at_most(age, old expired, expired)
   claim @has_left_unusable(expired)
   claim @lost() == (old self).lost()
-  claim (expired & ~only(age)) == (old expired & ~only(age))
-  claim @withheld == old @withheld or @withheld == (old @withheld | only(age))
-  claim if @sent != old @sent {
-    @sent == (old @sent | only(age)) and is_ready(age, history, old @sent, @max_layer)
+  claim if @sent != old @sent { is_ready(age, history, old @sent, @max_layer) }
+  claim if includes(dispensable, age) and not includes(old @sent, age) { includes(@withheld, age) }
+  claim if includes(@withheld, age) {
+    is_explained(age, dispensable, passed, old expired, self, history)
   }
 
   is_held = not includes(@sent, age)

@@ -3,6 +3,99 @@
 
 part of viewer
 
+// What `settle` claims.
+spec fn has_settled_by_rules(before: Viewer, after: Viewer, history: History) -> Bool {
+  forward = after.sent & ~before.sent
+  (before.sent & ~after.sent) == 0
+    and (before.withheld & ~after.withheld) == 0
+    and may_send(forward, history, after.sent, after.max_layer)
+    and holds_nothing_back(after.withheld & ~before.withheld, before.passed(), after, history)
+    and all_may_help(forward, before.held(history), after.max_layer, after.patience, history)
+    and gives_up_nothing_wanted(before.withheld, before.passed(), after, history)
+}
+
+// Where the loop stands between two frames.
+spec data Progress { viewer: Viewer, rest: u64, expired: u64 }
+
+// The loop's invariant. Its last three parts say why each frame so far was sent, held or dropped.
+spec fn Progress.is_sound(self, start: Viewer, history: History) -> Bool {
+  unsettled = start.unsettled(history)
+  @viewer.max_layer == start.max_layer
+    and @viewer.patience == start.patience
+    and @keeps_to_queue(start, unsettled)
+    and @viewer.has_left_unusable(@expired)
+    and may_send(@viewer.sent & ~start.sent, history, @viewer.sent, start.max_layer)
+    and has_settled(unsettled, start.passed(), @rest, @viewer, history)
+    and explains_drops(start, @viewer, @rest, start.dispensable(history), @expired, history)
+}
+
+// Only frames of the `queue` have been dropped, those that are left are still unsettled, and no
+// frame has stopped being usable.
+spec fn Progress.keeps_to_queue(self, start: Viewer, queue: u64) -> Bool {
+  (@rest & ~queue) == 0
+    and (@rest & (@viewer.withheld | @viewer.usable | @expired)) == 0
+    and (start.usable & ~@viewer.usable) == 0
+    and (@viewer.withheld & ~start.withheld & ~queue) == 0
+}
+
+// Settling the oldest frame that's left keeps the invariant, given what `settle_frame` claims.
+proof fn progress_stays_sound(
+  start: Viewer,
+  before: Progress,
+  age: Age,
+  after: Viewer,
+  expired: u64,
+  history: History,
+) {
+  spec rest = before.rest & ~only(age)
+  spec sent = before.viewer.sent
+  spec dispensable = start.dispensable(history)
+  spec passed = start.passed()
+
+  require before.is_sound(start, history), includes(before.rest, age), rest < only(age)
+  require is_settled(age, passed, after, history), after.has_left_unusable(expired)
+  require changes_only(age, before.viewer, after), gains_at_most(age, before.expired, expired)
+  require if after.sent != sent { is_ready(age, history, sent, start.max_layer) }
+  require if includes(dispensable, age) and not includes(sent, age) {
+    includes(after.withheld, age)
+  }
+
+  require if includes(after.withheld, age) {
+    is_explained(age, dispensable, passed, before.expired, after, history)
+  }
+
+  claim Progress { viewer: after, rest, expired }.is_sound(start, history)
+
+  queue_shrinks(start, start.unsettled(history), before, age, after, expired)
+  may_send_one_more(start.sent, sent, age, history, start.max_layer)
+  explains_one_more(
+    start, before.viewer, after, age, before.rest, dispensable, before.expired, expired, history,
+  )
+  settles_one_more(
+    start.unsettled(history),
+    passed,
+    before.rest,
+    age,
+    before.viewer,
+    after,
+    history,
+  )
+}
+
+// With no frame left, the invariant gives all that `settle` claims.
+proof fn progress_ends_by_rules(start: Viewer, after: Viewer, expired: u64, history: History) {
+  spec dispensable = start.dispensable(history)
+  spec protected = start.protected(history)
+
+  require Progress { viewer: after, rest: 0, expired }.is_sound(start, history)
+
+  claim has_settled_by_rules(start, after, history)
+
+  has_settled_all(start, after, history)
+  sends_only_what_helps(dispensable, protected, expired, start, after, history)
+  settles_nothing_wanted(dispensable, protected, expired, start, after, history)
+}
+
 // Those of `frames` that aren't left in `rest` are older than all that are, and are settled.
 spec fn has_settled(frames: u64, passed: u64, rest: u64, viewer: Viewer, history: History) -> Bool {
   opaque
@@ -74,6 +167,23 @@ spec fn changes_only(age: Age, before: Viewer, after: Viewer) -> Bool {
 
 spec fn gains_at_most(age: Age, before: u64, after: u64) -> Bool {
   after == before or after == (before | only(age))
+}
+
+// Extends `keeps_to_queue` to one more frame.
+proof fn queue_shrinks(
+  start: Viewer,
+  queue: u64,
+  before: Progress,
+  age: Age,
+  after: Viewer,
+  expired: u64,
+) {
+  spec rest = before.rest & ~only(age)
+
+  require before.keeps_to_queue(start, queue), includes(before.rest, age)
+  require changes_only(age, before.viewer, after), gains_at_most(age, before.expired, expired)
+
+  claim Progress { viewer: after, rest, expired }.keeps_to_queue(start, queue)
 }
 
 // A frame that was ready stays so, because `sent` only grows.
