@@ -13,6 +13,7 @@
 
 part proofs/viewer/consequences
 part proofs/viewer/keeping
+part proofs/viewer/needs
 part proofs/viewer/patience
 part proofs/viewer/settling
 part proofs/viewer/terms
@@ -195,30 +196,25 @@ fn Viewer.plan(edit self, stream: Stream) -> Plan {
 // A shortcut for the usual case, in which only the newest frame is unsettled, and it isn't a
 // keyframe and needn't be held. It does what `decide` would, or else nothing.
 inline fn Viewer.decide_quickly(edit self, history: History) -> Decision? {
-  claim if result is some(decision) {
-    is_recorded(decision, old @sent, old @withheld, self)
-      and (decision.forward == 0
-        or (decision.forward == 1 and is_ready(0, history, @sent, @max_layer)))
-  } else {
-    self == old self
+  claim if result is some(decision) and decision.forward != 0 {
+    decision.forward == 1 and is_ready(0, history, @sent, @max_layer)
   }
 
-  claim if result is some(decision) {
-    holds_nothing_back(decision.drop, (old self).passed(), self, history)
+  claim if result is some(decision) { is_sound(decision, (old self).so_far(), self, history) } by {
+    if result is some(made) {
+      prove is_recorded(made, old @sent, old @withheld, self)
+      prove may_send(made.forward, history, @sent, @max_layer)
+      prove holds_nothing_back(made.drop, (old self).passed(), self, history)
+      prove repairs_just_what_matters(made, self, history)
+      prove tracks_needs(made, self, history)
+      prove reports_keyframe_and_stall(made, self, history)
+      prove asks_if_frozen(self, history)
+      prove gives_up_nothing_wanted(old @withheld, (old self).passed(), self, history)
+      prove serves_wanted_frames((old self).held(history), made, self, history)
+    }
   }
 
-  claim if result is some(decision) { repairs_just_what_matters(decision, self, history) }
-  claim if result is some(decision) { tracks_needs(decision, self, history) }
-  claim if result is some(decision) { reports_keyframe_and_stall(decision, self, history) }
-  claim if result is not none { asks_if_frozen(self, history) }
-  claim if result is not none {
-    gives_up_nothing_wanted(old @withheld, (old self).passed(), self, history)
-  }
-
-  claim if result is some(decision) {
-    serves_wanted_frames((old self).held(history), decision, self, history)
-  }
-
+  claim if result is none { self == old self }
   claim @lost() == (old self).lost() and (result is none or (@lost() & history.arrived) == 0)
 
   newest = only(0)
@@ -248,63 +244,22 @@ inline fn Viewer.decide_quickly(edit self, history: History) -> Decision? {
 }
 
 fn Viewer.decide(edit self, history: History) -> Decision {
-  claim is_recorded(result, old @sent, old @withheld, self)
-  claim may_send(result.forward, history, @sent, @max_layer)
-  claim holds_nothing_back(result.drop, (old self).passed(), self, history)
-  claim repairs_just_what_matters(result, self, history)
-  claim tracks_needs(result, self, history)
-  claim reports_keyframe_and_stall(result, self, history)
-  claim answers_base_losses(@lost() & ~(old @resent), result, history)
-  claim asks_if_frozen(self, history)
-  claim gives_up_nothing_wanted(old @withheld, (old self).passed(), self, history)
-  claim serves_wanted_frames((old self).held(history), result, self, history)
+  claim is_sound(result, (old self).so_far(), self, history)
   claim @lost() == (old self).lost()
   claim if old @needs_keyframe { @needs_keyframe or has_new_keyframe(history, old @sent) }
+  claim answers_base_losses(@lost() & ~(old @resent), result, history) by {
+    resends_base_losses(old @resent, result, self, history)
+  }
 
   before = self
   if (history.latest_keyframe() & ~@sent) != 0 { @start_afresh(history) }
   expired = @settle(history)
   spec settled = self
   @drop_abandoned(history)
-  proof abandons_with_reason(
-    before.withheld,
-    before.passed(),
-    settled.dispensable(history),
-    settled,
-    self,
-    history,
-  )
-  proof abandons_nothing_wanted(
-    before.withheld,
-    (old self).passed(),
-    settled.dispensable(history),
-    settled.protected(history),
-    settled,
-    self,
-    history,
-  )
-
+  proof abandons_by_rules(before.so_far(), settled, self, history)
   @find_needed(history, expired)
   @resent |= @lost() & @needed
-  prove every age in 0..64 {
-    if includes(@lost(), age) and history.layer(age) == 0 and not history.has_keyframe_after(age) {
-      is_waiting_to_show(age, self, history)
-    }
-  }
-
-  prove every age in 0..64 {
-    if includes(@lost() & ~before.resent, age) and includes(@needed, age) {
-      includes(@resent & ~before.resent, age)
-    }
-  }
-
-  proof keeps_only_what_helps(
-    settled.dispensable(history),
-    settled.protected(history),
-    settled,
-    self,
-    history,
-  )
+  proof keeps_only_what_helps(settled, self, history)
 
   Decision {
     resend: @resent & ~before.resent,

@@ -93,7 +93,7 @@ internal proof fn Viewer.gets_latest_keyframe(
 ) {
   require keeps_record(before, self, stream.history, decision)
   require holds_nothing_back(decision.drop, before.passed_in(stream), self, stream.history)
-  require misses_no_keyframe(before, self, stream.history, decision)
+  require misses_no_keyframe(before, stream.history, decision)
 
   claim every age in 0..64 {
     if stream.history.has_latest_keyframe_at(age) {

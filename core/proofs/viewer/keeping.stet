@@ -174,6 +174,23 @@ proof fn stays_within(chain: u64, closed: u64, usable: u64, history: History, co
   if count > 0 { stays_within(chain, closed, usable, history, count - 1) }
 }
 
+// What `settle` claims of its drops is still true once `drop_abandoned` has added its own.
+proof fn abandons_by_rules(earlier: SoFar, before: Viewer, after: Viewer, history: History) {
+  spec dispensable = before.dispensable(history)
+  spec protected = before.protected(history)
+  spec passed = earlier.passed
+
+  require after == Viewer { ..before, withheld: before.withheld | dispensable }
+  require holds_nothing_back(before.withheld & ~earlier.withheld, passed, before, history)
+  require gives_up_nothing_wanted(earlier.withheld, passed, before, history)
+
+  claim holds_nothing_back(after.withheld & ~earlier.withheld, passed, after, history)
+  claim gives_up_nothing_wanted(earlier.withheld, passed, after, history)
+
+  abandons_with_reason(earlier.withheld, passed, dispensable, before, after, history)
+  abandons_nothing_wanted(earlier.withheld, passed, dispensable, protected, before, after, history)
+}
+
 // `drop_abandoned` has a reason for each frame that it drops, and leaves the others settled.
 proof fn abandons_with_reason(
   earlier: u64,

@@ -158,19 +158,12 @@ proof fn sends_only_what_helps(
 }
 
 // Each frame that a plan leaves held or needed may help a wanted one.
-proof fn keeps_only_what_helps(
-  dispensable: u64,
-  protected: u64,
-  before: Viewer,
-  after: Viewer,
-  history: History,
-) {
+proof fn keeps_only_what_helps(before: Viewer, after: Viewer, history: History) {
+  spec dispensable = before.dispensable(history)
+  spec protected = before.protected(history)
   spec held = after.held(history)
   spec unusable = held | (after.sent & ~after.usable)
 
-  require is_chain(protected, before.held(history), before.max_layer, before.patience, history)
-  require are_dispensable(dispensable, before, history),
-    leaves_just(protected, dispensable, before, history)
   require after.max_layer == before.max_layer, after.patience == before.patience
   require after.sent == before.sent, after.withheld == (before.withheld | dispensable)
   require every age in 0..64 {

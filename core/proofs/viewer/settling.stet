@@ -334,7 +334,7 @@ proof fn report_adds_no_straggler(
   decision: Decision,
 ) {
   spec passed = before.passed_in(stream)
-  spec earlier = before.withheld_from(stream)
+  spec earlier = before.so_far_in(stream).withheld
 
   require every age in 0..64 {
     if includes(fewer, age) { includes(passed, age) }

@@ -4,17 +4,36 @@ part of viewer
 
 // What each of a viewer's five calls claims, whatever the event.
 spec fn keeps_rules(before: Viewer, after: Viewer, stream: Stream, decision: Decision) -> Bool {
-  history = stream.history
-  passed = before.passed_in(stream)
-  keeps_record(before, after, history, decision)
-    and may_send(decision.forward, history, after.sent, after.max_layer)
-    and holds_nothing_back(decision.drop, passed, after, history)
-    and repairs_just_what_matters(decision, after, history)
-    and misses_no_keyframe(before, after, history, decision)
-    and reports_keyframe_and_stall(decision, after, history)
-    and asks_if_frozen(after, history)
-    and gives_up_nothing_wanted(before.withheld_from(stream), passed, after, history)
-    and serves_wanted_frames(before.undecided(stream), decision, after, history)
+  after.position == stream.history.position
+    and is_sound(decision, before.so_far_in(stream), after, stream.history)
+    and misses_no_keyframe(before, stream.history, decision)
+}
+
+// What a viewer's earlier plans have sent, dropped and passed.
+spec data SoFar { sent: u64, withheld: u64, passed: u64 }
+
+spec fn Viewer.so_far(self) -> SoFar {
+  SoFar { sent: @sent, withheld: @withheld, passed: @passed() }
+}
+
+// The same, in the ages of a stream that may have moved on.
+spec fn Viewer.so_far_in(self, stream: Stream) -> SoFar {
+  lag = @lag(stream)
+  SoFar { sent: slide(@sent, lag), withheld: slide(@withheld, lag), passed: @passed_in(stream) }
+}
+
+// What's claimed of every decision, and of the viewer that it leaves.
+spec fn is_sound(decision: Decision, earlier: SoFar, viewer: Viewer, history: History) -> Bool {
+  undecided = history.arrived & ~earlier.sent & ~earlier.withheld
+  is_recorded(decision, earlier.sent, earlier.withheld, viewer)
+    and may_send(decision.forward, history, viewer.sent, viewer.max_layer)
+    and holds_nothing_back(decision.drop, earlier.passed, viewer, history)
+    and repairs_just_what_matters(decision, viewer, history)
+    and tracks_needs(decision, viewer, history)
+    and reports_keyframe_and_stall(decision, viewer, history)
+    and asks_if_frozen(viewer, history)
+    and gives_up_nothing_wanted(earlier.withheld, earlier.passed, viewer, history)
+    and serves_wanted_frames(undecided, decision, viewer, history)
 }
 
 // The frame has arrived, is in the viewer's layers, and needs only frames that are sent.
@@ -281,18 +300,10 @@ spec fn has_unmet_needs_of(needed: u64, frames: u64, usable: u64, history: Histo
 
 // Once a needed frame has left the window or a numbering has begun, every plan asks for a keyframe
 // until a new one comes.
-spec fn misses_no_keyframe(
-  before: Viewer,
-  after: Viewer,
-  history: History,
-  decision: Decision,
-) -> Bool {
+spec fn misses_no_keyframe(before: Viewer, history: History, decision: Decision) -> Bool {
   distance = history.position -% before.position
   is_owed = before.needs_keyframe or overflows(before.needed, distance) or history.awaits_keyframe
-  tracks_needs(decision, after, history)
-    and (not is_owed
-      or decision.needs_keyframe
-      or has_new_keyframe(history, slide(before.sent, distance)))
+  not is_owed or decision.needs_keyframe or has_new_keyframe(history, slide(before.sent, distance))
 }
 
 // Every frame that's held, resent or listed for repair counts as needed.
@@ -343,15 +354,9 @@ internal spec fn Viewer.has_sent(self, stream: Stream, age: Age) -> Bool {
   includes(slide(@sent, @lag(stream)), age)
 }
 
-spec fn Viewer.withheld_from(self, stream: Stream) -> u64 { slide(@withheld, @lag(stream)) }
-
 // What the viewer had passed at its last plan. All that it held or listed for repair was needed.
 spec fn Viewer.passed_in(self, stream: Stream) -> u64 {
   before_newest(slide(@usable, @lag(stream))) & ~slide(@needed, @lag(stream))
-}
-
-spec fn Viewer.undecided(self, stream: Stream) -> u64 {
-  stream.history.arrived & ~slide(@sent, @lag(stream)) & ~@withheld_from(stream)
 }
 
 internal spec fn Viewer.has_withheld(self, stream: Stream, age: Age) -> Bool {

@@ -60,28 +60,3 @@ proof fn usable_frames_were_sent(needs: u64, usable: u64, received: u64, sent: u
 
   claim if (needs & ~usable) == 0 { (needs & ~(sent | 1)) == 0 }
 }
-
-// The loop in `with_unmet_needs` ends. A frame is unvisited if it's queued or hasn't been found.
-proof fn fewer_unvisited(queued: u64, rest: u64, needed: u64, found: u64) {
-  require (queued & ~needed) == 0, (rest & ~queued) == 0, rest != queued, (found & needed) == 0
-
-  claim ((rest | found) | ~(needed | found)) < (queued | ~needed)
-}
-
-// The frames of a burst are missing, so they add no known needs.
-proof fn bursts_need_nothing(known: u64, needed: u64, usable: u64, history: History) {
-  require has_unmet_needs_of(known, known, usable, history)
-  require every age in 0..64 {
-    if includes(known, age) {
-      includes(needed, age)
-    } else {
-      not includes(needed, age) or is_in_burst(age, needed, history)
-    }
-  }
-
-  claim has_unmet_needs_of(needed, needed, usable, history)
-
-  prove every age in 0..64 {
-    if includes(needed, age) and includes(history.arrived, age) { includes(known, age) }
-  }
-}
