@@ -7,7 +7,7 @@
 4. A frame that a viewer wants and could show is forwarded at once, and only once. None above its layer is forwarded.
 5. A loss is repaired only if it may be keeping a viewer from showing something.
 6. A viewer costs a few words, and no frame causes an allocation. Viewers share their stream's masks and layers, which don't count toward those words.
-7. A base frame in the window, with no keyframe after it, is never lost silently. A plan that drops it asks for a keyframe, and the plan for a report of its loss resends it or asks for one.
+7. A plan that drops a base frame with no keyframe after it asks for a keyframe. If such a frame was sent, and is reported lost while it's in the window, that plan resends it or asks for one.
 8. From a stream's first frame, and after a noticed restart, every plan asks for a keyframe until the stream has accepted one. Fewer than 65 different numbers never restart a stream, however often they're repeated.
 9. Patience never gives up a timely frame, a base frame or anything that those are waiting for. An overdue frame above layer 0 is sent or resent only if one of those needs it, or may. A *frozen* viewer, which is left waiting to show an overdue base frame and can show nothing newer, asks for a keyframe.
 10. A missing frame is never requested more times than the limit on tries, however many viewers are waiting for it. The limit never holds back a keyframe, and a requester never stops asking for a *stalled* viewer, which holds a frame newer than any it can show.
@@ -33,7 +33,7 @@ A *base* frame is one of layer 0. A frame is *overdue* if it's more than the vie
 - A lost frame stays needed until a keyframe replaces it or the viewer stops waiting for all that it holds up, even once the picture has moved on. So with a patience of 63 or more, an unrepaired loss that held up only one frame of a high layer still costs a keyframe. At any patience, so does a frame that was needed at the viewer's last call and has left the window by the next.
 - When a missing frame is needed, so is the unbroken run of missing frames just before it, unless the viewer needs a keyframe anyway. If that run reaches the end of the window, the viewer needs a keyframe at once.
 - A forwarded frame counts as received until the viewer reports it lost. It's resent if the viewer is waiting to show it, or one that needs it. Frames that need it are still forwarded meanwhile.
-- A viewer waits to show a lost frame that it wants if it's a base frame, or if the viewer can show nothing newer. If it's still waiting when the frame or one that it needs leaves the window, it needs a keyframe.
+- A viewer waits to show its held frames, and the wanted ones that it has received but can't show. It waits to show a lost frame that it wants if it's a base frame, or if the viewer can show nothing newer. If it's still waiting when the frame or one that it needs leaves the window, it needs a keyframe.
 - A loss that's reported after its frame has left the window costs a keyframe at any layer or patience, unless the window has one that no later frame reaches behind. Every later frame that has also left the window is taken to need it, so whatever rests on those is no longer usable or forwarded. But a report is ignored if its number, allowing for the wrap, is older than every frame that the stream has accepted since it began or last restarted.
 
 ### Patience
