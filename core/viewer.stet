@@ -201,15 +201,12 @@ inline fn Viewer.decide_quickly(edit self, history: History) -> Decision? {
   }
 
   claim if result is some(decision) { is_sound(decision, (old self).so_far(), self, history) } by {
+    // These parts of `is_sound` are found only one at a time.
     if result is some(made) {
       prove is_recorded(made, old @sent, old @withheld, self)
       prove may_send(made.forward, history, @sent, @max_layer)
       prove holds_nothing_back(made.drop, (old self).passed(), self, history)
-      prove repairs_just_what_matters(made, self, history)
       prove tracks_needs(made, self, history)
-      prove reports_keyframe_and_stall(made, self, history)
-      prove asks_if_frozen(self, history)
-      prove gives_up_nothing_wanted(old @withheld, (old self).passed(), self, history)
       prove serves_wanted_frames((old self).held(history), made, self, history)
     }
   }

@@ -47,6 +47,7 @@ pub fn ignores_report(frames: [Frame], viewer: Viewer, number: FrameNumber) -> P
 
   var stream = Stream.new(), ledger: ProofOnly<Ledger> = proof_only(Ledger {})
   for frame in frames {
+    // This ties the stream's `earliest_age` to the frames that it has really accepted.
     invariant matches_stream(ledger, stream)
 
     add(edit stream, edit ledger, frame)

@@ -115,7 +115,6 @@ internal proof fn Viewer.gets_latest_keyframe(
       not includes(decision.drop, age) and (includes(@sent, age) or includes(@withheld, age))
     }
   } by {
-    prove not includes(history.replaced(), age)
     prove if includes(decision.drop, age) { includes(@withheld, age) }
     prove if includes(decision.drop, age) or not includes(@withheld, age) {
       is_settled(age, before.passed_in(stream), self, history)
@@ -139,6 +138,8 @@ internal proof fn Viewer.lists_a_repair(self, before: Viewer, stream: Stream, de
     spec oldest = oldest_of(@held(history))
     prove is_settled(oldest, passed, self, history)
     spec missing = oldest_of(history.needs(oldest) & ~@sent)
+
+    // What it lacks is older than any held frame, so it can't be one.
     prove missing > oldest and not includes(@held(history), missing)
     prove not includes(history.arrived, missing)
     prove holds_up(missing, @needed, @usable, history)
